@@ -1,0 +1,26 @@
+# Notes
+
+## Open questions about the spec
+SPEC.md is a brief, so these were decided without the owner.
+
+- **Who is "that reader"?** Each capture has a level of access: `public`, `reading_room` or `staff`.
+  A report is for a reader at one level, who may open that level and the ones before it. Each
+  account has a clearance, and can't ask on behalf of a reader above it.
+- **What is "usable"?** A capture that's open to the reader, and is either whole content (2xx, but
+  not 206) or a redirect to another address. An error or a closed capture is passed over, however near.
+- **What is "required"?** The page, and whatever it reaches by required references alone. A
+  reference is required unless its record says otherwise.
+- **How wide is the window?** The curator says, and otherwise it's 30 days. It reaches that far to
+  each side of the requested time, and includes both ends.
+- **"The most pages" of which?** Of a collection, which is a list of pages that curators keep. It's
+  judged afresh for each request, at one date.
+
+## What must always hold
+1. I'm shown the usable capture nearest the time that I asked for, and the earlier one in a tie.
+2. A page is called complete only if everything that it requires, however deeply, is within the
+   window and open to my reader. If all of that holds, it is called complete.
+3. A report lists just what the chosen captures lead to, and each address once, even if references loop.
+4. I learn nothing from a report about a capture that's above my clearance.
+5. The spread runs from the earliest capture that was chosen to the latest.
+6. An absent file counts once for each page that requires it, and the worst come first.
+7. An upload is saved whole or not at all, and sending it again changes nothing.
