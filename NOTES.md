@@ -24,3 +24,8 @@ SPEC.md is a brief, so these were decided without the owner.
 5. The spread runs from the earliest capture that was chosen to the latest.
 6. An absent file counts once for each page that requires it, and the worst come first.
 7. An upload is saved whole or not at all, and sending it again changes nothing.
+
+## Other rules
+- Two addresses are the same if they differ only in the case of the scheme or host, a dot after the
+  host, a default port, a user name, dot segments, needless escapes or the fragment. `http` and
+  `https` differ, and so do `www.` and the order of a query. A host has to be ASCII (punycode).

@@ -1,0 +1,69 @@
+// Addresses, each in one spelling, so that two ways of writing one count once.
+import json { Json }
+import sql { Row }
+import url
+
+// Postgres can index about 2,700 bytes.
+pub const max_size = 2_048
+
+// An http or https URL. Text from outside only becomes one through `parse` or `resolve`.
+pub type Address = distinct Text
+pub Address is Json
+pub Address is Row
+
+pub fn Address.size(self) -> Size { Str(self).size }
+
+// Reads a whole URL.
+pub fn Address.parse(text: Str) -> Address? {
+  parts = try url.parse(try url.repair(text))
+  scheme = try parts.normalized_scheme()
+  default_port: u16 = match scheme {
+    "http" => 80
+    "https" => 443
+    else => return none
+  }
+
+  // The user and the fragment are left out, since neither says which file a browser gets.
+  var spelled = "{scheme}://{try parts.normalized_host()}"
+  if parts.port is some(port) and port != default_port { spelled.add(":{port}") }
+  spelled.add(if parts.path == "" { "/" } else { url.remove_dot_segments(respell(parts.path)) })
+  if parts.query is some(query) { spelled.add("?{respell(query)}") }
+  if spelled.size > max_size { return none }
+  Address(spelled)
+}
+
+// Reads a reference that was found at this address, and so may be relative to it.
+pub fn Address.resolve(self, reference: Str) -> Address? {
+  Address.parse(try url.resolve(Str(self), reference.trim()))
+}
+
+// Whether a browser follows this reference without asking any server, so that it needs no capture.
+pub fn needs_no_capture(reference: Str) -> Bool {
+  (scheme, rest) = reference.trim().cut(':')
+  rest is not none and scheme.lower_ascii() is "data" | "about" | "blob" | "javascript"
+}
+
+// Decodes the escapes that are never needed, and writes the others in capitals (RFC 3986, 6.2.2).
+// A % that begins no escape is escaped, or what's decoded after it could turn it into one.
+fn respell(component: Str) -> Text {
+  var spelled = "", is_first = true
+  for piece in component.split('%') {
+    if is_first {
+      spelled.add(piece)
+    } else if piece.bytes.slice(0, 2)?.parse_digits(16) is some(code) {
+      is_needed = not is_unreserved(u8(code))
+      spelled.add(if is_needed { "%{piece[..2].upper_ascii()}" } else { "{Char(u8(code))}" })
+      spelled.add(piece[2..])
+    } else {
+      spelled.add("%25{piece}")
+    }
+
+    is_first = false
+  }
+
+  spelled
+}
+
+fn is_unreserved(byte: u8) -> Bool {
+  byte.is_letter() or byte.is_digit() or byte is '-' | '.' | '_' | '~'
+}

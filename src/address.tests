@@ -1,0 +1,72 @@
+fn spelled(text: Str) -> Text? { Text(try Address.parse(text)) }
+
+fn resolved(reference: Str) -> Text? {
+  Text(try Address("http://a.example/news/today?p=1").resolve(reference))
+}
+
+test "spellings of one address agree" {
+  text = each(
+    "http://a.example/~x/%C3%A9",
+    "HTTP://A.Example.:80/~x/%c3%a9",
+    "http://ann:secret@a.example/%7E%78/é#top",
+    " http://a.example/y/%2e%2E/./~x/é ",
+  )
+  expect spelled(text) == "http://a.example/~x/%C3%A9"
+}
+
+test "what can name another file is kept" {
+  text = each(
+    "https://a.example/",
+    "http://www.a.example/",
+    "http://a.example:443/",
+    "http://a.example/A//b%2Fc/",
+    "http://a.example/?b=2&a=%26",
+    "http://a.example/?",
+    "http://[::1]:8080/",
+  )
+  expect spelled(text) == text
+}
+
+expect spelled("https://a.example:443") == "https://a.example/"
+expect spelled("http://a.example/?%%34%31") == "http://a.example/?%2541"
+
+test "only a whole web address is one" {
+  expect spelled(each("", "a.example/x", "/x", "ftp://a.example/", "http://", "http://a/\0"))
+    is none
+}
+
+test "an address may be as long as the limit" {
+  expect spelled("http://a/" + "x".repeat(2_039)) is not none
+  expect spelled("http://a/" + "x".repeat(2_040)) is none
+}
+
+expect resolved("logo.png") == "http://a.example/news/logo.png"
+expect resolved(" ../my style.css#x\n") == "http://a.example/my%20style.css"
+expect resolved("//B.example") == "http://b.example/"
+expect resolved("#top") == "http://a.example/news/today?p=1"
+expect resolved("mailto:ann@a.example") is none
+
+expect needs_no_capture("DATA:image/png;base64,AAAA") and needs_no_capture("about:blank")
+expect not needs_no_capture("data") and not needs_no_capture("data/a:b.png")
+
+table Piece | text: Str {
+  percent   | "%"
+  two       | "2"
+  letter    | "e"
+  escape    | "%65"
+  dot       | "."
+  slash     | "/"
+  question  | "?"
+  hash      | "#"
+  space     | " "
+  accent    | "é"
+}
+
+// A client sends back the addresses that a report gave it.
+test "an address reads back as itself" (pieces: List<Piece>) {
+  address =
+    Address.parse("http://a.example/" + pieces.map(piece => piece.text).join("")) else return
+  expect Address.parse(Str(address)) == address
+}
+
+test "no reference panics" (reference: Text) { _ = resolved(reference) }
