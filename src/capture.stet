@@ -1,0 +1,60 @@
+// Captures, and the rule that chooses among those of one address.
+import json { Json }
+import sql { Row }
+import ./level { Level, may_open }
+
+// What a crawler got from an address at one time. An address has at most one for each moment.
+pub data Capture is Json, Row {
+  id: Int,
+  captured_at: Moment,
+  status: Int,
+  is_replayable: Bool,  // False for an error, and for anything else that gives a browser no file.
+  access: Level,
+}
+
+// What a page is judged on. The window reaches to each side of the requested time.
+pub data Terms { at: Moment, window: Duration, reader: Level }
+
+pub fn Terms.can_use(self, capture: Capture) -> Bool {
+  claim result == (capture.is_replayable and Int(capture.access) <= Int(@reader))
+
+  capture.is_replayable and may_open(@reader, capture.access)
+}
+
+pub fn Terms.is_in_window(self, capture: Capture) -> Bool {
+  claim result == (@gap(capture) <= @window.micros())
+
+  @distance(capture) <= @window
+}
+
+fn Terms.distance(self, capture: Capture) -> Duration {
+  max(capture.captured_at - @at, @at - capture.captured_at)
+}
+
+// The microseconds between a capture and the requested time.
+pub spec fn Terms.gap(self, capture: Capture) -> Int {
+  (capture.captured_at.micros() - @at.micros()).abs()
+}
+
+// Returns the usable capture that's nearest the requested time, and the earlier one in a tie.
+pub fn Terms.choose(self, captures: [Capture]) -> Capture? {
+  claim (result is none) == every capture in captures { not @can_use(capture) }
+  claim if result is some(chosen) { captures.has(chosen) and @can_use(chosen) }
+  claim if result is some(chosen) {
+    every other in captures {
+      if @can_use(other) {
+        @gap(chosen) < @gap(other)
+          or (@gap(chosen) == @gap(other) and chosen.captured_at <= other.captured_at)
+      }
+    }
+  }
+
+  // The choice never throws away a capture that would have been in the window.
+  claim if captures.any(capture => @can_use(capture) and @is_in_window(capture)) {
+    result is some(chosen) and @is_in_window(chosen)
+  }
+
+  captures
+    .filter(capture => @can_use(capture))
+    .min_by(capture => (@distance(capture), capture.captured_at))
+}
