@@ -1,10 +1,11 @@
 // Addresses, each in one spelling, so that two ways of writing one count once.
+import error
 import json { Json }
 import sql { Row }
 import url
 
 // Postgres can index about 2,700 bytes.
-pub const max_size = 2_048
+const max_size = 2_048
 
 // An http or https URL. Text from outside only becomes one through `parse` or `resolve`.
 pub type Address = distinct Text
@@ -35,6 +36,14 @@ pub fn Address.parse(text: Str) -> Address? {
 // Reads a reference that was found at this address, and so may be relative to it.
 pub fn Address.resolve(self, reference: Str) -> Address? {
   Address.parse(try url.resolve(Str(self), reference.trim()))
+}
+
+// The refusal of a request whose field isn't an address.
+pub fn invalid(field: Str) -> error.Error {
+  error.with_field(
+    error.bad_request("must be an http or https URL of up to {max_size} bytes"),
+    field,
+  )
 }
 
 // Whether a browser follows this reference without asking any server, so that it needs no capture.

@@ -1,6 +1,7 @@
 // Captures, and the rule that chooses among those of one address.
 import json { Json }
 import sql { Row }
+import ./address { Address }
 import ./level { Level, may_open }
 
 // What a crawler got from an address at one time. An address has at most one for each moment.
@@ -11,6 +12,12 @@ pub data Capture is Json, Row {
   is_replayable: Bool,  // False for an error, and for anything else that gives a browser no file.
   access: Level,
 }
+
+pub type Kind = stylesheet | frame | image | script | font | media | other | redirect
+
+// An address that a capture loads. A redirect has one, which is required.
+pub data Reference { address: Address, kind: Kind, required: Bool }
+pub Reference is Json { is_saved = true }
 
 // What a page is judged on. The window reaches to each side of the requested time.
 pub data Terms { at: Moment, window: Duration, reader: Level }

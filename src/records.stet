@@ -1,0 +1,109 @@
+// Checks the records that operators upload, and turns them into rows.
+import error
+import json { Json }
+import sha256
+import sql { Row }
+import ./address { Address }
+import ./capture { Kind, Reference }
+import ./level { Level }
+
+// A short relative reference can resolve to a long address, so a body's size doesn't limit this.
+const max_resolved_bytes = 16 << 20
+
+type Status = Int where 100 <= it <= 599
+type SentKind = Kind where it is not :redirect, "can't be redirect: send a location instead"
+type SentReferences = List<SentReference> where it.size <= 10_000
+type Records = List<Record> where it.size <= 1_000
+
+pub data SentReference { address: Text, kind: SentKind = :other, required: Bool = true }
+
+pub data Record {
+  address: Text,
+  captured_at: Moment,
+  status: Status,
+  access: Level,  // This has no default, so that nothing is made public by an omission.
+  location: Text? = none,
+  references: SentReferences = [],
+}
+
+pub data Upload is Json { captures: Records }
+
+pub data NewCapture is Row {
+  address: Address,
+  captured_at: Moment,
+  status: Int,
+  is_replayable: Bool,
+  access: Level,
+  refers_to: json.AsText<List<Reference>>,
+  digest: List<u8>,  // Tells a record that's sent again from one that contradicts it.
+}
+
+// Returns a row for each record, in order, or fails with the first field that's wrong.
+pub fn Upload.rows(self, max_bytes: Int = max_resolved_bytes) -> List<NewCapture> {
+  var rows = List<NewCapture>(), resolved_bytes = 0
+  for index, record in @captures {
+    row = record.row("captures[{index}]")
+    resolved_bytes += row.refers_to.value.sum(reference => reference.address.size())
+    if resolved_bytes > max_bytes {
+      fail error.new(413, "The references are too long once they're resolved. Send fewer records.")
+    }
+
+    rows.push(row)
+  }
+
+  rows
+}
+
+fn Record.row(self, path: Str) -> NewCapture {
+  own = Address.parse(@address) else fail address.invalid("{path}.address")
+  replayed = @replayed_references(own, path)
+  is_replayable = replayed is not none
+  references = replayed else List<Reference>()
+  NewCapture {
+    address: own,
+    captured_at: @captured_at,
+    status: @status,
+    is_replayable,
+    access: @access,
+    digest: @digest(references),
+    refers_to: json.AsText(references),
+  }
+}
+
+// What a browser would load next if it were given this capture, or none if it can't be replayed.
+fn Record.replayed_references(self, own: Address, path: Str) -> List<Reference>? {
+  match @status {
+    206 => none  // Only part of a file.
+    200..=299 => @resolved_references(own, path)
+    301 | 302 | 303 | 307 | 308 => {
+      target = try own.resolve(try @location)
+      if target == own { return none }
+      some([Reference { address: target, kind: :redirect, required: true }])
+    }
+    else => none
+  }
+}
+
+// The result is sorted, so that the order in which a crawler lists them makes no difference.
+fn Record.resolved_references(self, own: Address, path: Str) -> List<Reference> {
+  var references = List<Reference>()
+  for index, sent in @references {
+    if address.needs_no_capture(sent.address) { continue }
+    target =
+      own.resolve(sent.address) else fail address.invalid("{path}.references[{index}].address")
+
+    references.push(Reference { address: target, kind: sent.kind, required: sent.required })
+  }
+
+  references.sort_by(it => (Str(it.address), it.kind.name, it.required))
+  references.dedup()
+  references
+}
+
+// Digests are saved, so what goes into one mustn't change.
+fn Record.digest(self, references: [Reference]) -> List<u8> {
+  var hash = sha256.Sha256.new()
+  hash.add("{@status} {@access.name}")
+  for it in references { hash.add("\n{it.address} {it.kind.name} {it.required}") }
+  copy hash.digest()[..]
+}
