@@ -33,3 +33,6 @@ SPEC.md is a brief, so these were decided without the owner.
   with its own, isn't usable. Only a capture of whole content has its `references` read.
 - `data:`, `about:`, `blob:` and `javascript:` references need no capture, and are left out. Any
   other that isn't a web address gets the upload refused, since dropping it could hide a gap.
+- An address has one capture for each moment. A record that says something else about that moment,
+  even just another `access`, is refused. That holds above the operator's clearance too, so the
+  refusal tells them that such a capture exists.

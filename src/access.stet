@@ -1,12 +1,17 @@
 // Who is calling, and which rows they may reach. A statement takes each table from one of these
 // functions, so a handler can't forget the rule.
 
+import error
 import json { Json }
 import keys
 import sql { Row }
 import server/auth
-import server/http { Staff }
+import server/db { Tx }
+import server/http { SignedIn, Staff }
+import server/row
 import server/tables
+import server/verbs
+import ./level { Level, may_open }
 
 // ## Callers
 
@@ -36,6 +41,38 @@ pub fn sign_in(request: http.SignInRequest, admin_token: keys.Key) -> auth.SignI
   })
 }
 
+// Anyone with an account.
+pub check Member { role: Role, clearance: Level }
+
+pub Member is verbs.Caller<Text> {
+  checks = ["member"]
+  fn admit(take by: SignedIn<Text>, _given: (), edit tx: Tx) -> Member { member(by, edit tx) }
+}
+
+// An operator or an admin.
+pub check Operator { pub readonly member: Member }
+
+pub Operator is verbs.Caller<Text> {
+  checks = ["member", "operator"]
+  fn admit(take by: SignedIn<Text>, _given: (), edit tx: Tx) -> Operator {
+    Operator { member: member_in_role(by, edit tx, :operator) }
+  }
+}
+
+data Standing is Row { role: Role, clearance: Level }
+
+fn member(caller: SignedIn<Text>, edit tx: Tx) -> Member {
+  own = Accounts.readable(caller.owner())
+  found = row.required(tx.one<Standing>("select role, clearance from {own}"))
+  Member { role: found.role, clearance: found.clearance }
+}
+
+fn member_in_role(caller: SignedIn<Text>, edit tx: Tx, role: Role) -> Member {
+  found = member(caller, edit tx)
+  if found.role != role and found.role != :admin { fail error.forbidden() }
+  found
+}
+
 // ## Tables
 
 pub type Accounts {}
@@ -48,3 +85,24 @@ Accounts is tables.OfMember {
 pub fn accounts_for(admin: Staff<Text>) -> sql.Writable<Accounts, sql.Everyone> {
   Accounts.whole().for_staff(admin)
 }
+
+pub type Captures {}
+
+Captures is tables.Shared {
+  name = "capture"
+  fixed = ["address", "captured_at"]
+}
+
+pub fn levels_open_to(reader: Level) -> List<Level> {
+  Level.all.filter(level => may_open(reader, level))
+}
+
+fn Member.cleared_captures(self) -> sql.Writable<Captures, sql.Everyone> {
+  Captures.rows().where("access = any({levels_open_to(@clearance)})")
+}
+
+// The captures within a member's clearance. To them, the others don't exist.
+pub fn Member.captures(self) -> sql.Rows<Captures> { @cleared_captures().read_only() }
+
+// An operator may upload at any level, and a record has to agree with what's there at any level.
+pub fn Operator.captures_to_upload(self) -> sql.Writable<Captures, sql.Everyone> { Captures.rows() }

@@ -24,5 +24,22 @@ pub Migrations is db.Schema {
         insert into account (name, role, clearance) values ('admin', 'admin', 'staff')
         """,
     ),
+
+    // `refers_to` is a JSON list of references, which are only ever read together.
+    db.step(
+      "create_capture",
+      """
+        create table capture (
+          id bigserial primary key,
+          address text collate "C" not null,
+          captured_at timestamptz not null,
+          status integer not null,
+          is_replayable boolean not null,
+          access text not null check (access in ('public', 'reading_room', 'staff')),
+          refers_to text not null,
+          digest bytea not null,
+          constraint captured_once unique (address, captured_at))
+        """,
+    ),
   ]
 }

@@ -1,9 +1,11 @@
 // These tests run the real server beside an empty database, on a simulated network and clock.
-import json
+import json { Json }
 import keys { FakeKeys }
+import tasks
 import server/db { Schema }
-import server/scenarios { TestClient, anonymous, as_user }
+import server/scenarios { Reply, TestClient, anonymous, as_user }
 import server/test_db
+import ./level { Level }
 
 with scenarios
 
@@ -41,5 +43,111 @@ test "only admins manage accounts, and a token ends when it's replaced or revoke
     expect bo.get("/accounts").status() == 401
     expect admin().post("/accounts/2/token", "").status() == 201
     expect ann.get("/accounts").status() == 401
+  })
+}
+
+// ## Uploads
+// Every address is on one site, and every time is a day of January 2020.
+
+data Link is Json { address: Text, kind: Text = "other", required: Bool = true }
+
+data Record is Json {
+  address: Text,
+  captured_at: Text,
+  status: Int = 200,
+  access: Level = :public,
+  location: Text? = none,
+  references: List<Link> = [],
+}
+
+fn on_site(name: Str) -> Text { "http://a.example/{name}" }
+
+fn january(day: Int) -> Text { "2020-01-{day.zero_pad(2)}T00:00:00.000Z" }
+
+fn record(name: Str, day: Int, needs: [Str] = [], access: Level = :public) -> Record {
+  references = needs.map(need => Link { address: need })
+  Record { address: on_site(name), captured_at: january(day), access, references }
+}
+
+fn upload(records: [Record], client: TestClient = admin()) -> Reply {
+  client.post("/captures", json.object().put("captures", records).finish())
+}
+
+fn captures_of(name: Str, client: TestClient = admin()) -> Reply {
+  client.get("/captures?address={on_site(name).percent_encode()}")
+}
+
+test "operators upload, and each member lists the captures within their clearance" {
+  with_server(() => {
+    (olu, cy) = (add_account("olu", "operator"), add_account("cy", "curator", "reading_room"))
+    records = [
+      record("p", 3, access: :reading_room),
+      record("p", 2, access: :staff),
+      record("p", 1),
+    ]
+    expect upload(records, cy).status() == 403
+    expect upload(records, olu).body == `{"added":3,"already_held":0}`
+    expect upload([], olu).body == `{"added":0,"already_held":0}`
+
+    expect captures_of("p", olu).int_at("items.size") == 3
+    listed = captures_of("./p#top", cy)
+    expect listed.int_at("items.size") == 2 and listed.text_at("items.1.captured_at") == january(3)
+  })
+}
+
+test "a record that's sent again changes nothing, and one that differs stops its whole upload" {
+  with_server(() => {
+    _ = upload([record("p", 1, ["a"])])
+    again = upload([record("p", 1, ["./a"]), record("q", 1), record("q", 1)])
+    expect again.body == `{"added":1,"already_held":2}`
+
+    for other in [record("p", 1, ["b"]), record("p", 1, ["a"], :staff), record("r", 1, ["a"])] {
+      refused = upload([record("r", 1), other])
+      expect refused.status() == 409 and refused.text_at("field") == "captures[1]"
+      expect captures_of("r").int_at("items.size") == 0
+    }
+  })
+}
+
+test "a bad record stops its whole upload" {
+  with_server(() => {
+    for bad in [
+      Record { ..record("q", 1), address: "q" },
+      Record { ..record("q", 1), status: 600 },
+      Record { ..record("q", 1), captured_at: "yesterday" },
+      Record { ..record("q", 1), references: [Link { address: "a", kind: "redirect" }] },
+      record("q", 1, ["a\0"]),
+    ] {
+      refused = upload([record("p", 1), bad])
+      expect refused.status() == 400 and refused.text_at("field").starts_with("captures[1].")
+    }
+
+    no_access = `{"address":"http://a.example/p","captured_at":"2020-01-01T00:00:00Z","status":200}`
+    expect admin().post("/captures", "\{\"captures\":[{no_access}]}").status() == 400
+    expect captures_of("p").int_at("items.size") == 0
+  })
+}
+
+test "of uploads that race, those that agree add each record once, and one that differs is refused" {
+  with_server(() => {
+    same = [[record("a", 1), record("b", 1)], [record("b", 1), record("a", 1)]]
+    expect tasks.map_index(4, i => upload(same[i % 2]).int_at("added")).sum() == 2
+
+    rivals = ["x", "y"].map(name => [record(name, 1), record("p", 1, [name])])
+    statuses = tasks.map_index(2, i => upload(rivals[i]).status())
+    expect statuses.sorted() == [200, 409]
+    expect captures_of("x").int_at("items.size") + captures_of("y").int_at("items.size") == 1
+  })
+}
+
+test "whatever fails, an upload is saved whole or not at all, and can be sent again" {
+  set_time_limit(120s)
+  with_server(() => {
+    records = [record("p", 1, ["a"]), record("p", 2)]
+    first = simulate(() => upload(records))
+    again = upload(records)
+    expect again.int_at("added") == 0
+      or (again.int_at("added") == 2 and first.end is not :status(200))
+    expect captures_of("p").int_at("items.size") == 2
   })
 }

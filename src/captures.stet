@@ -1,0 +1,69 @@
+// The routes that upload captures and look after them.
+import error
+import json { Json }
+import server/db { Page, Tx }
+import server/http
+import server/owned
+import server/verbs { Verbs }
+import ./access { Member, Operator }
+import ./address { Address }
+import ./capture { Capture }
+import ./records { NewCapture, Upload }
+
+pub fn add_routes(edit router: http.Router<Text>) {
+  router.with(http.Options { max_body: 8 << 20, cpu: 5s }, large => {
+    large.write("POST /captures", upload)
+  })
+
+  router.query("GET /captures", list_captures)
+}
+
+data Uploaded is Json { added: Int, already_held: Int }
+
+// This needs no idempotency key, since a record that's sent again is recognized.
+fn upload(operator: Operator, request: http.Request, sent: Upload) -> Uploaded {
+  rows = request.compute(() => sent.rows())
+
+  // Two uploads that overlap take their keys in the same order, so they can't deadlock.
+  sorted = rows.sorted_by(it => (Str(it.address), it.captured_at))
+  added = db.transaction(tx => {
+    table = operator.captures_to_upload()
+    count = tx.insert_all_new_and_count(table, "address, captured_at", sorted)
+    if count < rows.size { refuse_contradictions(operator, edit tx, rows) }
+    count
+  })
+
+  Uploaded { added, already_held: rows.size - added }
+}
+
+// Fails if a record differs from the one that's held for its address and time.
+fn refuse_contradictions(operator: Operator, edit tx: Tx, rows: [NewCapture]) {
+  index = tx.one<Int>("""
+    select sent.position - 1
+    from unnest(
+      {rows.map(it => it.address)}::text[],
+      {rows.map(it => it.captured_at)}::timestamptz[],
+      {rows.map(it => it.digest)}::bytea[]
+    ) with ordinality as sent (address, captured_at, digest, position)
+    join {operator.captures_to_upload()}
+      on capture.address = sent.address and capture.captured_at = sent.captured_at
+    where capture.digest <> sent.digest
+    order by sent.position limit 1
+    """)
+    else return
+
+  refusal = error.conflict("differs from another record of that address and time", "contradicts")
+  fail error.with_field(refusal, "captures[{index}]")
+}
+
+data OfAddress is http.Query { address: Text }
+
+fn list_captures(
+  member: Member,
+  edit tx: Tx,
+  query: OfAddress,
+  paging: owned.Wanted<1_000>,
+) -> Page<Capture> {
+  wanted = Address.parse(query.address) else fail address.invalid("address")
+  tx.page<Capture>(member.captures().where("address = {wanted}"), "captured_at", paging.page())
+}
