@@ -36,3 +36,5 @@ SPEC.md is a brief, so these were decided without the owner.
 - An address has one capture for each moment. A record that says something else about that moment,
   even just another `access`, is refused. That holds above the operator's clearance too, so the
   refusal tells them that such a capture exists.
+- Once a curator has changed a capture's access, its first record still counts as already held, and
+  doesn't change it back. A capture that's been removed is forgotten, so it can be uploaded again.

@@ -59,6 +59,16 @@ pub Operator is verbs.Caller<Text> {
   }
 }
 
+// A curator or an admin.
+pub check Curator { pub readonly member: Member }
+
+pub Curator is verbs.Caller<Text> {
+  checks = ["member", "curator"]
+  fn admit(take by: SignedIn<Text>, _given: (), edit tx: Tx) -> Curator {
+    Curator { member: member_in_role(by, edit tx, :curator) }
+  }
+}
+
 data Standing is Row { role: Role, clearance: Level }
 
 fn member(caller: SignedIn<Text>, edit tx: Tx) -> Member {
@@ -106,3 +116,11 @@ pub fn Member.captures(self) -> sql.Rows<Captures> { @cleared_captures().read_on
 
 // An operator may upload at any level, and a record has to agree with what's there at any level.
 pub fn Operator.captures_to_upload(self) -> sql.Writable<Captures, sql.Everyone> { Captures.rows() }
+
+pub fn Operator.captures_to_remove(self) -> sql.Writable<Captures, sql.Everyone> {
+  @member.cleared_captures()
+}
+
+pub fn Curator.captures_to_open_or_close(self) -> sql.Writable<Captures, sql.Everyone> {
+  @member.cleared_captures()
+}

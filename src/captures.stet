@@ -1,13 +1,16 @@
 // The routes that upload captures and look after them.
 import error
+import format
 import json { Json }
+import sql { Row }
 import server/db { Page, Tx }
 import server/http
 import server/owned
 import server/verbs { Verbs }
-import ./access { Member, Operator }
+import ./access { Curator, Member, Operator }
 import ./address { Address }
-import ./capture { Capture }
+import ./capture { Capture, Reference }
+import ./level { Level }
 import ./records { NewCapture, Upload }
 
 pub fn add_routes(edit router: http.Router<Text>) {
@@ -16,6 +19,9 @@ pub fn add_routes(edit router: http.Router<Text>) {
   })
 
   router.query("GET /captures", list_captures)
+  router.query("GET /captures/:id", show_capture)
+  router.change("PUT /captures/:id/access", set_access)
+  router.change("DELETE /captures/:id", remove_capture)
 }
 
 data Uploaded is Json { added: Int, already_held: Int }
@@ -66,4 +72,29 @@ fn list_captures(
 ) -> Page<Capture> {
   wanted = Address.parse(query.address) else fail address.invalid("address")
   tx.page<Capture>(member.captures().where("address = {wanted}"), "captured_at", paging.page())
+}
+
+data Stored is Row { capture: Capture, address: Address, refers_to: json.AsText<List<Reference>> }
+data Detail is Json { capture: format.Flat<Capture>, address: Address, references: List<Reference> }
+
+fn show_capture(member: Member, edit tx: Tx, id: Int) -> Detail {
+  found = error.found(tx.find<Stored>(member.captures(), id))
+  Detail {
+    capture: format.Flat(found.capture),
+    address: found.address,
+    references: found.refers_to.value,
+  }
+}
+
+data NewAccess is Json { access: Level }
+
+// The digest stays as it was, so uploading the first record again doesn't undo this.
+fn set_access(curator: Curator, edit tx: Tx, id: Int, new: NewAccess) {
+  tx.must_change(
+    "update {curator.captures_to_open_or_close()} set access = {new.access} where id = {id}"
+  )
+}
+
+fn remove_capture(operator: Operator, edit tx: Tx, id: Int) {
+  tx.must_change("delete from {operator.captures_to_remove()} where id = {id}")
 }

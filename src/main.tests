@@ -151,3 +151,37 @@ test "whatever fails, an upload is saved whole or not at all, and can be sent ag
     expect captures_of("p").int_at("items.size") == 2
   })
 }
+
+// ## Looking after captures
+
+fn set_access(id: Int, access: Level, client: TestClient = admin()) -> Int {
+  client.put("/captures/{id}/access", json.object().put("access", access.name).finish()).status()
+}
+
+test "a curator closes a capture, and uploading it again doesn't open it" {
+  with_server(() => {
+    (olu, cy) = (add_account("olu", "operator", "public"), add_account("cy", "curator", "public"))
+    _ = upload([record("p", 1, ["a"])], olu)
+    id = captures_of("p").int_at("items.0.id")
+    expect cy.get("/captures/{id}").text_at("references.0.address") == on_site("a")
+    expect set_access(id, :staff, olu) == 403 and set_access(id, :staff, cy) == 204
+
+    expect upload([record("p", 1, ["a"])], olu).int_at("already_held") == 1
+    expect admin().get("/captures/{id}").text_at("access") == "staff"
+
+    // It's now above both of their clearances.
+    expect cy.get("/captures/{id}").status() == 404 and set_access(id, :public, cy) == 404
+    expect olu.delete("/captures/{id}").status() == 404
+  })
+}
+
+test "an operator corrects a record by removing it first" {
+  with_server(() => {
+    (olu, cy) = (add_account("olu", "operator"), add_account("cy", "curator"))
+    _ = upload([record("p", 1, ["a"])], olu)
+    id = captures_of("p").int_at("items.0.id")
+    expect cy.delete("/captures/{id}").status() == 403
+    expect olu.delete("/captures/{id}").status() == 204
+    expect upload([record("p", 1, ["b"])], olu).int_at("added") == 1
+  })
+}
