@@ -38,3 +38,4 @@ SPEC.md is a brief, so these were decided without the owner.
   refusal tells them that such a capture exists.
 - Once a curator has changed a capture's access, its first record still counts as already held, and
   doesn't change it back. A capture that's been removed is forgotten, so it can be uploaded again.
+- An address that begins more than 20 redirects in a row counts as a `redirect_loop`, as in a browser.

@@ -1,0 +1,111 @@
+// The part of the archive that some pages lead to, with one capture chosen for each address.
+import json { Json }
+import ./address { Address }
+import ./capture { Capture, Reference, Terms }
+
+// A browser gives up after this many redirects in a row.
+const max_redirects = 20
+
+pub data Held { capture: Capture, references: List<Reference> }
+
+// How an address stands. Every case but the first is a gap in a page that requires it.
+pub type State =
+  | present
+  | outside_window
+  | redirect_loop
+  | closed  // It could be replayed, but not to this reader.
+  | failed  // No capture of it can be replayed.
+  | not_captured
+
+pub State is Json
+
+pub type Extract {
+  pub readonly terms: Terms,
+  pub readonly chosen: Map<Address, Held>,
+  unusable: Map<Address, Unusable>,
+}
+  claim every _, held in @chosen { @terms.can_use(held.capture) }
+
+type Unusable = closed | failed
+
+pub fn Extract.new(terms: Terms) -> Extract { Extract { terms, chosen: Map(), unusable: Map() } }
+
+// Chooses among an address's captures, and keeps that one with its own references.
+pub fn Extract.add(edit self, address: Address, candidates: [Held]) {
+  claim if @terms.choose(candidates.map(held => held.capture)) is some(nearest) {
+    @chosen.get(address) is some(held) and held.capture == nearest and candidates.has(held)
+  } else {
+    identical(@chosen, old @chosen)
+  }
+
+  claim every other: Address {
+    other == address or @chosen.get(other) == (old @chosen).get(other)
+  }
+
+  claim @terms == old @terms
+
+  if @terms.choose(candidates.map(held => held.capture)) is some(nearest) {
+    @chosen[address] = candidates.first_where(held => held.capture == nearest)
+      else panic("the chosen capture is one of the candidates")
+  } else if candidates.any(held => held.capture.is_replayable) {
+    @unusable[address] = :closed
+  } else if not candidates.is_empty() {
+    @unusable[address] = :failed
+  }
+}
+
+// What an address's chosen capture refers to. With no capture, nothing is known.
+pub fn Extract.references(self, address: Address) -> [Reference] {
+  held = @chosen.get(address) else return []
+  held.references
+}
+
+pub fn Extract.state(self, address: Address) -> State {
+  claim (result == :present) == @is_present(address)
+
+  held = @chosen.get(address) else {
+    return match @unusable.get(address) {
+      some(:closed) => :closed
+      some(:failed) => :failed
+      none => :not_captured
+    }
+  }
+
+  if not @terms.is_in_window(held.capture) { return :outside_window }
+  if @redirects_forever(address) { :redirect_loop } else { :present }
+}
+
+// The chosen capture can be replayed, is open to the reader, is within the window, and doesn't
+// begin more redirects than a browser follows.
+pub spec fn Extract.is_present(self, address: Address) -> Bool {
+  held = @chosen.get(address) else return false
+  held.capture.is_replayable
+    and Int(held.capture.access) <= Int(@terms.reader)
+    and @terms.gap(held.capture) <= @terms.window.micros()
+    and @after_redirects(address, 21) is none
+}
+
+// Where this many redirects in a row lead, or none if there aren't that many.
+pub spec fn Extract.after_redirects(self, address: Address, count: Int) -> Address? {
+  if count <= 0 { return address }
+  @after_redirects(try @redirect(address), count - 1)
+}
+
+pub fn Extract.redirect(self, address: Address) -> Address? {
+  first = try @references(address).first()
+  if first.kind == :redirect { first.address } else { none }
+}
+
+// Each capture in a loop of redirects is there, but a browser never gets a file from it.
+fn Extract.redirects_forever(self, address: Address) -> Bool {
+  claim result == (@after_redirects(address, 21) is not none)
+
+  var current = address
+  for followed in 0..max_redirects + 1 {
+    invariant @after_redirects(address, 21) == @after_redirects(current, 21 - followed)
+
+    current = @redirect(current) else return false
+  }
+
+  true
+}
