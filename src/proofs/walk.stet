@@ -1,0 +1,101 @@
+// Why a walk visits just what the page leads to.
+part of walk
+
+// The visits are all that the page leads to, and nothing else.
+spec fn is_reach(
+  visits: Map<Address, Visit>,
+  extract: Extract,
+  page: Address,
+  scope: Scope,
+) -> Bool {
+  visits.has(page)
+    and (every address, _ in visits { leads_within(visits, extract, address, scope) })
+    and has_no_strays(visits, extract, page, scope)
+}
+
+// Everything that this address refers to was visited too.
+spec fn leads_within(
+  visits: Map<Address, Visit>,
+  extract: Extract,
+  address: Address,
+  scope: Scope,
+) -> Bool {
+  every reference in extract.references(address) {
+    if scope.follows(reference) { visits.has(reference.address) }
+  }
+}
+
+// Each address but the page is referred to by a shallower one, so a loop can't vouch for itself.
+spec fn has_no_strays(
+  visits: Map<Address, Visit>,
+  extract: Extract,
+  page: Address,
+  scope: Scope,
+) -> Bool {
+  every address, visit in visits {
+    visit.depth >= 0
+      and (address == page
+        or (visit.referrer is some(referrer)
+          and visits.get(referrer) is some(parent)
+          and parent.depth < visit.depth
+          and refers(extract, referrer, address, scope)))
+  }
+}
+
+proof fn none_is_missed(
+  visits: Map<Address, Visit>,
+  extract: Extract,
+  page: Address,
+  address: Address,
+  scope: Scope,
+  steps: Int,
+) {
+  require is_reach(visits, extract, page, scope)
+  claim if leads_in(extract, page, address, scope, steps) { visits.has(address) }
+  decreases max(steps, 0)
+
+  if steps > 0 {
+    prove every referrer: Address {
+      if leads_in(extract, page, referrer, scope, steps - 1) { visits.has(referrer) }
+    } by {
+      none_is_missed(visits, extract, page, referrer, scope, steps - 1)
+    }
+  }
+}
+
+proof fn none_is_a_stray(
+  visits: Map<Address, Visit>,
+  extract: Extract,
+  page: Address,
+  address: Address,
+  scope: Scope,
+  steps: Int,
+) {
+  require is_reach(visits, extract, page, scope)
+  require visits.get(address) is some(visit) and visit.depth <= steps
+  claim leads_in(extract, page, address, scope, steps)
+  decreases max(steps, 0)
+
+  if address != page and visits[address].referrer is some(referrer) {
+    none_is_a_stray(visits, extract, page, referrer, scope, steps - 1)
+  }
+}
+
+proof fn visits_are_exact(
+  visits: Map<Address, Visit>,
+  extract: Extract,
+  page: Address,
+  address: Address,
+  scope: Scope,
+) {
+  require is_reach(visits, extract, page, scope)
+  claim visits.has(address) == leads_to(extract, page, address, scope)
+
+  if visits.get(address) is some(visit) {
+    none_is_a_stray(visits, extract, page, address, scope, visit.depth)
+  } else {
+    prove every steps: Int { not leads_in(extract, page, address, scope, steps) } by {
+      none_is_missed(visits, extract, page, address, scope, steps)
+    }
+  }
+}

@@ -1,0 +1,91 @@
+// Follows references from a page, through the capture that was chosen for each address.
+part proofs/walk
+
+import ./address { Address }
+import ./capture { Kind, Reference }
+import ./extract { Extract }
+
+// Which references to follow.
+pub type Scope = required | all
+
+fn Scope.follows(self, reference: Reference) -> Bool { self == :all or reference.required }
+
+// Whether some chain of references leads from the page to this address.
+pub spec fn leads_to(extract: Extract, page: Address, address: Address, scope: Scope) -> Bool {
+  any steps: Int { leads_in(extract, page, address, scope, steps) }
+}
+
+// The same, for a chain of at most this many.
+pub spec fn leads_in(
+  extract: Extract,
+  page: Address,
+  address: Address,
+  scope: Scope,
+  steps: Int,
+) -> Bool {
+  decreases max(steps, 0)
+
+  address == page
+    or (steps > 0 and any referrer: Address {
+      refers(extract, referrer, address, scope)
+        and leads_in(extract, page, referrer, scope, steps - 1)
+    })
+}
+
+pub spec fn refers(extract: Extract, referrer: Address, address: Address, scope: Scope) -> Bool {
+  any reference in extract.references(referrer) {
+    reference.address == address and (scope == :all or reference.required)
+  }
+}
+
+// How an address was first reached. The page itself has no referrer and no kind.
+pub data Visit { depth: Int, referrer: Address?, kind: Kind? }
+
+// Returns each address that the page leads to, with the shallowest first.
+pub fn walk(extract: Extract, page: Address, scope: Scope) -> Map<Address, Visit> {
+  claim every address: Address {
+    result.has(address) == leads_to(extract, page, address, scope)
+  }
+
+  var visits = Map.of_pairs([(page, Visit { depth: 0, referrer: none, kind: none })])
+  var queue: List<Address> = [page]
+  var done = 0
+  while done < queue.size {
+    invariant 0 <= done <= queue.size and visits.has(page)
+    invariant every address in queue { visits.has(address) }
+    invariant every address, _ in visits { queue.has(address) }
+    invariant every i in 0..done { leads_within(visits, extract, queue[i], scope) }
+    invariant has_no_strays(visits, extract, page, scope)
+
+    referrer = queue[done]
+    depth = visits[referrer].depth + 1
+    references = extract.references(referrer)
+    for at, reference in references {
+      invariant done < queue.size and queue[done] == referrer and visits.has(page)
+      invariant visits.get(referrer) is some(visit) and visit.depth < depth
+      invariant every address in queue { visits.has(address) }
+      invariant every address, _ in visits { queue.has(address) }
+      invariant every i in 0..done { leads_within(visits, extract, queue[i], scope) }
+      invariant every earlier in references[..at] {
+        if scope.follows(earlier) { visits.has(earlier.address) }
+      }
+
+      invariant has_no_strays(visits, extract, page, scope)
+
+      if scope.follows(reference) and not visits.has(reference.address) {
+        visits[reference.address] = Visit { depth, referrer, kind: reference.kind }
+        queue.push(reference.address)
+      }
+    }
+
+    done += 1
+  }
+
+  prove every address: Address {
+    visits.has(address) == leads_to(extract, page, address, scope)
+  } by {
+    visits_are_exact(visits, extract, page, address, scope)
+  }
+
+  visits
+}
