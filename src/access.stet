@@ -42,7 +42,7 @@ pub fn sign_in(request: http.SignInRequest, admin_token: keys.Key) -> auth.SignI
 }
 
 // Anyone with an account.
-pub check Member { role: Role, clearance: Level }
+pub check Member { role: Role, pub readonly clearance: Level }
 
 pub Member is verbs.Caller<Text> {
   checks = ["member"]

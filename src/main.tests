@@ -185,3 +185,127 @@ test "an operator corrects a record by removing it first" {
     expect upload([record("p", 1, ["b"])], olu).int_at("added") == 1
   })
 }
+
+// ## Reports
+
+const two_days: Str = "window_seconds=172800"
+
+fn report(name: Str, terms: Str, client: TestClient = admin()) -> Reply {
+  client.get("/report?page={on_site(name).percent_encode()}&{terms}")
+}
+
+// Each resource, as "name:state", with the day of its capture if it has one.
+fn summary(reply: Reply) -> Text {
+  List
+    .filled_by(reply.int_at("resources.size"), index => {
+      resource = json.parse(reply.json_at("resources.{index}"))
+      name = resource.at("address").text().trim_prefix(on_site(""))
+      day = resource.at("capture").at("captured_at").opt_text().map(at => "@{at[8..10]}")
+      "{name}:{resource.at("state").text()}{day else ""}"
+    })
+    .join(" ")
+}
+
+test "a report follows the nearest capture of each address, through that capture's references" {
+  with_server(() => {
+    _ = upload([
+      record("page", 1, ["old.css"]),
+      record("page", 10, ["a.css", "frame", "gone.png"]),
+      record("a.css", 8, ["font", "page"]),
+      record("a.css", 12, ["other-font"]),
+      record("font", 20, ["a.css"]),
+      Record { ..record("frame", 10), status: 302, location: "inner" },
+      Record { ..record("inner", 10), status: 500 },
+      record("inner", 11, ["lost.png"]),
+      Record { ..record("gone.png", 10), status: 404 },
+    ])
+
+    reply = report("page", "at=2020-01-10&{two_days}")
+    expect summary(reply)
+      == "page:present@10 a.css:present@08 frame:present@10 gone.png:failed "
+        + "font:outside_window@20 inner:present@11 lost.png:not_captured"
+    expect reply.json_at("complete") == "false" and reply.int_at("missing.size") == 3
+    expect reply.text_at("spread.earliest") == january(8)
+    expect reply.int_at("spread.seconds") == 12 * 86_400
+
+    // A microsecond breaks the tie.
+    expect report("a.css", "at=2020-01-10T00:00:00.000001Z").contains("other-font")
+
+    _ = upload([record("gone.png", 9), record("font", 12), record("lost.png", 10)])
+    expect report("page", "at=2020-01-10&{two_days}").json_at("complete") == "true"
+    expect report("page", "at=2020-01-10&window_seconds=172799").json_at("complete") == "false"
+  })
+}
+
+test "a page is only complete for a reader who can open all of it" {
+  with_server(() => {
+    _ = upload([record("page", 1, ["photo"]), record("photo", 1, ["caption"], :reading_room)])
+    _ = upload([record("caption", 1)])
+    expect report("page", "at=2020-01-01&reader=reading_room").json_at("complete") == "true"
+    expect summary(report("page", "at=2020-01-01")) == "page:present@01 photo:closed"
+
+    expect set_access(captures_of("photo").int_at("items.0.id"), :public) == 204
+    expect report("page", "at=2020-01-01").json_at("complete") == "true"
+  })
+}
+
+test "captures above a member's clearance make no difference to their report" {
+  with_server(() => {
+    cy = add_account("cy", "curator", "reading_room")
+    _ = upload([record("page", 1, ["a", "b"])])
+    before = report("page", "at=2020-01-02&reader=reading_room", cy)
+    _ = upload([
+      record("page", 2, ["secret"], :staff),
+      record("a", 2, access: :staff),
+      Record { ..record("b", 2, access: :staff), status: 404 },
+    ])
+
+    expect report("page", "at=2020-01-02&reader=reading_room", cy).body == before.body
+    expect report("page", "at=2020-01-02&reader=staff", cy).status() == 403
+  })
+}
+
+test "terms have defaults, and bad ones are refused" {
+  with_server(() => {
+    reply = report("page", "at=2020-01-01T01:00:00%2B01:00")
+    expect reply.text_at("at") == january(1) and reply.text_at("reader") == "public"
+    expect reply.int_at("window_seconds") == 30 * 86_400
+
+    for terms in [
+      "", "at=2020-02-30", "at=2020-01-01&window_seconds=-1", "at=2020-01-01&reader=x",
+    ] {
+      expect report("page", terms).status() == 400
+    }
+
+    expect admin().get("/report?page=a.example&at=2020-01-01").text_at("field") == "page"
+  })
+}
+
+test "the first and last dates that can be written are handled" {
+  with_server(() => {
+    for captured_at in ["0000-01-01T00:00:00.000Z", "9999-12-31T23:59:59.999999Z"] {
+      for _ in 0..2 {
+        expect upload([Record { ..record("page", 1), captured_at }]).status() == 200
+      }
+
+      reply = report("page", "at={captured_at}&window_seconds=0")
+      expect reply.json_at("complete") == "true" and reply.text_at("spread.latest") == captured_at
+    }
+  })
+}
+
+test "a report sees all of an upload or none of it" {
+  with_server(() => {
+    _ = upload([record("page", 1, ["a"]), record("a", 1, ["b"]), record("b", 1)])
+    _ = simulate(only: [], () => tasks.map_index(2, i => {
+      if i == 0 {
+        return upload([record("page", 2, ["a"]), record("b", 2)]).status()
+      }
+
+      reply = report("page", "at=2020-01-02")
+      expect summary(reply) is "page:present@01 a:present@01 b:present@01"
+        | "page:present@02 a:present@01 b:present@02"
+      reply.status()
+    }))
+  })
+}

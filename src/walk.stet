@@ -8,7 +8,7 @@ import ./extract { Extract }
 // Which references to follow.
 pub type Scope = required | all
 
-fn Scope.follows(self, reference: Reference) -> Bool { self == :all or reference.required }
+pub fn Scope.follows(self, reference: Reference) -> Bool { self == :all or reference.required }
 
 // Whether some chain of references leads from the page to this address.
 pub spec fn leads_to(extract: Extract, page: Address, address: Address, scope: Scope) -> Bool {

@@ -1,0 +1,64 @@
+// The route that reports on one page.
+import error
+import format
+import json { Json }
+import time
+import server/db
+import server/http
+import server/verbs { Verbs }
+import ./access { Member }
+import ./address { Address }
+import ./archive
+import ./capture { Terms }
+import ./level { Level }
+import ./verdict { Verdict }
+
+const page_limits = archive.Limits { addresses: 20_000 }
+
+pub fn add_routes(edit router: http.Router<Text>) {
+  router.with(http.Options { cpu: 10s, memory: 1 << 30 }, large => {
+    large.read("GET /report", report)
+  })
+}
+
+// Up to 10,000 years, which spans every date that can be written.
+type WindowSeconds = Int where 0 <= it <= 10_000 * 366 * 86_400
+
+data Asked is http.Query {
+  at: Text,
+  window_seconds: WindowSeconds = 30 * 86_400,
+  reader: Level = :public,
+}
+
+fn Asked.terms(self, member: Member) -> Terms {
+  claim if succeeds {
+    result.reader == @reader and Int(@reader) <= Int(member.clearance)
+  }
+
+  if not level.may_open(member.clearance, @reader) {
+    fail error.forbidden("That reader is above your clearance.", code: "above_clearance")
+  }
+
+  moment = time.parse(@at) else time.parse("{@at}T00:00:00Z")
+  at = error.check_field("at", moment, "must be a date, or a time such as 2020-01-31T12:00:00Z")
+  Terms { at, window: Duration.from_seconds(@window_seconds), reader: @reader }
+}
+
+// A reply repeats its terms, since some have defaults.
+data ShownTerms { at: Moment, window_seconds: time.Seconds, reader: Level }
+
+fn show(terms: Terms) -> format.Flat<ShownTerms> {
+  format.Flat(ShownTerms { at: terms.at, window_seconds: terms.window, reader: terms.reader })
+}
+
+data OfPage is http.Query { page: Text }
+data Report is Json { page: Address, terms: format.Flat<ShownTerms>, verdict: format.Flat<Verdict> }
+
+fn report(member: Member, request: http.Request, of: OfPage, asked: Asked) -> Report {
+  terms = asked.terms(member)
+  page = Address.parse(of.page) else fail address.invalid("page")
+  extract =
+    db.snapshot(tx => archive.gather(edit tx, member.captures(), [page], terms, :all, page_limits))
+  judged = request.compute(() => verdict.judge(extract, page))
+  Report { page, terms: show(terms), verdict: format.Flat(judged) }
+}
