@@ -124,3 +124,22 @@ pub fn Operator.captures_to_remove(self) -> sql.Writable<Captures, sql.Everyone>
 pub fn Curator.captures_to_open_or_close(self) -> sql.Writable<Captures, sql.Everyone> {
   @member.cleared_captures()
 }
+
+// Collections belong to the library. Every member reads them, and every curator may change them.
+pub type Collections {}
+Collections is tables.Shared { name = "collection" }
+
+pub type CollectionPages {}
+CollectionPages is tables.Shared { name = "collection_page" }
+
+pub fn Member.collections(self) -> sql.Rows<Collections> { Collections.rows().read_only() }
+
+pub fn Member.collection_pages(self) -> sql.Rows<CollectionPages> {
+  CollectionPages.rows().read_only()
+}
+
+pub fn Curator.collections(self) -> sql.Writable<Collections, sql.Everyone> { Collections.rows() }
+
+pub fn Curator.collection_pages(self) -> sql.Writable<CollectionPages, sql.Everyone> {
+  CollectionPages.rows()
+}

@@ -41,5 +41,15 @@ pub Migrations is db.Schema {
           constraint captured_once unique (address, captured_at))
         """,
     ),
+    db.step(
+      "create_collection",
+      """
+        create table collection (id bigserial primary key, name text not null unique);
+        create table collection_page (
+          collection_id bigint not null references collection on delete cascade,
+          address text collate "C" not null,
+          primary key (collection_id, address))
+        """,
+    ),
   ]
 }

@@ -11,12 +11,14 @@ import server/http
 import ./access { Role }
 import ./accounts
 import ./captures
+import ./collections
 import ./database
 import ./reports
 
 fn add_routes(edit router: http.Router<Text>) {
   accounts.add_routes(edit router)
   captures.add_routes(edit router)
+  collections.add_routes(edit router)
   reports.add_routes(edit router)
   router.health("/healthz", () => true)
 }

@@ -309,3 +309,48 @@ test "a report sees all of an upload or none of it" {
     }))
   })
 }
+
+// ## Collections
+
+fn add_pages(id: Int, names: [Str], client: TestClient = admin()) -> Reply {
+  client.post(
+    "/collections/{id}/pages",
+    json.object().put("pages", names.map(name => on_site(name))).finish(),
+  )
+}
+
+fn add_collection(name: Str, pages: [Str], client: TestClient = admin()) -> Int {
+  id = client.post("/collections", json.object().put("name", name).finish()).int_at("id")
+  expect add_pages(id, pages, client).status() == 200
+  id
+}
+
+test "curators keep collections, which have each page once" {
+  with_server(() => {
+    (olu, cy) = (add_account("olu", "operator"), add_account("cy", "curator"))
+    (id, other) = (add_collection("Election", ["b"], cy), add_collection("Floods", ["a"], cy))
+    expect cy.post("/collections", `{"name":"Election"}`).status() == 409
+    expect add_pages(id, ["a", "./a#top", "b"], cy).body == `{"added":1,"pages":2}`
+    expect add_pages(id, ["c", "\0"], cy).text_at("field") == "pages[1]"
+    expect add_pages(id, ["c"], olu).status() == 403
+
+    expect cy.delete("/collections/{id}/pages?address={on_site("a")}").status() == 204
+    expect olu.get("/collections/{id}/pages").json_at("items")
+      == `[{"address":"http://a.example/b"}]`
+    expect olu.get("/collections/{other}/pages").int_at("items.size") == 1
+
+    expect cy.delete("/collections/{id}").status() == 204
+    expect olu.get("/collections").int_at("items.size") == 1
+    expect olu.get("/collections/{id}/pages").status() == 404
+      and add_pages(id, ["c"]).status() == 404
+  })
+}
+
+test "when two curators add a page at once, only one gets a collection's last place" {
+  with_server(() => {
+    names = List.filled_by(9_999, n => "{n}")
+    id = add_collection("Large", names.map(name => name[..]))
+    expect tasks.map_index(2, i => add_pages(id, ["last-{i}"]).status()).sorted() == [200, 409]
+    expect add_pages(id, []).int_at("pages") == 10_000
+  })
+}
