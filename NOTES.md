@@ -44,3 +44,6 @@ SPEC.md is a brief, so these were decided without the owner.
   spread. So do the captures of optional files.
 - An address is only called `closed` or `failed` on the evidence of captures within the caller's
   clearance. Otherwise it's `not_captured`.
+- A file affects a page if the page requires it and it isn't `present`, for whatever reason. That
+  includes the page itself. Files that affect equally many pages are listed by address.
+- Collections are shared: any member can read one, and any curator can change it.

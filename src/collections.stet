@@ -52,6 +52,11 @@ fn pages_in(member: Member, edit tx: Tx, id: Int) -> sql.Rows<CollectionPages> {
   member.collection_pages().where("collection_id = {id}")
 }
 
+pub fn all_pages(member: Member, edit tx: Tx, id: Int) -> List<Address> {
+  pages = pages_in(member, edit tx, id)
+  tx.all<Address>("select address from {pages} order by address")
+}
+
 data Listed is Json, Row { address: Address }
 
 fn list_pages(member: Member, edit tx: Tx, id: Int, paging: owned.Wanted<1_000>) -> Page<Listed> {

@@ -354,3 +354,40 @@ test "when two curators add a page at once, only one gets a collection's last pl
     expect add_pages(id, []).int_at("pages") == 10_000
   })
 }
+
+fn absent_files(reply: Reply) -> Text {
+  files = List.filled_by(reply.int_at("absent.size"), index => {
+    name = reply.text_at("absent.{index}.address")[on_site("").size..]
+    "{name}:{reply.text_at("absent.{index}.state")}:{reply.int_at("absent.{index}.pages_affected")}"
+  })
+
+  files.join(" ")
+}
+
+test "a collection's report ranks what's absent, as the archive now stands" {
+  with_server(() => {
+    _ = upload([
+      record("one", 1, ["style", "font", "logo"]),
+      record("two", 1, ["style"]),
+      Record { ..record("three", 1), references: [Link { address: "logo", required: false }] },
+      record("style", 1, ["font"]),
+      record("logo", 1, access: :staff),
+    ])
+    path = "/collections/{add_collection("News", ["one", "two", "three"])}/report?at=2020-01-01"
+    reply = admin().get(path)
+    expect absent_files(reply) == "font:not_captured:2 logo:closed:1"
+    expect reply.int_at("pages") == 3 and reply.int_at("complete_pages") == 1
+
+    cy = add_account("cy", "curator", "public")
+    expect absent_files(cy.get(path)) == "font:not_captured:2 logo:not_captured:1"
+    expect cy.get("{path}&reader=staff").status() == 403
+
+    first = admin().get("{path}&limit=1")
+    expect absent_files(first) == "font:not_captured:2" and first.int_at("absent_files") == 2
+
+    _ = upload([record("font", 2)])
+    expect admin().get(path).json_at("incomplete") == `["http://a.example/one"]`
+    expect admin().get("{path}&reader=staff").int_at("complete_pages") == 3
+    expect admin().get("/collections/99/report?at=2020-01-01").status() == 404
+  })
+}

@@ -1,4 +1,4 @@
-// The route that reports on one page.
+// The routes that report on a page and on a collection. Nothing is saved, so no report is stale.
 import error
 import format
 import json { Json }
@@ -10,14 +10,18 @@ import ./access { Member }
 import ./address { Address }
 import ./archive
 import ./capture { Terms }
+import ./collections
 import ./level { Level }
+import ./ranking { AbsentFile }
 import ./verdict { Verdict }
 
 const page_limits = archive.Limits { addresses: 20_000 }
+const collection_limits = archive.Limits { addresses: 250_000 }
 
 pub fn add_routes(edit router: http.Router<Text>) {
   router.with(http.Options { cpu: 10s, memory: 1 << 30 }, large => {
-    large.read("GET /report", report)
+    large.read("GET /report", report_page)
+    large.read("GET /collections/:id/report", report_collection)
   })
 }
 
@@ -52,13 +56,55 @@ fn show(terms: Terms) -> format.Flat<ShownTerms> {
 }
 
 data OfPage is http.Query { page: Text }
-data Report is Json { page: Address, terms: format.Flat<ShownTerms>, verdict: format.Flat<Verdict> }
 
-fn report(member: Member, request: http.Request, of: OfPage, asked: Asked) -> Report {
+data PageReport is Json {
+  page: Address,
+  terms: format.Flat<ShownTerms>,
+  verdict: format.Flat<Verdict>,
+}
+
+fn report_page(member: Member, request: http.Request, of: OfPage, asked: Asked) -> PageReport {
   terms = asked.terms(member)
   page = Address.parse(of.page) else fail address.invalid("page")
   extract =
     db.snapshot(tx => archive.gather(edit tx, member.captures(), [page], terms, :all, page_limits))
   judged = request.compute(() => verdict.judge(extract, page))
-  Report { page, terms: show(terms), verdict: format.Flat(judged) }
+  PageReport { page, terms: show(terms), verdict: format.Flat(judged) }
+}
+
+data Top is http.Query { limit: Size = 100 }
+
+data CollectionReport is Json {
+  terms: format.Flat<ShownTerms>,
+  pages: Int,
+  complete_pages: Int,
+  incomplete: List<Address>,
+  absent_files: Int,  // How many there are, of which `absent` has the first `limit`.
+  absent: List<AbsentFile>,
+}
+
+fn report_collection(
+  member: Member,
+  request: http.Request,
+  id: Int,
+  asked: Asked,
+  top: Top,
+) -> CollectionReport {
+  terms = asked.terms(member)
+  (pages, extract) = db.snapshot(tx => {
+    listed = collections.all_pages(member, edit tx, id)
+    gathered =
+      archive.gather(edit tx, member.captures(), listed, terms, :required, collection_limits)
+    (listed, gathered)
+  })
+
+  ranked = request.compute(() => ranking.rank(extract, pages))
+  CollectionReport {
+    terms: show(terms),
+    pages: pages.size,
+    complete_pages: pages.size - ranked.incomplete.size,
+    incomplete: ranked.incomplete,
+    absent_files: ranked.absent.size,
+    absent: ranked.absent.first_items(top.limit),
+  }
 }
