@@ -1,7 +1,9 @@
 // These tests run the real server beside an empty database, on a simulated network and clock.
 import json { Json }
 import keys { FakeKeys }
+import random
 import tasks
+import server/access_test { Customer }
 import server/db { Schema }
 import server/scenarios { Reply, TestClient, anonymous, as_user }
 import server/test_db
@@ -310,6 +312,21 @@ test "a report sees all of an upload or none of it" {
   })
 }
 
+test "what's past a limit is refused, and never judged in part" {
+  with_server(() => {
+    // Page 0 needs page 1, and so on down to 1,001.
+    for half in 0..2 {
+      _ = upload(List.filled_by(501, n => record("{half * 501 + n}", 1, [
+        "{min(half * 501 + n + 1, 1_001)}",
+      ])))
+    }
+
+    expect report("1", "at=2020-01-01").json_at("complete") == "true"
+    refused = report("0", "at=2020-01-01")
+    expect refused.status() == 422 and refused.text_at("code") == "too_large"
+  })
+}
+
 // ## Collections
 
 fn add_pages(id: Int, names: [Str], client: TestClient = admin()) -> Reply {
@@ -390,4 +407,203 @@ test "a collection's report ranks what's absent, as the archive now stands" {
     expect admin().get("{path}&reader=staff").int_at("complete_pages") == 3
     expect admin().get("/collections/99/report?at=2020-01-01").status() == 404
   })
+}
+
+// ## Against a plain model
+// The model is written from the spec and NOTES.md, and looks at every capture. So it also checks
+// that the statements which narrow them down leave out none that matters.
+
+type File = a | b | c | d
+type Links = List<(File, Bool)>  // The Bool says whether it's required.
+type Answer = content(Links) | redirect(File) | error
+data Crawl { file: File, day: Int, access: Level, answer: Answer }
+
+fn Crawl.record(self) -> Record {
+  plain = record(@file.name, @day, access: @access)
+  match @answer {
+    :content(links) => Record {
+      ..plain,
+      references: links.map(((file, required)) => Link { address: file.name, required }),
+    }
+    :redirect(file) => Record { ..plain, status: 301, location: file.name }
+    :error => Record { ..plain, status: 404 }
+  }
+}
+
+fn Crawl.replays(self) -> Bool { @answer != :error and @answer != :redirect(@file) }
+
+data Model { crawls: List<Crawl>, day: Int, window_days: Int, reader: Level }
+
+// Looks outward from the day, at the earlier side first.
+fn Model.chosen(self, file: File) -> Crawl? {
+  for distance in 0..5 {
+    for day in [@day - distance, @day + distance] {
+      for it in @crawls {
+        is_open = Int(it.access) <= Int(@reader)
+        if it.file == file and it.day == day and it.replays() and is_open { return it }
+      }
+    }
+  }
+
+  none
+}
+
+fn Model.reached(self, page: File, is_required_only: Bool) -> List<File> {
+  var files: List<File> = [page]
+  for _ in File.all {
+    for file in copy files {
+      match @chosen(file)?.answer {
+        some(:content(links)) => for (next, required) in links {
+          if required or not is_required_only { files.push_unique(next) }
+        }
+        some(:redirect(next)) => files.push_unique(next)
+        else => {}
+      }
+    }
+  }
+
+  files
+}
+
+fn Model.state(self, file: File) -> Str {
+  chosen = @chosen(file) else {
+    if @crawls.any(it => it.file == file and it.replays()) { return "closed" }
+    return if @crawls.any(it => it.file == file) { "failed" } else { "not_captured" }
+  }
+
+  if (chosen.day - @day).abs() > @window_days { return "outside_window" }
+  var current = file
+  for _ in File.all {
+    some(:redirect(next)) = @chosen(current)?.answer else return "present"
+    current = next
+  }
+
+  "redirect_loop"
+}
+
+fn Model.lacks(self, page: File, file: File) -> Bool {
+  @reached(page, true).has(file) and @state(file) != "present"
+}
+
+fn Model.terms(self) -> Text {
+  "at={january(@day)}&window_seconds={@window_days * 86_400}&reader={@reader.name}"
+}
+
+fn Model.check_page(self, page: File) {
+  reply = report(page.name, @terms())
+  files = @reached(page, false)
+  expected = files.map(file => {
+    day = @chosen(file).map(it => "@{it.day.zero_pad(2)}")
+    "{file.name}:{@state(file)}{day else ""}"
+  })
+
+  expect summary(reply).split(' ').list().sorted().join(" ") == expected.sorted().join(" ")
+
+  gaps = File.all.count(file => @lacks(page, file))
+  expect reply.int_at("missing.size") == gaps and reply.json_at("complete") == "{gaps == 0}"
+
+  days = files.filter_map(file => @chosen(file)?.day)
+  if days.min() is some(first) and days.max() is some(last) {
+    expect reply.text_at("spread.earliest") == january(first)
+    expect reply.int_at("spread.seconds") == (last - first) * 86_400
+  } else {
+    expect not reply.contains("spread")
+  }
+}
+
+fn Model.check_collection(self, id: Int) {
+  var expected = List<Text>()
+  for count in reverse 1..=File.all.size {
+    for file in File.all {
+      if File.all.count(page => @lacks(page, file)) == count {
+        expected.push("{file.name}:{@state(file)}:{count}")
+      }
+    }
+  }
+
+  expect absent_files(admin().get("/collections/{id}/report?{@terms()}")) == expected.join(" ")
+}
+
+fn random_answer(edit rng: random.Rng) -> Answer {
+  match rng.below(6) {
+    0 => :error
+    1 | 2 => :redirect(File.all[rng.below(4)])
+    else => :content(List.filled_by(rng.below(4), _ => (File.all[rng.below(4)], rng.below(3) > 0)))
+  }
+}
+
+// Generated lists are too sparse to put several captures on one side of a day, so these archives
+// are drawn by hand, from a quarter full to wholly full.
+test "reports agree with a plain model" {
+  set_time_limit(120s)
+  seed = each(0..48)
+  var rng = random.new(u64(seed)), crawls = List<Crawl>()
+  for file in File.all {
+    for day in 1..=5 {
+      if rng.below(4) > seed % 4 { continue }
+      crawls.push(Crawl {
+        file,
+        day,
+        access: Level.all[rng.below(3)],
+        answer: random_answer(edit rng),
+      })
+    }
+  }
+
+  (day, window_days) = (1 + rng.below(5), rng.below(4))
+  with_server(() => {
+    expect upload(crawls.map(it => it.record())).int_at("added") == crawls.size
+    id = add_collection("All", File.all.map(file => file.name))
+    for reader in Level.all {
+      model = Model { crawls, day, window_days, reader }
+      for page in File.all { model.check_page(page) }
+      model.check_collection(id)
+    }
+  })
+}
+
+// ## Roles
+
+fn set_up_staff(name: Str) -> Customer {
+  operator = add_account("{name} operator", "operator", "public")
+  curator = add_account("{name} curator", "curator", "public")
+  _ = upload([record(name, 1, ["logo"]), record(name, 2, ["closed-{name}"], :staff)], operator)
+  _ = upload([1, 2, 3, 4, 5].map(day => record("{name}-spare", day)), operator)
+  spares = captures_of("{name}-spare", operator)
+  _ = operator.delete("/captures/{spares.int_at("items.0.id")}")
+  _ = set_access(spares.int_at("items.1.id"), :reading_room, curator)
+  _ = set_access(spares.int_at("items.2.id"), :staff, curator)
+  first = "/captures?address={on_site("{name}-spare")}&limit=1"
+  _ = curator.get("{first}&after={curator.get(first).text_at("next")}")
+  _ = report(name, "at=2020-01-02", curator)
+
+  id = add_collection(name, [name, "spare"], curator)
+  _ = curator.get("/collections/{id}/report?at=2020-01-02")
+  _ = curator.delete("/collections/{id}/pages?address={on_site("spare")}")
+  _ = add_pages(id, ["spare"], curator)
+
+  members = [curator, operator]
+  Customer {
+    people: members,
+    staff: [admin()],
+    staff_only: ["/accounts/*"],
+    refused: [
+      (operator, "POST PUT DELETE /collections/*"),
+      (operator, "PUT /captures/*"),
+      (curator, "POST DELETE /captures/*"),
+    ],
+    never_sees: [
+      (
+        members,
+        "select refers_to::json -> 0 ->> 'address' from capture where access = 'staff' and refers_to like '%closed-%'",
+      ),
+    ],
+  }
+}
+
+// This finds each route by itself. Everyone works on one archive, so only roles and clearances
+// keep anything apart.
+test "each route keeps to its roles and to the caller's clearance" {
+  set_time_limit(5m)
+  access_test.run(with_server, set_up_staff, [:shared("/*")], read_rows: test_db.rows)
 }
