@@ -1,0 +1,154 @@
+#!/usr/bin/env python3
+"""Runs two copies of the built server on one database, with racing uploads and the largest inputs."""
+import json
+import os
+import subprocess
+import time
+import urllib.error
+import urllib.request
+from concurrent.futures import ThreadPoolExecutor
+
+TOKEN = "a-token-for-this-script"
+PORTS = [int(os.environ["PORT"]), int(os.environ["PORT"]) + 1]
+
+
+def call(path, body=None, port=PORTS[0]):
+    request = urllib.request.Request(
+        f"http://127.0.0.1:{port}{path}",
+        data=None if body is None else json.dumps(body).encode(),
+        headers={"authorization": f"Bearer {TOKEN}", "content-type": "application/json"},
+    )
+    try:
+        with urllib.request.urlopen(request, timeout=120) as reply:
+            return reply.status, json.load(reply)
+    except urllib.error.HTTPError as refusal:
+        return refusal.code, json.load(refusal)
+
+
+def ok(path, body=None, port=PORTS[0]):
+    status, reply = call(path, body, port)
+    assert status in (200, 201), (path, status, reply)
+    return reply
+
+
+def too_large(path):
+    status, reply = call(path)
+    assert (status, reply.get("code")) == (422, "too_large"), (status, str(reply)[:200])
+
+
+def wait_for(port):
+    for _ in range(600):
+        try:
+            return urllib.request.urlopen(f"http://127.0.0.1:{port}/healthz").close()
+        except OSError:
+            time.sleep(0.1)
+    raise TimeoutError("the server didn't start")
+
+
+def record(address, needs=(), second=0):
+    return {
+        "address": address,
+        "captured_at": time.strftime("%Y-%m-%dT%H:%M:%SZ", time.gmtime(1577836800 + second)),
+        "status": 200,
+        "access": "public",
+        "references": [{"address": need} for need in needs],
+    }
+
+
+def upload(records, batch=1000, port=PORTS[0]):
+    batches = (records[at : at + batch] for at in range(0, len(records), batch))
+    return sum(ok("/captures", {"captures": each}, port)["added"] for each in batches)
+
+
+def report_path(page):
+    return f"/report?page={page}&at=2020-01-01"
+
+
+def collection_path(name, pages):
+    path = f"/collections/{ok('/collections', {'name': name})['id']}"
+    assert ok(f"{path}/pages", {"pages": pages})["pages"] == len(pages)
+    return f"{path}/report?at=2020-01-01"
+
+
+def racing_uploads():
+    shared = [record(f"http://race.example/{n}") for n in range(3000)]
+
+    def crawler(number):
+        own = [record(f"http://race.example/{n}", second=number + 1) for n in range(3000)]
+        mixed = [each for pair in zip(shared, own) for each in pair]
+        return upload(mixed[:: 1 if number < 4 else -1], port=PORTS[number % 2])
+
+    with ThreadPoolExecutor(8) as pool:
+        assert sum(pool.map(crawler, range(8))) == 9 * 3000
+
+
+def largest_upload():
+    records = [record(f"http://up.example/{n}/", map(str, range(380))) for n in range(1000)]
+    assert upload(records) == 1000 and upload(records) == 0
+
+    # This is small as it's sent, and 600 MB once its references are resolved.
+    swelling = record("http://up.example/" + "x" * 2000 + "/", map(str, range(10_000)))
+    assert call("/captures", {"captures": [swelling] * 30})[0] == 413
+
+
+def largest_page():
+    site, padding = "http://wide.example/", "x" * 2000
+    frames = [f"{site}{n}{padding}" for n in range(7)]
+    images = [[f"{site}{n}-{m}{padding}" for m in range(2856)] for n in range(7)]
+    upload([record(site, frames), record(f"{site}outer", [site])])
+    upload([record(frame, needs) for frame, needs in zip(frames, images)], batch=1)
+    reply = ok(report_path(site))
+    assert len(reply["resources"]) == 20_000 and len(reply["missing"]) == 19_992
+    too_large(report_path(f"{site}outer"))
+
+
+def much_captured_page():
+    upload([record("http://busy.example/", second=2 * n - 49_999) for n in range(50_000)])
+    assert ok(report_path("http://busy.example/"))["spread"]["latest"] == "2019-12-31T23:59:59.000Z"
+
+
+def largest_collection():
+    site = "http://many.example/"
+    pages = [f"{site}{n}/" for n in range(10_000)]
+    upload([record(page, ["/style", *map(str, range(23))]) for page in pages])
+    upload([record(f"{site}style", (f"font{n}" for n in range(100)))])
+    reply = ok(collection_path("many", pages))
+    assert (reply["complete_pages"], reply["absent_files"]) == (0, 230_100)
+    assert [file["pages_affected"] for file in reply["absent"]] == [10_000] * 100
+
+
+def tangled_collection():
+    site = "http://tangle.example/"
+    files = [f"{site}f{n}" for n in range(700)]
+    pages = [f"{site}{n}" for n in range(100)]
+    upload([record(file, files) for file in files], batch=100)
+    upload([record(page, files[:1]) for page in pages])
+    assert len(ok(report_path(pages[0]))["resources"]) == 701
+    assert ok(collection_path("tangle", pages))["complete_pages"] == 100
+
+
+servers = [
+    subprocess.Popen(
+        [os.environ["PROGRAM"]],
+        env={**os.environ, "PORT": str(port), "ADMIN_TOKEN": TOKEN},
+    )
+    for port in PORTS
+]
+try:
+    for port in PORTS:
+        wait_for(port)
+    for check in [
+        racing_uploads,
+        largest_upload,
+        largest_page,
+        much_captured_page,
+        largest_collection,
+        tangled_collection,
+    ]:
+        began = time.monotonic()
+        check()
+        print(f"{check.__name__}: {time.monotonic() - began:.1f} s", flush=True)
+finally:
+    for server in servers:
+        server.terminate()
+        server.wait()
