@@ -12,7 +12,7 @@ import ./walk { Scope }
 const addresses_per_statement = 1_000
 
 // How much one request may read. Past that it's refused, since a part would give a wrong verdict.
-pub data Limits { addresses: Int, depth: Int = 1_000, reference_bytes: Int = 64 << 20 }
+pub data Limits { addresses: Int, reference_bytes: Int, depth: Int = 1_000 }
 
 data Candidate is Row {
   address: Address,
@@ -21,6 +21,9 @@ data Candidate is Row {
   reference_bytes: Int,
 }
 
+fn Candidate.held(self) -> Held { Held { capture: @capture, references: @refers_to.value } }
+
+// Returns a choice for every address that the pages lead to, among these captures.
 pub fn gather(
   edit tx: Tx,
   captures: sql.Rows<Captures>,
@@ -35,15 +38,20 @@ pub fn gather(
     if seen.size > limits.addresses or depth > limits.depth { fail too_large() }
 
     for batch in layer.chunks(addresses_per_statement) {
-      found = candidates(edit tx, captures, batch, terms, bytes_left)
-      bytes_left -= found.sum(it => it.reference_bytes)
-      if bytes_left < 0 { fail too_large() }
+      found = candidates(edit tx, captures, batch, terms, limits.reference_bytes)
       for address, group in found.group_by(it => it.address) {
-        extract.add(address, group.map(it => Held {
-          capture: it.capture,
-          references: it.refers_to.value,
-        }))
+        extract.add(address, group.map(it => it.held()))
+
+        // Only the chosen capture stays in memory.
+        chosen_id = extract.chosen.get(address)?.capture.id
+        bytes_left -= group.sum(it => if it.capture.id == chosen_id {
+          it.reference_bytes
+        } else {
+          0
+        })
       }
+
+      if bytes_left < 0 { fail too_large() }
     }
 
     layer = next_layer(extract, layer, scope, edit seen)
@@ -72,7 +80,7 @@ fn next_layer(
   next
 }
 
-pub fn too_large() -> error.Error {
+fn too_large() -> error.Error {
   error.new(422, "That leads to more than one request can follow.", code: "too_large")
 }
 

@@ -15,8 +15,8 @@ import ./level { Level }
 import ./ranking { AbsentFile }
 import ./verdict { Verdict }
 
-const page_limits = archive.Limits { addresses: 20_000 }
-const collection_limits = archive.Limits { addresses: 250_000 }
+const page_limits = archive.Limits { addresses: 20_000, reference_bytes: 64 << 20 }
+const collection_limits = archive.Limits { addresses: 250_000, reference_bytes: 256 << 20 }
 
 pub fn add_routes(edit router: http.Router<Text>) {
   router.with(http.Options { cpu: 10s, memory: 1 << 30 }, large => {

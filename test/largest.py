@@ -102,6 +102,16 @@ def largest_page():
     too_large(report_path(f"{site}outer"))
 
 
+def wordy_page():
+    """Each frame has 15 MB of references, all to the same files."""
+    site = "http://wordy.example/" + "x" * 2000 + "/"
+    frames = [f"{site}frame{n}" for n in range(5)]
+    upload([record(frame, map(str, range(7500))) for frame in frames], batch=1)
+    upload([record(f"{site}four", frames[:4]), record(f"{site}five", frames)])
+    assert len(ok(report_path(f"{site}four"))["missing"]) == 7500
+    too_large(report_path(f"{site}five"))
+
+
 def much_captured_page():
     upload([record("http://busy.example/", second=2 * n - 49_999) for n in range(50_000)])
     assert ok(report_path("http://busy.example/"))["spread"]["latest"] == "2019-12-31T23:59:59.000Z"
@@ -110,7 +120,11 @@ def much_captured_page():
 def largest_collection():
     site = "http://many.example/"
     pages = [f"{site}{n}/" for n in range(10_000)]
-    upload([record(page, ["/style", *map(str, range(23))]) for page in pages])
+    shared = [f"/assets/{n:060}" for n in range(100)]
+    for second in (-1, 1):
+        needs = ["/style", *shared, *map(str, range(23))]
+        upload([record(page, needs, second) for page in pages], batch=500)
+    upload([record(site[:-1] + path) for path in shared])
     upload([record(f"{site}style", (f"font{n}" for n in range(100)))])
     reply = ok(collection_path("many", pages))
     assert (reply["complete_pages"], reply["absent_files"]) == (0, 230_100)
@@ -141,6 +155,7 @@ try:
         racing_uploads,
         largest_upload,
         largest_page,
+        wordy_page,
         much_captured_page,
         largest_collection,
         tangled_collection,
