@@ -47,3 +47,5 @@ SPEC.md is a brief, so these were decided without the owner.
 - A file affects a page if the page requires it and it isn't `present`, for whatever reason. That
   includes the page itself. Files that affect equally many pages are listed by address.
 - Collections are shared: any member can read one, and any curator can change it.
+- `ADMIN_TOKEN` always signs in as the first account, and only changing the setting revokes it. An
+  account's role and clearance are fixed, so to change them, revoke its token and add another.

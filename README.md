@@ -1,4 +1,102 @@
 # Whole Page Preservation
 
 An HTTP service on Postgres that judges whether an archived page can be replayed completely from
-captures made near one date.
+captures made near one date. Operators upload records of captures and their references. For a page
+and a date, it picks the nearest usable capture of each address, follows that capture's own
+references, and reports what's missing and how far apart the dates are. For a collection of pages,
+it ranks the absent files by how many pages they affect. NOTES.md has the exact rules.
+
+## Running it
+Postgres 14 or later has to be installed.
+
+    export ADMIN_TOKEN=$(openssl rand -hex 16)
+    stet run        # serves http://127.0.0.1:8080, on a development database
+
+`stet release` builds it into out/. That needs `DATABASE_URL` and `ADMIN_TOKEN`, and reads `HOST`,
+`PORT` and `HOSTS` (the names that it answers to). Several copies can share a database.
+
+In another shell with the same `ADMIN_TOKEN`:
+
+    api() { path=$1; shift; curl -s "127.0.0.1:8080$path" -H "Authorization: Bearer $ADMIN_TOKEN" "$@"; echo; }
+
+    api /captures --json '{"captures": [
+      {"address": "http://news.example/", "captured_at": "2020-01-10T09:00:00Z", "status": 200,
+       "access": "public", "references": [{"address": "site.css", "kind": "stylesheet"}]},
+      {"address": "http://news.example/site.css", "captured_at": "2020-01-08T09:00:00Z", "status": 200,
+       "access": "public", "references": [{"address": "logo.png", "kind": "image"}]}]}'
+    api '/report?page=http://news.example/&at=2020-01-10'
+
+    api /collections --json '{"name": "News"}'
+    api /collections/1/pages --json '{"pages": ["http://news.example/"]}'
+    api '/collections/1/report?at=2020-01-10'
+
+    api /accounts --json '{"name": "Ann", "role": "curator", "clearance": "reading_room"}'
+    api /accounts/2/token -X POST
+
+Both reports say that the page is incomplete, since logo.png was never captured.
+
+## Routes
+Each takes a bearer token, apart from `GET /healthz`. An admin may use them all. A list has `items`,
+and a `next` to pass as `after` for more. An error has `error`, and may have `code` and `field`.
+
+| Route | Who | What it does |
+|-|-|-|
+| `POST /captures` | operator | Saves all of `{captures}` or none. Sending a record again is harmless |
+| `GET /captures?address=`, `GET /captures/:id` | any account | Lists an address's captures, or shows one with its references |
+| `PUT /captures/:id/access` | curator | Sets `{access}` |
+| `DELETE /captures/:id` | operator | Removes a capture, as to correct its record |
+| `GET /report?page=&at=` | any account | Judges a page |
+| `GET /collections`, `GET /collections/:id/pages` | any account | Lists collections, or one's pages |
+| `POST /collections`, `DELETE /collections/:id` | curator | Adds one with a `{name}`, or removes it |
+| `POST /collections/:id/pages`, `DELETE /collections/:id/pages?address=` | curator | Adds `{pages}`, or removes one |
+| `GET /collections/:id/report?at=` | any account | Judges its pages, and lists the worst `limit` (100) absent files |
+| `GET /accounts`, `POST /accounts` | admin | Lists accounts, or adds `{name, role, clearance}` |
+| `POST /accounts/:id/token`, `DELETE /accounts/:id/token` | admin | Replaces or revokes a token |
+
+**A record** has `address`, `captured_at`, its HTTP `status`, `access` (`public`, `reading_room` or
+`staff`), and its `references` or a redirect's `location`. A reference has an `address`, which may be
+relative, a `kind` (`stylesheet`, `frame`, `image`, `script`, `font`, `media` or by default `other`)
+and `required` (by default true).
+
+**Both reports** take `at` (a date or an RFC 3339 time), `window_seconds` (by default 30 days) and
+`reader` (a level of access, by default `public`). Percent-encode an address that has `&`, `+`, `%`
+or `#`. A page's report has `complete`, the required addresses that are `missing`, the `spread` of
+dates, and all of its `resources`, each with its chosen `capture`, its `referrer` and a `state`:
+
+| State | Meaning |
+|-|-|
+| `present` | It has a usable capture within the window |
+| `outside_window` | Its nearest usable capture is too far from the date |
+| `redirect_loop` | Its capture begins redirects that don't end |
+| `closed` | It could be replayed, but not to this reader |
+| `failed` | It was crawled, but no capture can be replayed |
+| `not_captured` | It has no capture |
+
+**Limits.** An address has up to 2,048 bytes. An upload has up to 8 MiB, 1,000 records, 10,000
+references in each, and 16 MiB of resolved addresses. A collection has up to 10,000 pages. A report
+follows references 1,000 deep, to 20,000 addresses and 64 MiB of references for a page, or 250,000
+and 256 MiB for a collection. Past that it gets 422, and after 30 s it gets 504. On four cores, a
+collection of 10,000 pages with 124 references each took 3 s, and the server's memory peaked at 440 MB.
+
+## What's proved, and what's tested
+These are proved of the code that judges, for whatever captures it's given:
+- Of an address's captures, it chooses the usable one nearest the requested time, and the earlier in
+  a tie. It keeps that capture's own references, and never shows one that's closed to the reader
+  (src/capture.stet, src/extract.stet).
+- A page's report lists exactly the addresses that the page leads to, once each (src/walk.stet).
+- A page is called complete exactly when all that it requires is usable, within the window and not a
+  redirect loop. `missing` has exactly the rest, and the spread runs from the earliest listed
+  capture to the latest (src/verdict.stet).
+- Each absent file is ranked once, with the number of pages that require it, and the worst come
+  first (src/ranking.stet).
+- Terms are refused if their reader is above the caller's clearance (src/reports.stet).
+
+The rest is only tested:
+- Fetching the right captures from Postgres (src/archive.stet), the reason given for a gap, and the
+  replies. Whole reports are compared with a plain model that looks at every capture (src/main.tests).
+- That a walk ends when references loop.
+- Spelling addresses, and deciding which records can be replayed (src/address.stet, src/records.stet).
+- Roles, and hiding captures above a clearance (src/access.stet).
+- That an upload is saved whole and once, through races, crashes and lost replies. The database also
+  refuses two captures of one address at one moment.
+- The largest inputs, and two real servers that race (test/largest.py).
