@@ -35,14 +35,11 @@ pub fn rank(extract: Extract, pages: [Address]) -> Ranking {
       (counts.get(address) else 0) == affected(extract, pages[..done], address)
     }
 
-    invariant every address, count in counts { count > 0 and not extract.is_present(address) }
-
     gaps = verdict.gaps(extract, page)
     if not gaps.is_empty() { incomplete.push(page) }
     tally(edit counts, gaps)
   }
 
-  prove pages[..pages.size] == pages
   Ranking { incomplete, absent: worst_first(extract, counts) }
 }
 

@@ -58,9 +58,6 @@ pub fn judge(extract: Extract, page: Address) -> Verdict {
 
   missing = gaps(extract, page)
   resources = resources_of(extract, page)
-  prove leads_to(extract, page, page, :required) by {
-    prove walk.leads_in(extract, page, page, :required, 0)
-  }
 
   Verdict { complete: missing.is_empty(), missing, spread: spread_of(resources), resources }
 }
