@@ -49,3 +49,5 @@ SPEC.md is a brief, so these were decided without the owner.
 - Collections are shared: any member can read one, and any curator can change it.
 - `ADMIN_TOKEN` always signs in as the first account, and only changing the setting revokes it. An
   account's role and clearance are fixed, so to change them, revoke its token and add another.
+- Captures are numbered in one sequence, so a gap in the ids can show that others exist, though not
+  what they are.

@@ -56,6 +56,12 @@ pub fn Extract.add(edit self, address: Address, candidates: [Held]) {
 
 // What an address's chosen capture refers to. With no capture, nothing is known.
 pub fn Extract.references(self, address: Address) -> [Reference] {
+  claim if @chosen.get(address) is some(held) {
+    result == held.references
+  } else {
+    result.is_empty()
+  }
+
   held = @chosen.get(address) else return []
   held.references
 }
@@ -91,7 +97,15 @@ pub spec fn Extract.after_redirects(self, address: Address, count: Int) -> Addre
   @after_redirects(try @redirect(address), count - 1)
 }
 
+// A redirect is stored as its capture's only reference.
 pub fn Extract.redirect(self, address: Address) -> Address? {
+  claim every target: Address {
+    (result == target)
+      == (@references(address) is [first, ..]
+        and first.kind == :redirect
+        and first.address == target)
+  }
+
   first = try @references(address).first()
   if first.kind == :redirect { first.address } else { none }
 }
