@@ -2,6 +2,7 @@
 import json { Json }
 import keys { FakeKeys }
 import random
+import sql
 import tasks
 import server/access_test { Customer }
 import server/db { Schema }
@@ -108,6 +109,23 @@ test "a record that's sent again changes nothing, and one that differs stops its
       expect refused.status() == 409 and refused.text_at("field") == "captures[1]"
       expect captures_of("r").int_at("items.size") == 0
     }
+  })
+}
+
+// This is the row that the first build saved for `record("p", 1, ["a"])`. Don't update it.
+const saved_by_first_build: Sql = """
+  insert into capture (address, captured_at, status, is_replayable, access, refers_to, digest)
+  values ('http://a.example/p', '2020-01-01T00:00:00Z', 200, true, 'public',
+    json_build_array(
+      json_build_object('address', 'http://a.example/a', 'kind', 'other', 'required', true))::text,
+    decode('f1e4ba5e9e0d980d98dc25ca13394adb5ce6065a57f01bc45f65537d3bc1c8ec', 'hex'))
+  """
+
+test "a record that the first build saved is still recognized, and still followed" {
+  test_db.run(main, database.Migrations.steps[..5], inserts: [saved_by_first_build], () => {
+    expect upload([record("p", 1, ["a"])]).body == `{"added":0,"already_held":1}`
+    expect upload([record("p", 1, ["b"])]).status() == 409
+    expect summary(report("p", "at=2020-01-01")) == "p:present@01 a:not_captured"
   })
 }
 

@@ -1,3 +1,5 @@
+import codec
+
 fn record(status: Status, references: SentReferences = [], location: Text? = none) -> Record {
   Record {
     address: "http://a.example/news/",
@@ -63,4 +65,35 @@ test "the limit on size counts references as they are once resolved" {
   upload = Upload { captures: [record(200, [sent("a")]), record(200, [sent("b")])] }
   expect upload.rows(max_bytes: 46).size == 2
   expect upload.rows(max_bytes: 45) fails error.Error { status: 413, .. }
+}
+
+// ## Saved digests
+// A database holds these, so a change that fails here would refuse old records that are sent again.
+// Each is the SHA-256 of the text above it, worked out by another program. Don't update them.
+
+fn digest_of(sent: Record) -> Text { codec.hex(sent.row("").digest) }
+
+// "200 public"
+expect digest_of(record(200)) == "bcd5b8d89011537e3a9a812e0dd9f82f8085c15ba601bdd492db4f44918ddfe4"
+
+// "404 staff"
+expect digest_of(Record { ..record(404, [sent("a")], "/new"), access: :staff })
+  == "c5eaefcdffd7a7f64461bb2acc61693174b6d0c8c666e01458f2c59a80835733"
+
+// "301 public\nhttp://a.example/new redirect true"
+expect digest_of(record(301, [sent("a")], "/new"))
+  == "74ed4325e98f9750aeab229e290751bb276391559f8c566b4ce0b13c949b539f"
+
+// "200 public\nhttp://a.example/Z other true\nhttp://a.example/news/~%C3%A9?q=%2F other true"
+expect digest_of(record(200, [sent("%7Eé?q=%2f#x"), sent("HTTP://A.example:80/Z"), sent("/Z")]))
+  == "d63205f0efbed29b6aab270fe3ab0169044a14e8b38c89c3258b5414dcc57512"
+
+// "203 reading_room", and then a line such as "\nhttp://a.example/news/a font true" for each of
+// font, frame, image false, image true, media, other, script and stylesheet.
+test "a digest has each kind's name, in the order that was saved" {
+  kinds: List<SentKind> = [:stylesheet, :frame, :image, :script, :font, :media, :other]
+  references = kinds.map(kind => SentReference { address: "a", kind })
+    + [SentReference { address: "a", kind: :image, required: false }]
+  expect digest_of(Record { ..record(203, references), access: :reading_room })
+    == "132b8cb6268a06a0a1cc863c10cfbb8e553a8b16e0ca51c2c320b4d063b2e85a"
 }
