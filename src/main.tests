@@ -507,8 +507,8 @@ fn Model.terms(self) -> Text {
   "at={january(@day)}&window_seconds={@window_days * 86_400}&reader={@reader.name}"
 }
 
-fn Model.check_page(self, page: File) {
-  reply = report(page.name, @terms())
+fn Model.check_page(self, page: File, client: TestClient) {
+  reply = report(page.name, @terms(), client)
   files = @reached(page, false)
   expected = files.map(file => {
     day = @chosen(file).map(it => "@{it.day.zero_pad(2)}")
@@ -529,7 +529,7 @@ fn Model.check_page(self, page: File) {
   }
 }
 
-fn Model.check_collection(self, id: Int) {
+fn Model.check_collection(self, id: Int, client: TestClient) {
   var expected = List<Text>()
   for count in reverse 1..=File.all.size {
     for file in File.all {
@@ -539,7 +539,7 @@ fn Model.check_collection(self, id: Int) {
     }
   }
 
-  expect absent_files(admin().get("/collections/{id}/report?{@terms()}")) == expected.join(" ")
+  expect absent_files(client.get("/collections/{id}/report?{@terms()}")) == expected.join(" ")
 }
 
 fn random_answer(edit rng: random.Rng) -> Answer {
@@ -552,9 +552,7 @@ fn random_answer(edit rng: random.Rng) -> Answer {
 
 // Generated lists are too sparse to put several captures on one side of a day, so these archives
 // are drawn by hand, from a quarter full to wholly full.
-test "reports agree with a plain model" {
-  set_time_limit(120s)
-  seed = each(0..48)
+fn random_model(seed: Size) -> Model {
   var rng = random.new(u64(seed)), crawls = List<Crawl>()
   for file in File.all {
     for day in 1..=5 {
@@ -568,16 +566,77 @@ test "reports agree with a plain model" {
     }
   }
 
-  (day, window_days) = (1 + rng.below(5), rng.below(4))
+  Model { crawls, day: 1 + rng.below(5), window_days: rng.below(4), reader: :public }
+}
+
+// Uploads the model's captures, and returns the id of a collection that has every file.
+fn Model.set_up(self) -> Int {
+  expect upload(@crawls.map(it => it.record())).int_at("added") == @crawls.size
+  add_collection("All", File.all.map(file => file.name))
+}
+
+test "at each clearance, reports agree with a plain model that has only the captures within it" {
+  set_time_limit(120s)
+  whole = random_model(each(0..48))
   with_server(() => {
-    expect upload(crawls.map(it => it.record())).int_at("added") == crawls.size
-    id = add_collection("All", File.all.map(file => file.name))
-    for reader in Level.all {
-      model = Model { crawls, day, window_days, reader }
-      for page in File.all { model.check_page(page) }
-      model.check_collection(id)
+    id = whole.set_up()
+    for clearance in Level.all {
+      member = add_account(clearance.name, "curator", clearance.name)
+      crawls = whole.crawls.filter(it => Int(it.access) <= Int(clearance))
+      for reader in Level.all[..=Int(clearance)] {
+        model = Model { ..whole, crawls, reader }
+        for page in File.all { model.check_page(page, member) }
+        model.check_collection(id, member)
+      }
     }
   })
+}
+
+// Every report that a member can ask for, including those that they're refused, and each listing.
+fn Model.replies(self, id: Int, client: TestClient) -> List<Text> {
+  var replies = File.all.map(file => captures_of(file.name, client))
+  for reader in Level.all {
+    terms = Model { ..self, reader }.terms()
+    for page in File.all { replies.push(report(page.name, terms, client)) }
+    replies.push(client.get("/collections/{id}/report?{terms}"))
+  }
+
+  replies.map(reply => "{reply.status()} {reply.body}")
+}
+
+// This needs no model of a reply, so it also covers a field that's added later.
+test "removing the captures above a clearance changes no byte of what that member is sent" {
+  set_time_limit(120s)
+  model = random_model(each(48..72))
+  with_server(() => {
+    id = model.set_up()
+
+    // Some captures have had their access changed since they were uploaded.
+    for file in File.all[..2] {
+      listed = captures_of(file.name)
+      for index in 0..listed.int_at("items.size") by 2 {
+        expect set_access(listed.int_at("items.{index}.id"), Level.all[(index + model.day) % 3])
+          == 204
+      }
+    }
+
+    inside = add_account("inside", "operator", "reading_room")
+    outside = add_account("outside", "operator", "public")
+    (seen_inside, seen_outside) = (model.replies(id, inside), model.replies(id, outside))
+    for file in File.all { remove_captures(file.name, "staff") }
+    expect model.replies(id, inside) == seen_inside
+    for file in File.all { remove_captures(file.name, "reading_room") }
+    expect model.replies(id, outside) == seen_outside
+  })
+}
+
+fn remove_captures(name: Str, access: Str) {
+  listed = captures_of(name)
+  for index in 0..listed.int_at("items.size") {
+    if listed.text_at("items.{index}.access") == access {
+      expect admin().delete("/captures/{listed.int_at("items.{index}.id")}").status() == 204
+    }
+  }
 }
 
 // ## Roles
