@@ -14,6 +14,9 @@ SPEC.md is a brief, so these were decided without the owner.
   each side of the requested time, and includes both ends.
 - **"The most pages" of which?** Of a collection, which is a list of pages that curators keep. It's
   judged afresh for each request, at one date.
+- **Should older captures get new ids?** The first build numbered captures in one sequence, and a gap
+  between two of those ids can show that a capture is hidden, and of which address. That breaks rule 4
+  for those captures. They keep their ids, since clients may have saved them.
 
 ## What must always hold
 1. I'm shown the usable capture nearest the time that I asked for, and the earlier one in a tie.
@@ -49,5 +52,5 @@ SPEC.md is a brief, so these were decided without the owner.
 - Collections are shared: any member can read one, and any curator can change it.
 - `ADMIN_TOKEN` always signs in as the first account, and only changing the setting revokes it. An
   account's role and clearance are fixed, so to change them, revoke its token and add another.
-- Captures are numbered in one sequence, so a gap in the ids can show that others exist, though not
-  what they are.
+- A capture's id is random, and below 2^53. In the rare case that an upload draws one that's taken, it
+  gets 503, saves nothing and can be sent again.

@@ -10,6 +10,7 @@ import server/verbs { Verbs }
 import ./access { Curator, Member, Operator }
 import ./address { Address }
 import ./capture { Capture, Reference }
+import ./ids
 import ./level { Level }
 import ./records { NewCapture, Upload }
 
@@ -24,22 +25,36 @@ pub fn add_routes(edit router: http.Router<Text>) {
   router.change("DELETE /captures/:id", remove_capture)
 }
 
+data Numbered is Row { id: Int, capture: NewCapture }
 data Uploaded is Json { added: Int, already_held: Int }
 
 // This needs no idempotency key, since a record that's sent again is recognized.
 fn upload(operator: Operator, request: http.Request, sent: Upload) -> Uploaded {
   rows = request.compute(() => sent.rows())
+  drawn = ids.draw(rows.size)
 
   // Two uploads that overlap take their keys in the same order, so they can't deadlock.
-  sorted = rows.sorted_by(it => (Str(it.address), it.captured_at))
+  var sorted = List.filled_by(rows.size, at => Numbered { id: drawn[at], capture: rows[at] })
+  sorted.sort_by(it => (Str(it.capture.address), it.capture.captured_at))
   added = db.transaction(tx => {
-    table = operator.captures_to_upload()
-    count = tx.insert_all_new_and_count(table, "address, captured_at", sorted)
+    count = insert_new(operator, edit tx, sorted)
     if count < rows.size { refuse_contradictions(operator, edit tx, rows) }
     count
   })
 
   Uploaded { added, already_held: rows.size - added }
+}
+
+// Returns how many weren't held already. The only other key that can clash is an id.
+fn insert_new(operator: Operator, edit tx: Tx, rows: [Numbered]) -> Int {
+  table = operator.captures_to_upload()
+  tx.insert_all_new_and_count(
+    table,
+    "address, captured_at",
+    rows,
+  ) catch error.Error { status: 409, .. } {
+    fail error.unavailable("an id was already taken")
+  }
 }
 
 // Fails if a record differs from the one that's held for its address and time.

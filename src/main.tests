@@ -8,6 +8,7 @@ import server/access_test { Customer }
 import server/db { Schema }
 import server/scenarios { Reply, TestClient, anonymous, as_user }
 import server/test_db
+import server/two_worlds
 import ./level { Level }
 
 with scenarios
@@ -126,6 +127,14 @@ test "a record that the first build saved is still recognized, and still followe
     expect upload([record("p", 1, ["a"])]).body == `{"added":0,"already_held":1}`
     expect upload([record("p", 1, ["b"])]).status() == 409
     expect summary(report("p", "at=2020-01-01")) == "p:present@01 a:not_captured"
+  })
+}
+
+test "an upload that draws an id which is taken saves nothing, and is told to try again" {
+  one_id: Sql = "create unique index as_if_every_id_were_the_same on capture ((1))"
+  test_db.run(main, database.Migrations.steps, inserts: [one_id], () => {
+    expect upload([record("p", 1), record("p", 2)]).status() == 503
+    expect captures_of("p").int_at("items.size") == 0
   })
 }
 
@@ -282,6 +291,31 @@ test "captures above a member's clearance make no difference to their report" {
 
     expect report("page", "at=2020-01-02&reader=reading_room", cy).body == before.body
     expect report("page", "at=2020-01-02&reader=staff", cy).status() == 403
+  })
+}
+
+// An upload is left out, since a record that contradicts a hidden capture has to be refused.
+test "no route tells a member that captures above their clearance were uploaded" {
+  set_time_limit(5m)
+  two_worlds.run(with_server, except: ["POST /captures"], worlds => {
+    cy = add_account("cy", "curator", "reading_room")
+    olu = add_account("olu", "operator", "public")
+    id = add_collection("News", ["page", "a"])
+    _ = upload([record("page", 1, ["a", "b", "c"])])
+    _ = worlds.secretly(owner: admin(), outsiders: [cy, olu, anonymous()], () => upload([
+      record("page", 2, ["secret"], :staff),
+      record("a", 2, access: :staff),
+      Record { ..record("b", 2, access: :staff), status: 404 },
+    ]))
+
+    _ = upload([record("c", 3)])
+    worlds.also_get([
+      "/report?page={on_site("page")}&at=2020-01-02",
+      "/report?page={on_site("page")}&at=2020-01-02&reader=reading_room",
+      "/report?page={on_site("page")}&at=2020-01-02&reader=staff",
+      "/collections/{id}/report?at=2020-01-02",
+      "/captures?address={on_site("page")}&limit=1",
+    ])
   })
 }
 
