@@ -461,6 +461,46 @@ test "a collection's report ranks what's absent, as the archive now stands" {
   })
 }
 
+// ## Wide layers
+// Addresses are looked up 1,000 at a time. One that was left out would read as `not_captured`, so
+// here every address has a capture.
+
+// Each of these frames needs a file of its own, which is present, failed or closed by turns.
+fn upload_frames(frames: [Str]) {
+  files = List.filled_by(frames.size, n => Record {
+    ..record("{frames[n]}-file", 1, access: if n % 3 == 2 { :staff } else { :public }),
+    status: if n % 3 == 1 { 404 } else { 200 },
+  })
+
+  records = frames.map(frame => record(frame, 1, ["{frame}-file"])) + files
+  for batch in records.chunks(1_000) { expect upload(batch).int_at("added") == batch.size }
+}
+
+fn states_in(reply: Reply, field: Str) -> List<Text> {
+  listed = json.parse(reply.body)
+  listed.at(field).items().map(it => "{it.at("address").text()} {it.at("state").text()}").sorted()
+}
+
+test "a layer of more addresses than one statement takes is looked up to its last" {
+  set_time_limit(120s)
+  width = each(1_000, 1_001, 2_001)
+  names = List.filled_by(width, n => "{n}")
+  frames = names.map(name => name[..])
+  files =
+    List.filled_by(width, n => "{on_site("{n}-file")} {["present", "failed", "closed"][n % 3]}")
+  with_server(() => {
+    upload_frames(frames)
+    _ = upload([record("page", 1, frames)])
+    present = (frames + ["page"]).map(name => "{on_site(name)} present")
+    expect states_in(report("page", "at=2020-01-01"), "resources") == (present + files).sorted()
+
+    id = add_collection("Frames", frames)
+    reply = admin().get("/collections/{id}/report?at=2020-01-01&limit={width}")
+    expect states_in(reply, "absent") == files.filter(it => not it.ends_with("present")).sorted()
+    expect reply.int_at("complete_pages") == width.ceil_div(3)
+  })
+}
+
 // ## Against a plain model
 // The model is written from the spec and NOTES.md, and looks at every capture. So it also checks
 // that the statements which narrow them down leave out none that matters.
