@@ -348,6 +348,14 @@ test "the first and last dates that can be written are handled" {
   })
 }
 
+test "a date alone is midnight UTC, even the first and the last" {
+  with_server(() => {
+    for date in ["0000-01-01", "1969-12-31", "2020-02-29", "9999-12-31"] {
+      expect report("page", "at={date}").text_at("at") == "{date}T00:00:00.000Z"
+    }
+  })
+}
+
 test "a report sees all of an upload or none of it" {
   with_server(() => {
     _ = upload([record("page", 1, ["a"]), record("a", 1, ["b"]), record("b", 1)])

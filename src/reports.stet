@@ -35,17 +35,30 @@ data Asked is http.Query {
 }
 
 fn Asked.terms(self, member: Member) -> Terms {
-  claim if succeeds {
-    result.reader == @reader and Int(@reader) <= Int(member.clearance)
-  }
+  claim succeeds == (Int(@reader) <= Int(member.clearance) and @micros() is not none)
+  claim if succeeds { @means(result) }
 
   if not level.may_open(member.clearance, @reader) {
     fail error.forbidden("That reader is above your clearance.", code: "above_clearance")
   }
 
-  moment = time.parse(@at) else time.parse("{@at}T00:00:00Z")
+  moment = time.parse(@at) else time.Date.parse(@at)?.start_of_day()
   at = error.check_field("at", moment, "must be a date, or a time such as 2020-01-31T12:00:00Z")
   Terms { at, window: Duration.from_seconds(@window_seconds), reader: @reader }
+}
+
+// These are the time, the window and the reader that were asked for.
+spec fn Asked.means(self, terms: Terms) -> Bool {
+  @micros() == terms.at.micros()
+    and terms.window.micros() == @window_seconds * 1_000_000
+    and terms.reader == @reader
+}
+
+// The microseconds from 1970 to the time that was asked for, or to midnight UTC on the date.
+spec fn Asked.micros(self) -> Int? {
+  if time.parse(@at) is some(moment) { return moment.micros() }
+  date = try time.parsed_date(@at)
+  date.day_number() * 86_400_000_000
 }
 
 // A reply repeats its terms, since some have defaults.
