@@ -25,6 +25,8 @@ pub fn rank(extract: Extract, pages: [Address]) -> Ranking {
   // Nobody is sent to crawl a file that's already there.
   claim every it in result.absent { it.state != :present }
 
+  claim terminates
+
   var counts = Map<Address, Int>(), incomplete = List<Address>()
   for done, page in pages {
     invariant every other: Address {

@@ -56,6 +56,8 @@ pub fn judge(extract: Extract, page: Address) -> Verdict {
 
   claim if result.complete { extract.chosen.has(page) }
 
+  claim terminates
+
   missing = gaps(extract, page)
   resources = resources_of(extract, page)
 

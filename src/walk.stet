@@ -47,16 +47,21 @@ pub fn walk(extract: Extract, page: Address, scope: Scope) -> Map<Address, Visit
     result.has(address) == leads_to(extract, page, address, scope)
   }
 
+  claim terminates
+
   var visits = Map.of_pairs([(page, Visit { depth: 0, referrer: none, kind: none })])
   var queue: List<Address> = [page]
   var done = 0
+  spec targets = all_references(extract)
   while done < queue.size {
     invariant 0 <= done <= queue.size and visits.has(page)
     invariant every address in queue { visits.has(address) }
     invariant every address, _ in visits { queue.has(address) }
     invariant every i in 0..done { leads_within(visits, extract, queue[i], scope) }
     invariant has_no_strays(visits, extract, page, scope)
+    decreases unvisited(visits, targets) + queue.size - done
 
+    spec room = unvisited(visits, targets) + queue.size
     referrer = queue[done]
     depth = visits[referrer].depth + 1
     references = extract.references(referrer)
@@ -71,9 +76,13 @@ pub fn walk(extract: Extract, page: Address, scope: Scope) -> Map<Address, Visit
       }
 
       invariant has_no_strays(visits, extract, page, scope)
+      invariant unvisited(visits, targets) + queue.size <= room
 
       if scope.follows(reference) and not visits.has(reference.address) {
+        spec before = visits
         visits[reference.address] = Visit { depth, referrer, kind: reference.kind }
+        proof is_among_all(extract, referrer, reference)
+        proof one_fewer(before, visits, targets, reference)
         queue.push(reference.address)
       }
     }

@@ -99,3 +99,31 @@ proof fn visits_are_exact(
     }
   }
 }
+
+// ## Why a walk ends
+// An address only joins the queue by a reference to it, and from then on that reference is visited.
+
+spec fn all_references(extract: Extract) -> [Reference] {
+  extract.chosen.entry_list().flat_map(entry => entry.value.references)
+}
+
+spec fn unvisited(visits: Map<Address, Visit>, references: [Reference]) -> Int {
+  references.count(it => not visits.has(it.address))
+}
+
+proof fn is_among_all(extract: Extract, referrer: Address, reference: Reference) {
+  require extract.references(referrer).has(reference)
+  claim all_references(extract).has(reference)
+}
+
+proof fn one_fewer(
+  before: Map<Address, Visit>,
+  after: Map<Address, Visit>,
+  references: [Reference],
+  followed: Reference,
+) {
+  require every address, _ in before { after.has(address) }
+  require not before.has(followed.address), after.has(followed.address)
+  claim unvisited(after, references) + Int(references.has(followed))
+    <= unvisited(before, references)
+}
