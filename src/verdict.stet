@@ -1,10 +1,12 @@
 // Judges one page: what it loads, what's missing, and how far apart its captures are.
+part proofs/verdict
+
 import json { Json }
 import time
 import ./address { Address }
 import ./capture { Capture, Kind }
 import ./extract { Extract, State }
-import ./walk { Visit, leads_to }
+import ./walk { Scope, Visit, has_no_strays, leads_to, refers_as }
 
 pub data Resource {
   address: Address,
@@ -47,6 +49,7 @@ pub fn judge(extract: Extract, page: Address) -> Verdict {
       and it.required == leads_to(extract, page, it.address, :required)
   }
 
+  claim every it in result.resources { is_rightly_referred(it, extract, page) }
   claim is_spread_of(result.spread, result.resources)
 
   // Nobody is shown a capture that's closed to their reader, or promised a page that isn't there.
@@ -55,6 +58,10 @@ pub fn judge(extract: Extract, page: Address) -> Verdict {
   }
 
   claim if result.complete { extract.chosen.has(page) }
+
+  // Whoever follows the referrers to see why a file is wanted gets to the page, and not into a
+  // loop.
+  claim every it in result.resources { traces_back(result.resources, page, it.address) }
 
   claim terminates
 
@@ -69,6 +76,40 @@ pub spec fn is_gap(extract: Extract, page: Address, address: Address) -> Bool {
   leads_to(extract, page, address, :required) and not extract.is_present(address)
 }
 
+// The page has no referrer and no kind. Any other resource has those of a reference to it, from
+// something that the page leads to. If it's required, so are that reference and its referrer.
+pub spec fn is_rightly_referred(resource: Resource, extract: Extract, page: Address) -> Bool {
+  if resource.address == page { return resource.referrer is none and resource.kind is none }
+  scope: Scope = if resource.required { :required } else { :all }
+  resource.referrer is some(referrer)
+    and resource.kind is some(kind)
+    and leads_to(extract, page, referrer, scope)
+    and refers_as(extract, referrer, resource.address, kind, scope)
+}
+
+pub spec data Steps { count: Int }
+
+// Going from this address to its referrer, and on to that one's, reaches the page.
+pub spec fn traces_back(resources: [Resource], page: Address, address: Address) -> Bool {
+  any steps: Steps { traces_back_in(resources, page, address, steps.count) }
+}
+
+pub spec fn traces_back_in(
+  resources: [Resource],
+  page: Address,
+  address: Address,
+  steps: Int,
+) -> Bool {
+  decreases max(steps, 0)
+
+  address == page
+    or (steps > 0 and any it in resources {
+      it.address == address
+        and it.referrer is some(referrer)
+        and traces_back_in(resources, page, referrer, steps - 1)
+    })
+}
+
 pub fn gaps(extract: Extract, page: Address) -> List<Address> {
   claim every address: Address {
     result.count(it => it == address) == if is_gap(extract, page, address) { 1 } else { 0 }
@@ -78,8 +119,16 @@ pub fn gaps(extract: Extract, page: Address) -> List<Address> {
 }
 
 fn resources_of(extract: Extract, page: Address) -> List<Resource> {
-  required = walk.walk(extract, page, :required)
-  walk.walk(extract, page, :all).map((address, first_visit) => {
+  claim every address: Address {
+    result.count(it => it.address == address)
+      == if leads_to(extract, page, address, :all) { 1 } else { 0 }
+  }
+
+  claim every it in result { is_rightly_referred(it, extract, page) }
+  claim every it in result { traces_back(result, page, it.address) }
+
+  (required, all) = (walk.walk(extract, page, :required), walk.walk(extract, page, :all))
+  resources = all.map((address, first_visit) => {
     // A required file names a referrer that requires it.
     visit = required.get(address) else first_visit
     Resource {
@@ -91,6 +140,16 @@ fn resources_of(extract: Extract, page: Address) -> List<Resource> {
       capture: extract.chosen.get(address)?.capture,
     }
   })
+
+  prove every address, _ in required { all.has(address) } by {
+    required_is_among_all(extract, page, address)
+  }
+
+  prove every it in resources { traces_back(resources, page, it.address) } by {
+    all_trace_back(resources, required, all, extract, page, it.address)
+  }
+
+  resources
 }
 
 // The spread runs from the earliest of the resources' captures to the latest.

@@ -41,12 +41,49 @@ pub spec fn refers(extract: Extract, referrer: Address, address: Address, scope:
 // How an address was first reached. The page itself has no referrer and no kind.
 pub data Visit { depth: Int, referrer: Address?, kind: Kind? }
 
+// The referrer's chosen capture has a reference of this kind to the address.
+pub spec fn refers_as(
+  extract: Extract,
+  referrer: Address,
+  address: Address,
+  kind: Kind,
+  scope: Scope,
+) -> Bool {
+  any reference in extract.references(referrer) {
+    reference.address == address
+      and reference.kind == kind
+      and (scope == :all or reference.required)
+  }
+}
+
+// Each address but the page is referred to by a shallower one, so a loop can't vouch for itself.
+pub spec fn has_no_strays(
+  visits: Map<Address, Visit>,
+  extract: Extract,
+  page: Address,
+  scope: Scope,
+) -> Bool {
+  every address, visit in visits {
+    visit.depth >= 0
+      and if address == page {
+        visit.referrer is none and visit.kind is none
+      } else {
+        visit.referrer is some(referrer)
+          and visit.kind is some(kind)
+          and visits.get(referrer) is some(parent)
+          and parent.depth < visit.depth
+          and refers_as(extract, referrer, address, kind, scope)
+      }
+  }
+}
+
 // Returns each address that the page leads to, with the shallowest first.
 pub fn walk(extract: Extract, page: Address, scope: Scope) -> Map<Address, Visit> {
   claim every address: Address {
     result.has(address) == leads_to(extract, page, address, scope)
   }
 
+  claim has_no_strays(result, extract, page, scope)
   claim terminates
 
   var visits = Map.of_pairs([(page, Visit { depth: 0, referrer: none, kind: none })])

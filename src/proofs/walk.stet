@@ -25,23 +25,6 @@ spec fn leads_within(
   }
 }
 
-// Each address but the page is referred to by a shallower one, so a loop can't vouch for itself.
-spec fn has_no_strays(
-  visits: Map<Address, Visit>,
-  extract: Extract,
-  page: Address,
-  scope: Scope,
-) -> Bool {
-  every address, visit in visits {
-    visit.depth >= 0
-      and (address == page
-        or (visit.referrer is some(referrer)
-          and visits.get(referrer) is some(parent)
-          and parent.depth < visit.depth
-          and refers(extract, referrer, address, scope)))
-  }
-}
-
 proof fn none_is_missed(
   visits: Map<Address, Visit>,
   extract: Extract,
