@@ -43,16 +43,19 @@ pub spec fn Terms.gap(self, capture: Capture) -> Int {
   (capture.captured_at.micros() - @at.micros()).abs()
 }
 
+// It's nearer the requested time than the other, or as near and no later.
+pub spec fn Terms.is_as_good(self, capture: Capture, other: Capture) -> Bool {
+  @gap(capture) < @gap(other)
+    or (@gap(capture) == @gap(other) and capture.captured_at <= other.captured_at)
+}
+
 // Returns the usable capture that's nearest the requested time, and the earlier one in a tie.
 pub fn Terms.choose(self, captures: [Capture]) -> Capture? {
   claim (result is none) == every capture in captures { not @can_use(capture) }
   claim if result is some(chosen) { captures.has(chosen) and @can_use(chosen) }
   claim if result is some(chosen) {
     every other in captures {
-      if @can_use(other) {
-        @gap(chosen) < @gap(other)
-          or (@gap(chosen) == @gap(other) and chosen.captured_at <= other.captured_at)
-      }
+      if @can_use(other) { @is_as_good(chosen, other) }
     }
   }
 

@@ -23,15 +23,44 @@ pub type Extract {
   pub readonly terms: Terms,
   pub readonly chosen: Map<Address, Held>,
   unusable: Map<Address, Unusable>,
+
+  // The candidates of each address that has been looked up, even if it had none.
+  pub readonly offered: ProofOnly<SpecMap<Address, List<Held>>>,
 }
   claim every _, held in @chosen { @terms.can_use(held.capture) }
 
+  // What's kept for an address is the nearest usable one of its candidates.
+  claim every address, held in @chosen {
+    @offered.get(address) is some(candidates)
+      and candidates.has(held)
+      and every other in candidates {
+        if @terms.can_use(other.capture) { @terms.is_as_good(held.capture, other.capture) }
+      }
+  }
+
+  claim every address, candidates in @offered {
+    @chosen.has(address) == any held in candidates { @terms.can_use(held.capture) }
+  }
+
+  claim every address: Address {
+    @chosen.has(address) or @unusable.get(address) == why_unusable(@offered.get(address) else [])
+  }
+
 type Unusable = closed | failed
 
-pub fn Extract.new(terms: Terms) -> Extract { Extract { terms, chosen: Map(), unusable: Map() } }
+spec fn why_unusable(candidates: [Held]) -> Unusable? {
+  if candidates.is_empty() { return none }
+  if any held in candidates { held.capture.is_replayable } { :closed } else { :failed }
+}
+
+pub fn Extract.new(terms: Terms) -> Extract {
+  Extract { terms, chosen: Map(), unusable: Map(), offered: proof_only(SpecMap()) }
+}
 
 // Chooses among an address's captures, and keeps that one with its own references.
 pub fn Extract.add(edit self, address: Address, candidates: [Held]) {
+  proved require not @offered.has(address)
+  claim @offered == (old @offered).with_entry(address, candidates)
   claim if @terms.choose(candidates.map(held => held.capture)) is some(nearest) {
     @chosen.get(address) is some(held) and held.capture == nearest and candidates.has(held)
   } else {
@@ -44,6 +73,7 @@ pub fn Extract.add(edit self, address: Address, candidates: [Held]) {
 
   claim @terms == old @terms
 
+  @offered = proof_only(@offered.with_entry(address, candidates))
   if @terms.choose(candidates.map(held => held.capture)) is some(nearest) {
     @chosen[address] = candidates.first_where(held => held.capture == nearest)
       else panic("the chosen capture is one of the candidates")
@@ -67,6 +97,7 @@ pub fn Extract.references(self, address: Address) -> [Reference] {
 }
 
 pub fn Extract.state(self, address: Address) -> State {
+  claim @stands(address, result)
   claim (result == :present) == @is_present(address)
 
   held = @chosen.get(address) else {
@@ -79,6 +110,29 @@ pub fn Extract.state(self, address: Address) -> State {
 
   if not @terms.is_in_window(held.capture) { return :outside_window }
   if @redirects_forever(address) { :redirect_loop } else { :present }
+}
+
+// What each state says of an address and its candidates. Just one of them is true of it.
+pub spec fn Extract.stands(self, address: Address, state: State) -> Bool {
+  candidates = @offered.get(address) else []
+  match state {
+    :present => @is_present(address)
+    :outside_window =>
+      @chosen.get(address) is some(held) and @terms.gap(held.capture) > @terms.window.micros()
+    :redirect_loop => @chosen.get(address) is some(held)
+      and @terms.gap(held.capture) <= @terms.window.micros()
+      and @after_redirects(address, 21) is not none
+    :closed => (any it in candidates { it.capture.is_replayable }) and every it in candidates {
+      if it.capture.is_replayable { Int(it.capture.access) > Int(@terms.reader) }
+    }
+    :failed => not candidates.is_empty() and every it in candidates { not it.capture.is_replayable }
+    :not_captured => candidates.is_empty()
+  }
+}
+
+pub proof fn has_one_state(extract: Extract, address: Address, one: State, other: State) {
+  require extract.stands(address, one), extract.stands(address, other)
+  claim one == other
 }
 
 // The chosen capture can be replayed, is open to the reader, is within the window, and doesn't

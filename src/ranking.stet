@@ -18,6 +18,7 @@ pub fn rank(extract: Extract, pages: [Address]) -> Ranking {
   }
 
   claim every it in result.absent { it.pages_affected == affected(extract, pages, it.address) }
+  claim every it in result.absent { extract.stands(it.address, it.state) }
   claim every i in 1..result.absent.size {
     result.absent[i - 1].pages_affected >= result.absent[i].pages_affected
   }
@@ -52,6 +53,7 @@ fn worst_first(extract: Extract, counts: Map<Address, Int>) -> List<AbsentFile> 
 
   claim every it in result {
     counts.get(it.address) == it.pages_affected
+      and extract.stands(it.address, it.state)
       and (it.state == :present) == extract.is_present(it.address)
   }
 

@@ -45,6 +45,7 @@ pub fn judge(extract: Extract, page: Address) -> Verdict {
 
   claim every it in result.resources {
     it.capture == extract.chosen.get(it.address)?.capture
+      and extract.stands(it.address, it.state)
       and (it.state == :present) == extract.is_present(it.address)
       and it.required == leads_to(extract, page, it.address, :required)
   }
