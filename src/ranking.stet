@@ -3,11 +3,15 @@ import json { Json }
 import ./address { Address }
 import ./extract { Extract, State }
 import ./verdict { is_gap }
+import ./walk
 
 pub data AbsentFile is Json { address: Address, state: State, pages_affected: Int }
 pub data Ranking { incomplete: List<Address>, absent: List<AbsentFile> }
 
 pub fn rank(extract: Extract, pages: [Address]) -> Ranking {
+  // An address that was never looked up would read as one that was never captured.
+  proved require every page in pages { walk.covers(extract, page, :required) }
+
   claim every page: Address {
     result.incomplete.has(page) == (pages.has(page) and has_gap(extract, page))
   }

@@ -11,9 +11,11 @@ import ./address { Address }
 import ./archive
 import ./capture { Terms }
 import ./collections
+import ./extract { Extract }
 import ./level { Level }
 import ./ranking { AbsentFile }
 import ./verdict { Verdict }
+import ./walk { covers }
 
 const page_limits = archive.Limits { addresses: 20_000, reference_bytes: 64 << 20 }
 const collection_limits = archive.Limits { addresses: 250_000, reference_bytes: 256 << 20 }
@@ -76,13 +78,24 @@ data PageReport is Json {
   verdict: format.Flat<Verdict>,
 }
 
+// A page, with all that it leads to. The type carries that fact into `compute`.
+type GatheredPage { extract: Extract, page: Address }
+  claim covers(@extract, @page, :all)
+
+fn GatheredPage.report(self) -> PageReport {
+  judged = verdict.judge(@extract, @page)
+  PageReport { page: @page, terms: show(@extract.terms), verdict: format.Flat(judged) }
+}
+
 fn report_page(member: Member, request: http.Request, of: OfPage, asked: Asked) -> PageReport {
   terms = asked.terms(member)
   page = Address.parse(of.page) else fail address.invalid("page")
-  extract =
-    db.snapshot(tx => archive.gather(edit tx, member.captures(), [page], terms, :all, page_limits))
-  judged = request.compute(() => verdict.judge(extract, page))
-  PageReport { page, terms: show(terms), verdict: format.Flat(judged) }
+  gathered = db.snapshot(tx => {
+    extract = archive.gather(edit tx, member.captures(), [page], terms, :all, page_limits)
+    GatheredPage { extract, page }
+  })
+
+  request.compute(() => gathered.report())
 }
 
 data Top is http.Query { limit: Size = 100 }
@@ -96,6 +109,21 @@ data CollectionReport is Json {
   absent: List<AbsentFile>,
 }
 
+type GatheredCollection { extract: Extract, pages: List<Address> }
+  claim every page in @pages { covers(@extract, page, :required) }
+
+fn GatheredCollection.report(self, limit: Size) -> CollectionReport {
+  ranked = ranking.rank(@extract, @pages)
+  CollectionReport {
+    terms: show(@extract.terms),
+    pages: @pages.size,
+    complete_pages: @pages.size - ranked.incomplete.size,
+    incomplete: ranked.incomplete,
+    absent_files: ranked.absent.size,
+    absent: ranked.absent.first_items(limit),
+  }
+}
+
 fn report_collection(
   member: Member,
   request: http.Request,
@@ -104,20 +132,11 @@ fn report_collection(
   top: Top,
 ) -> CollectionReport {
   terms = asked.terms(member)
-  (pages, extract) = db.snapshot(tx => {
-    listed = collections.all_pages(member, edit tx, id)
-    gathered =
-      archive.gather(edit tx, member.captures(), listed, terms, :required, collection_limits)
-    (listed, gathered)
+  gathered = db.snapshot(tx => {
+    pages = collections.all_pages(member, edit tx, id)
+    extract = archive.gather(edit tx, member.captures(), pages, terms, :required, collection_limits)
+    GatheredCollection { extract, pages }
   })
 
-  ranked = request.compute(() => ranking.rank(extract, pages))
-  CollectionReport {
-    terms: show(terms),
-    pages: pages.size,
-    complete_pages: pages.size - ranked.incomplete.size,
-    incomplete: ranked.incomplete,
-    absent_files: ranked.absent.size,
-    absent: ranked.absent.first_items(top.limit),
-  }
+  request.compute(() => gathered.report(top.limit))
 }

@@ -29,6 +29,9 @@ pub data Verdict {
 pub Verdict is Json
 
 pub fn judge(extract: Extract, page: Address) -> Verdict {
+  // An address that was never looked up would read as one that was never captured.
+  proved require walk.covers(extract, page, :all)
+
   claim result.complete == every address: Address {
     if leads_to(extract, page, address, :required) { extract.is_present(address) }
   }

@@ -38,6 +38,13 @@ pub spec fn refers(extract: Extract, referrer: Address, address: Address, scope:
   }
 }
 
+// Nothing that the page leads to was left out when the extract was gathered.
+pub spec fn covers(extract: Extract, page: Address, scope: Scope) -> Bool {
+  every address: Address {
+    if leads_to(extract, page, address, scope) { extract.offered.has(address) }
+  }
+}
+
 // How an address was first reached. The page itself has no referrer and no kind.
 pub data Visit { depth: Int, referrer: Address?, kind: Kind? }
 
