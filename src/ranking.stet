@@ -16,6 +16,7 @@ pub fn rank(extract: Extract, pages: [Address]) -> Ranking {
     result.incomplete.has(page) == (pages.has(page) and has_gap(extract, page))
   }
 
+  claim result.incomplete == pages.filter(page => has_gap(extract, page))
   claim every address: Address {
     result.absent.count(it => it.address == address)
       == if affected(extract, pages, address) > 0 { 1 } else { 0 }
@@ -26,6 +27,8 @@ pub fn rank(extract: Extract, pages: [Address]) -> Ranking {
   claim every i in 1..result.absent.size {
     result.absent[i - 1].pages_affected >= result.absent[i].pages_affected
   }
+
+  claim is_ranked(result.absent)
 
   // Nobody is sent to crawl a file that's already there.
   claim every it in result.absent { it.state != :present }
@@ -38,6 +41,7 @@ pub fn rank(extract: Extract, pages: [Address]) -> Ranking {
       incomplete.has(other) == (pages[..done].has(other) and has_gap(extract, other))
     }
 
+    invariant incomplete == pages[..done].filter(other => has_gap(extract, other))
     invariant every address: Address {
       (counts.get(address) else 0) == affected(extract, pages[..done], address)
     }
@@ -62,6 +66,7 @@ fn worst_first(extract: Extract, counts: Map<Address, Int>) -> List<AbsentFile> 
   }
 
   claim every i in 1..result.size { result[i - 1].pages_affected >= result[i].pages_affected }
+  claim is_ranked(result)
 
   var absent = counts.map((address, count) => {
     AbsentFile { address, state: extract.state(address), pages_affected: count }
@@ -82,6 +87,17 @@ fn tally(edit counts: Map<Address, Int>, addresses: [Address]) {
   }
 
   for address in addresses { counts.get_or_insert(address, 0) += 1 }
+}
+
+// The worst come first, and those that affect equally many pages go by address.
+pub spec fn is_ranked(files: [AbsentFile]) -> Bool {
+  every later in 0..files.size {
+    every earlier in 0..later {
+      files[earlier].pages_affected > files[later].pages_affected
+        or (files[earlier].pages_affected == files[later].pages_affected
+          and Str(files[earlier].address) <= Str(files[later].address))
+    }
+  }
 }
 
 // How many of the pages require this address and lack it.

@@ -13,7 +13,7 @@ import ./capture { Terms }
 import ./collections
 import ./extract { Extract }
 import ./level { Level }
-import ./ranking { AbsentFile }
+import ./ranking { AbsentFile, affected, has_gap }
 import ./verdict { Verdict }
 import ./walk { covers }
 
@@ -70,6 +70,12 @@ fn show(terms: Terms) -> format.Flat<ShownTerms> {
   format.Flat(ShownTerms { at: terms.at, window_seconds: terms.window, reader: terms.reader })
 }
 
+spec fn shows(shown: ShownTerms, terms: Terms) -> Bool {
+  shown.at == terms.at
+    and shown.window_seconds.micros() == terms.window.micros()
+    and shown.reader == terms.reader
+}
+
 data OfPage is http.Query { page: Text }
 
 data PageReport is Json {
@@ -83,6 +89,9 @@ type GatheredPage { extract: Extract, page: Address }
   claim covers(@extract, @page, :all)
 
 fn GatheredPage.report(self) -> PageReport {
+  claim result.page == @page and shows(result.terms.value, @extract.terms)
+  claim result.verdict.value == verdict.judge(@extract, @page)
+
   judged = verdict.judge(@extract, @page)
   PageReport { page: @page, terms: show(@extract.terms), verdict: format.Flat(judged) }
 }
@@ -113,6 +122,19 @@ type GatheredCollection { extract: Extract, pages: List<Address> }
   claim every page in @pages { covers(@extract, page, :required) }
 
 fn GatheredCollection.report(self, limit: Size) -> CollectionReport {
+  claim shows(result.terms.value, @extract.terms)
+  claim result.pages == @pages.size
+  claim result.complete_pages == @pages.count(page => not has_gap(@extract, page))
+  claim result.incomplete == @pages.filter(page => has_gap(@extract, page))
+  claim result.absent_files == ranking.rank(@extract, @pages).absent.size
+  claim result.absent == ranking.rank(@extract, @pages).absent[..min(limit, result.absent_files)]
+
+  // The limit never cuts off a file that's worse than one which is listed.
+  claim every address: Address {
+    result.absent.any(it => it.address == address)
+      or every it in result.absent { it.pages_affected >= affected(@extract, @pages, address) }
+  }
+
   ranked = ranking.rank(@extract, @pages)
   CollectionReport {
     terms: show(@extract.terms),

@@ -40,6 +40,8 @@ pub fn judge(extract: Extract, page: Address) -> Verdict {
     result.missing.has(address) == is_gap(extract, page, address)
   }
 
+  claim result.missing.all_distinct(address => address)
+
   // It lists what the page leads to, once each, and says the truth about each.
   claim every address: Address {
     result.resources.count(it => it.address == address)
