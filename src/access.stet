@@ -104,6 +104,8 @@ Captures is tables.Shared {
 }
 
 pub fn levels_open_to(reader: Level) -> List<Level> {
+  claim every level: Level { result.has(level) == (Int(level) <= Int(reader)) }
+
   Level.all.filter(level => may_open(reader, level))
 }
 

@@ -55,6 +55,26 @@ pub fn Upload.rows(self, max_bytes: Int = max_resolved_bytes) -> List<NewCapture
 }
 
 fn Record.row(self, path: Str) -> NewCapture {
+  claim if succeeds {
+    Address.parse(@address) == result.address
+      and result.captured_at == @captured_at
+      and result.status == @status
+      and result.access == @access
+  }
+
+  // Only whole content or a redirect can be replayed, and whole content always can.
+  claim if succeeds and not @is_redirect() {
+    result.is_replayable == (200 <= @status <= 299 and @status != 206)
+  }
+
+  // A redirect's target is required, or a page that had moved to a lost address would be complete.
+  claim if succeeds and @is_redirect() and result.is_replayable {
+    result.refers_to.value is [only]
+      and only.kind == :redirect
+      and only.required
+      and only.address != result.address
+  }
+
   own = Address.parse(@address) else fail address.invalid("{path}.address")
   replayed = @replayed_references(own, path)
   is_replayable = replayed is not none
@@ -69,6 +89,8 @@ fn Record.row(self, path: Str) -> NewCapture {
     refers_to: json.AsText(references),
   }
 }
+
+spec fn Record.is_redirect(self) -> Bool { @status is 301 | 302 | 303 | 307 | 308 }
 
 // What a browser would load next if it were given this capture, or none if it can't be replayed.
 fn Record.replayed_references(self, own: Address, path: Str) -> List<Reference>? {

@@ -2,11 +2,12 @@
 import error
 import format
 import json { Json }
+import sql
 import time
 import server/db
 import server/http
 import server/verbs { Verbs }
-import ./access { Member }
+import ./access { Captures, Member }
 import ./address { Address }
 import ./archive
 import ./capture { Terms }
@@ -63,6 +64,20 @@ spec fn Asked.micros(self) -> Int? {
   date.day_number() * 86_400_000_000
 }
 
+// A report is made of the caller's own view of the archive, for no reader above their clearance.
+spec fn is_as_asked(
+  captures: sql.Rows<Captures>,
+  terms: Terms,
+  member: Member,
+  asked: Asked,
+) -> Bool {
+  (any Member.captures(viewer) returned rows {
+    identical(viewer, member) and identical(rows, captures)
+  })
+    and asked.means(terms)
+    and Int(terms.reader) <= Int(member.clearance)
+}
+
 // A reply repeats its terms, since some have defaults.
 data ShownTerms { at: Moment, window_seconds: time.Seconds, reader: Level }
 
@@ -97,6 +112,10 @@ fn GatheredPage.report(self) -> PageReport {
 }
 
 fn report_page(member: Member, request: http.Request, of: OfPage, asked: Asked) -> PageReport {
+  claim before archive.gather(_, captures, pages, on, _, _) {
+    is_as_asked(captures, on, member, asked) and pages is [only] and Address.parse(of.page) == only
+  }
+
   terms = asked.terms(member)
   page = Address.parse(of.page) else fail address.invalid("page")
   gathered = db.snapshot(tx => {
@@ -153,6 +172,8 @@ fn report_collection(
   asked: Asked,
   top: Top,
 ) -> CollectionReport {
+  claim before archive.gather(_, captures, _, on, _, _) { is_as_asked(captures, on, member, asked) }
+
   terms = asked.terms(member)
   gathered = db.snapshot(tx => {
     pages = collections.all_pages(member, edit tx, id)
