@@ -589,6 +589,31 @@ fn Model.terms(self) -> Text {
   "at={january(@day)}&window_seconds={@window_days * 86_400}&reader={@reader.name}"
 }
 
+data Listed is Json { address: Text, required: Bool, kind: Text?, referrer: Text? }
+
+fn addresses_of(files: [File]) -> List<Text> { files.map(file => on_site(file.name)) }
+
+fn file_at(address: Str) -> File {
+  File.from_name(address.trim_prefix(on_site(""))) else panic("only the model's files are listed")
+}
+
+fn Model.check_referrer(self, page: File, resource: Listed) {
+  file = file_at(resource.address)
+  expect resource.required == @reached(page, true).has(file)
+  referrer = resource.referrer.map(address => file_at(address)) else {
+    expect file == page and resource.kind is none
+    return
+  }
+
+  expect file != page and @reached(page, resource.required).has(referrer)
+  expect match @chosen(referrer)?.answer {
+    some(:redirect(target)) => target == file and resource.kind == "redirect"
+    some(:content(links)) => resource.kind == "other"
+      and links.any(((to, required)) => to == file and (required or not resource.required))
+    else => false
+  }
+}
+
 fn Model.check_page(self, page: File, client: TestClient) {
   reply = report(page.name, @terms(), client)
   files = @reached(page, false)
@@ -601,6 +626,12 @@ fn Model.check_page(self, page: File, client: TestClient) {
 
   gaps = File.all.count(file => @lacks(page, file))
   expect reply.int_at("missing.size") == gaps and reply.json_at("complete") == "{gaps == 0}"
+
+  missing = json.decode<List<Text>>(reply.json_at("missing"))
+  expect missing.sorted() == addresses_of(File.all.filter(file => @lacks(page, file)))
+  for resource in json.decode<List<Listed>>(reply.json_at("resources")) {
+    @check_referrer(page, resource)
+  }
 
   days = files.filter_map(file => @chosen(file)?.day)
   if days.min() is some(first) and days.max() is some(last) {
@@ -622,6 +653,15 @@ fn Model.check_collection(self, id: Int, client: TestClient) {
   }
 
   expect absent_files(client.get("/collections/{id}/report?{@terms()}")) == expected.join(" ")
+
+  // A limit shortens the list, and changes no total.
+  limit = @day - 1
+  reply = client.get("/collections/{id}/report?{@terms()}&limit={limit}")
+  incomplete = File.all.filter(page => File.all.any(file => @lacks(page, file)))
+  expect absent_files(reply) == expected.first_items(limit).join(" ")
+  expect reply.int_at("absent_files") == expected.size and reply.int_at("pages") == 4
+  expect reply.int_at("complete_pages") == 4 - incomplete.size
+  expect reply.json_at("incomplete") == json.encode(addresses_of(incomplete))
 }
 
 fn random_answer(edit rng: random.Rng) -> Answer {
