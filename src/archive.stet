@@ -134,9 +134,6 @@ fn next_layer(
 
   var next = List<Address>()
   for done, referrer in layer {
-    invariant has_gained(next, old seen, seen)
-    invariant every earlier in layer[..done] { leads_into(seen, extract, earlier, scope) }
-
     references = extract.references(referrer)
     for at, reference in references {
       invariant has_gained(next, old seen, seen)

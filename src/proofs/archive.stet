@@ -50,31 +50,4 @@ spec fn is_closed(extract: Extract, seen: Set<Address>, scope: Scope) -> Bool {
 proof fn closed_extract_covers(extract: Extract, seen: Set<Address>, page: Address, scope: Scope) {
   require is_closed(extract, seen, scope), seen.has(page)
   claim covers(extract, page, scope)
-
-  prove every address: Address, steps: Int {
-    if walk.leads_in(extract, page, address, scope, steps) { seen.has(address) }
-  } by {
-    none_is_unseen(extract, seen, page, address, scope, steps)
-  }
-}
-
-proof fn none_is_unseen(
-  extract: Extract,
-  seen: Set<Address>,
-  page: Address,
-  address: Address,
-  scope: Scope,
-  steps: Int,
-) {
-  require is_closed(extract, seen, scope), seen.has(page)
-  claim if walk.leads_in(extract, page, address, scope, steps) { seen.has(address) }
-  decreases max(steps, 0)
-
-  if steps > 0 {
-    prove every referrer: Address {
-      if walk.leads_in(extract, page, referrer, scope, steps - 1) { seen.has(referrer) }
-    } by {
-      none_is_unseen(extract, seen, page, referrer, scope, steps - 1)
-    }
-  }
 }

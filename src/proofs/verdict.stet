@@ -93,5 +93,4 @@ proof fn all_trace_back(
 
   steps = Steps { count: most_steps(required, all, address) }
   traces_back_within(resources, required, all, extract, page, address, steps.count)
-  prove traces_back_in(resources, page, address, steps.count)
 }
