@@ -79,24 +79,45 @@ and 256 MiB for a collection. Past that it gets 422, and after 30 s it gets 504.
 collection of 10,000 pages with 124 references each took 3 s, and the server's memory peaked at 440 MB.
 
 ## What's proved, and what's tested
-These are proved of the code that judges, for whatever captures it's given:
+These are proved, for whatever captures the database returns:
+- A page is judged on the time, the window and the reader that were asked for, and a date alone means
+  midnight UTC. Terms that can be read are refused exactly when their reader is above the caller's
+  clearance, and captures are only fetched through the caller's own view of them (src/reports.stet).
+- Before a page is judged, the database has been asked about every address that it leads to, and
+  each has been given just the rows that came back for it (src/archive.stet).
 - Of an address's captures, it chooses the usable one nearest the requested time, and the earlier in
-  a tie. It keeps that capture's own references, and never shows one that's closed to the reader
-  (src/capture.stet, src/extract.stet).
-- A page's report lists exactly the addresses that the page leads to, once each (src/walk.stet).
+  a tie. It keeps that capture's own references, and never shows one that's closed to the reader.
+  The address's `state` is the one that's true of those captures (src/capture.stet, src/extract.stet).
+- A page's report lists exactly the addresses that the page leads to, once each. The walk ends,
+  however references loop (src/walk.stet).
+- Each resource but the page has the `referrer` and `kind` of a real reference to it, which is a
+  required one if the resource is required. Following referrers leads back to the page (src/verdict.stet).
 - A page is called complete exactly when all that it requires is usable, within the window and not a
   redirect loop. `missing` has exactly the rest, and the spread runs from the earliest listed
   capture to the latest (src/verdict.stet).
-- Each absent file is ranked once, with the number of pages that require it, and the worst come
-  first (src/ranking.stet).
-- Terms are refused if their reader is above the caller's clearance (src/reports.stet).
+- Each absent file is ranked once, with the number of pages that require it. The worst come first,
+  and ties go by address. A collection's totals are exact, and `limit` only cuts the end off that
+  list (src/ranking.stet, src/reports.stet).
+- A record that's accepted keeps its time, status and access. Apart from redirects, it can be
+  replayed exactly if it's whole content. A redirect that can be replayed requires one other address
+  (src/records.stet).
 
-The rest is only tested:
-- Fetching the right captures from Postgres (src/archive.stet), the reason given for a gap, and the
-  replies. Whole reports are compared with a plain model that looks at every capture (src/main.tests).
-- That a walk ends when references loop.
-- Spelling addresses, and deciding which records can be replayed (src/address.stet, src/records.stet).
-- Roles, and hiding captures above a clearance (src/access.stet).
-- That an upload is saved whole and once, through races, crashes and lost replies. The database also
-  refuses two captures of one address at one moment.
+The proofs stop at the SQL, and at the report that a handler is about to send. They don't say that a
+request succeeds, or how long it takes. The rest is only tested:
+- That the statements return the right captures and a collection's pages, and that each report is
+  sent as it was worked out. Whole reports on drawn archives are compared with a plain model that
+  looks at every capture, at each clearance and for each reader. Other tests have up to 2,001
+  addresses in one layer, which takes three batches (src/main.tests).
+- That nothing is learned of a capture above one's clearance. Removing such captures from a drawn
+  archive changes no byte of a report, a listing or a refusal. Every route is also tried in two
+  worlds, with and without a hidden upload, apart from `POST /captures`, which has to refuse a record
+  that contradicts one. Timing isn't compared, and NOTES.md has a question about older ids.
+- Roles (src/access.stet).
+- Spelling addresses, resolving references, and which redirects can be replayed (src/address.stet,
+  src/records.stet).
+- That an upload is saved whole and once, through races, crashes and lost replies. Digests are
+  compared with fixed values, and a row as the first build saved it is still recognized.
 - The largest inputs, and two real servers that race (test/largest.py).
+
+Checked at run time: the database refuses two captures of one address at one moment, and a report
+that passes a limit is refused.
