@@ -266,6 +266,15 @@ test "a report follows the nearest capture of each address, through that capture
   })
 }
 
+test "a redirect whose location can't be read is refused, and not passed over for an older page" {
+  with_server(() => {
+    moved = Record { ..record("page", 2), status: 301, location: "http://bücher.example/" }
+    refused = upload([record("page", 1), moved])
+    expect report("page", "at=2020-01-02").json_at("complete") == "false"
+    expect refused.status() == 400 and refused.text_at("field") == "captures[1].location"
+  })
+}
+
 test "a page is only complete for a reader who can open all of it" {
   with_server(() => {
     _ = upload([record("page", 1, ["photo"]), record("photo", 1, ["caption"], :reading_room)])
