@@ -48,8 +48,23 @@ pub fn invalid(field: Str) -> error.Error {
 
 // Whether a browser follows this reference without asking any server, so that it needs no capture.
 pub fn needs_no_capture(reference: Str) -> Bool {
+  scheme_of(reference) is some("data" | "about" | "blob" | "javascript")
+}
+
+// Whether this names a scheme other than the web's, as `ftp:` and `mailto:` do.
+pub fn leaves_the_web(reference: Str) -> Bool {
+  scheme_of(reference) is some(scheme) and scheme is not "http" | "https"
+}
+
+// RFC 3986, 3.1. A relative reference has none, even if there's a colon in it.
+fn scheme_of(reference: Str) -> Text? {
   (scheme, rest) = reference.trim().cut(':')
-  rest is not none and scheme.lower_ascii() is "data" | "about" | "blob" | "javascript"
+  if rest is none or not (try scheme.get(0)).is_letter() { return none }
+  if not scheme.bytes.all(it => it.is_letter() or it.is_digit() or it is '+' | '-' | '.') {
+    return none
+  }
+
+  scheme.lower_ascii()
 }
 
 // Decodes the escapes that are never needed, and writes the others in capitals (RFC 3986, 6.2.2).

@@ -49,6 +49,9 @@ expect resolved("mailto:ann@a.example") is none
 expect needs_no_capture("DATA:image/png;base64,AAAA") and needs_no_capture("about:blank")
 expect not needs_no_capture("data") and not needs_no_capture("data/a:b.png")
 
+expect leaves_the_web(each("ftp://a.example/", " MAILTO:ann@a.example", "android-app://x/y"))
+expect not leaves_the_web(each("", "ftp", ":x", "12:30.png", "/a:b", "HTTP://é/", "ht\ntp://a/"))
+
 table Piece | text: Str {
   percent   | "%"
   two       | "2"

@@ -75,6 +75,18 @@ fn Record.row(self, path: Str) -> NewCapture {
       and only.address != result.address
   }
 
+  // Nothing that a record leads to is dropped in silence, since that could hide a gap.
+  claim if succeeds and @is_redirect() and @location is some(sent) {
+    address.leaves_the_web(sent)
+      or result.address.resolve(sent) == result.address
+      or (result.is_replayable
+        and result.refers_to.value.any(it => { result.address.resolve(sent) == it.address }))
+  }
+
+  claim if succeeds and result.is_replayable and not @is_redirect() {
+    every sent in @references { sent.is_kept(result.address, result.refers_to.value) }
+  }
+
   own = Address.parse(@address) else fail address.invalid("{path}.address")
   replayed = @replayed_references(own, path)
   is_replayable = replayed is not none
@@ -92,6 +104,12 @@ fn Record.row(self, path: Str) -> NewCapture {
 
 spec fn Record.is_redirect(self) -> Bool { @status is 301 | 302 | 303 | 307 | 308 }
 
+spec fn SentReference.is_kept(self, own: Address, kept: [Reference]) -> Bool {
+  address.needs_no_capture(@address) or any it in kept {
+    own.resolve(@address) == it.address and it.kind == @kind and it.required == @required
+  }
+}
+
 // What a browser would load next if it were given this capture, or none if it can't be replayed.
 fn Record.replayed_references(self, own: Address, path: Str) -> List<Reference>? {
   match @status {
@@ -108,8 +126,14 @@ fn Record.replayed_references(self, own: Address, path: Str) -> List<Reference>?
 
 // The result is sorted, so that the order in which a crawler lists them makes no difference.
 fn Record.resolved_references(self, own: Address, path: Str) -> List<Reference> {
+  claim if succeeds {
+    every sent in @references { sent.is_kept(own, result) }
+  }
+
   var references = List<Reference>()
   for index, sent in @references {
+    invariant every earlier in @references[..index] { earlier.is_kept(own, references) }
+
     if address.needs_no_capture(sent.address) { continue }
     target =
       own.resolve(sent.address) else fail address.invalid("{path}.references[{index}].address")
