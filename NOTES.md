@@ -32,8 +32,9 @@ SPEC.md is a brief, so these were decided without the owner.
 - Two addresses are the same if they differ only in the case of the scheme or host, a dot after the
   host, a default port, a user name, dot segments, needless escapes or the fragment. `http` and
   `https` differ, and so do `www.` and the order of a query. A host has to be ASCII (punycode).
-- A redirect (301, 302, 303, 307 or 308) requires its `location`. One with no web address there, or
-  with its own, isn't usable. Only a capture of whole content has its `references` read.
+- A redirect (301, 302, 303, 307 or 308) requires its `location`. It isn't usable if that's missing,
+  is its own address, or has a scheme other than `http` and `https`. Any other location that can't be
+  read gets the upload refused. Only a capture of whole content has its `references` read.
 - `data:`, `about:`, `blob:` and `javascript:` references need no capture, and are left out. Any
   other that isn't a web address gets the upload refused, since dropping it could hide a gap.
 - An address has one capture for each moment. A record that says something else about that moment,

@@ -116,7 +116,9 @@ fn Record.replayed_references(self, own: Address, path: Str) -> List<Reference>?
     206 => none  // Only part of a file.
     200..=299 => @resolved_references(own, path)
     301 | 302 | 303 | 307 | 308 => {
-      target = try own.resolve(try @location)
+      location = try @location
+      if address.leaves_the_web(location) { return none }
+      target = own.resolve(location) else fail address.invalid("{path}.location")
       if target == own { return none }
       some([Reference { address: target, kind: :redirect, required: true }])
     }

@@ -61,6 +61,13 @@ test "a reference that can't be read is refused by name, and not dropped" {
   expect false
 }
 
+test "what's refused as a reference is refused as a location" {
+  text =
+    each("http://bücher.example/", "..\\new", "ne\nw", "http:/new", "12:30.html", "x".repeat(2_048))
+  expect record(200, [sent(text)]).row("") fails error.Error { status: 400, .. }
+  expect record(301, [], text).row("") fails error.Error { status: 400, .. }
+}
+
 test "the limit on size counts references as they are once resolved" {
   upload = Upload { captures: [record(200, [sent("a")]), record(200, [sent("b")])] }
   expect upload.rows(max_bytes: 46).size == 2
