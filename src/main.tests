@@ -6,7 +6,7 @@ import sql
 import tasks
 import server/access_test { Customer }
 import server/db { Schema }
-import server/scenarios { Reply, TestClient, anonymous, as_user }
+import server/scenarios { Reply, TestClient, anonymous, as_user, wait }
 import server/test_db
 import server/two_worlds
 import ./level { Level }
@@ -47,6 +47,22 @@ test "only admins manage accounts, and a token ends when it's replaced or revoke
     expect bo.get("/accounts").status() == 401
     expect admin().post("/accounts/2/token", "").status() == 201
     expect ann.get("/accounts").status() == 401
+  })
+}
+
+test "an admin whose token is revoked can't finish a request that gives them a new one" {
+  with_server(() => {
+    ann = add_account("ann", "admin")
+    statuses = tasks.map_index(2, i => {
+      if i == 0 {
+        return ann.with_slow_body(400ms).post("/accounts/2/token", `{ }`).status()
+      }
+
+      wait(100ms)
+      admin().delete("/accounts/2/token").status()
+    })
+
+    expect statuses == [401, 204]
   })
 }
 
