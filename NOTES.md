@@ -27,6 +27,7 @@ SPEC.md is a brief, so these were decided without the owner.
 5. The spread runs from the earliest capture that was chosen to the latest.
 6. An absent file counts once for each page that requires it, and the worst come first.
 7. An upload is saved whole or not at all, and sending it again changes nothing.
+8. Once my token is revoked or replaced, I can't get a new one, or finish sending a request with it.
 
 ## Other rules
 - Two addresses are the same if they differ only in the case of the scheme or host, a dot after the

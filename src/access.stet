@@ -23,38 +23,49 @@ pub Role is Row
 // The first migration adds this account, which is an admin.
 const admin_id: Str = "1"
 
+// An account, and the hash of the token that signed it in. ADMIN_TOKEN has none.
+pub type Bearer { account: Text, token_hash: List<u8>? }
+
 data TokenOwner is Row { id: Int, role: Role }
 
 // The first admin's token is a setting. Every other is stored, as its hash.
-pub fn sign_in(request: http.SignInRequest, admin_token: keys.Key) -> auth.SignIn<Text> {
+pub fn sign_in(request: http.SignInRequest, admin_token: keys.Key) -> auth.SignIn<Bearer> {
   proof = auth.verify_key("ADMIN_TOKEN", request.bearer(), admin_token) catch e {
     return auth.key_unavailable(e)
   }
 
   if proof is not none {
-    return auth.by_proof_lookup(proof, _ => :found(copy admin_id, Int(Role.admin)))
+    return auth.by_proof_lookup_with_id<Bearer>(
+      proof,
+      _ => :found(Bearer { account: admin_id, token_hash: none }, Int(Role.admin)),
+      bearer => bearer.account,
+    )
   }
 
-  auth.by_hash(request.bearer(), hash => {
-    owner = Accounts.whole().find_by_token<TokenOwner>("token_hash", hash) else return :unknown
-    :found("{owner.id}", Int(owner.role))
-  })
+  auth.by_hash_with_id<Bearer>(
+    request.bearer(),
+    hash => {
+      owner = Accounts.whole().find_by_token<TokenOwner>("token_hash", hash) else return :unknown
+      :found(Bearer { account: "{owner.id}", token_hash: copy hash[..] }, Int(owner.role))
+    },
+    bearer => bearer.account,
+  )
 }
 
 // Anyone with an account.
 pub check Member { role: Role, pub readonly clearance: Level }
 
-pub Member is verbs.Caller<Text> {
+pub Member is verbs.Caller<Bearer> {
   checks = ["member"]
-  fn admit(take by: SignedIn<Text>, _given: (), edit tx: Tx) -> Member { member(by, edit tx) }
+  fn admit(take by: SignedIn<Bearer>, _given: (), edit tx: Tx) -> Member { member(by, edit tx) }
 }
 
 // An operator or an admin.
 pub check Operator { pub readonly member: Member }
 
-pub Operator is verbs.Caller<Text> {
+pub Operator is verbs.Caller<Bearer> {
   checks = ["member", "operator"]
-  fn admit(take by: SignedIn<Text>, _given: (), edit tx: Tx) -> Operator {
+  fn admit(take by: SignedIn<Bearer>, _given: (), edit tx: Tx) -> Operator {
     Operator { member: member_in_role(by, edit tx, :operator) }
   }
 }
@@ -62,22 +73,38 @@ pub Operator is verbs.Caller<Text> {
 // A curator or an admin.
 pub check Curator { pub readonly member: Member }
 
-pub Curator is verbs.Caller<Text> {
+pub Curator is verbs.Caller<Bearer> {
   checks = ["member", "curator"]
-  fn admit(take by: SignedIn<Text>, _given: (), edit tx: Tx) -> Curator {
+  fn admit(take by: SignedIn<Bearer>, _given: (), edit tx: Tx) -> Curator {
     Curator { member: member_in_role(by, edit tx, :curator) }
   }
 }
 
-data Standing is Row { role: Role, clearance: Level }
+pub check Admin { staff: Staff<Bearer> }
 
-fn member(caller: SignedIn<Text>, edit tx: Tx) -> Member {
+pub Admin is verbs.Caller<Bearer> {
+  checks = ["member", "admin"]
+  fn admit(take by: Staff<Bearer>, _given: (), edit tx: Tx) -> Admin {
+    _ = member_in_role(http.caller_of_staff(by), edit tx, :admin)
+    Admin { staff: by }
+  }
+}
+
+data Standing is Row { role: Role, clearance: Level, token_hash: List<u8>? }
+
+fn member(caller: SignedIn<Bearer>, edit tx: Tx) -> Member {
   own = Accounts.readable(caller.owner())
-  found = row.required(tx.one<Standing>("select role, clearance from {own}"))
+  found = row.required(tx.one<Standing>("select role, clearance, token_hash from {own}"))
+
+  // The token may have been revoked or replaced since the request signed in.
+  if caller.id.token_hash is some(hash) and found.token_hash != hash {
+    fail error.new(401, code: "token_ended")
+  }
+
   Member { role: found.role, clearance: found.clearance }
 }
 
-fn member_in_role(caller: SignedIn<Text>, edit tx: Tx, role: Role) -> Member {
+fn member_in_role(caller: SignedIn<Bearer>, edit tx: Tx, role: Role) -> Member {
   found = member(caller, edit tx)
   if found.role != role and found.role != :admin { fail error.forbidden() }
   found
@@ -92,8 +119,8 @@ Accounts is tables.OfMember {
   member_column = "id"
 }
 
-pub fn accounts_for(admin: Staff<Text>) -> sql.Writable<Accounts, sql.Everyone> {
-  Accounts.whole().for_staff(admin)
+pub fn Admin.accounts(self) -> sql.Writable<Accounts, sql.Everyone> {
+  Accounts.whole().for_staff(@staff)
 }
 
 pub type Captures {}

@@ -7,14 +7,14 @@ import server/db { Page, Tx }
 import server/http
 import server/owned
 import server/verbs { Verbs }
-import ./access { Curator, Member, Operator }
+import ./access { Bearer, Curator, Member, Operator }
 import ./address { Address }
 import ./capture { Capture, Reference }
 import ./ids
 import ./level { Level }
 import ./records { NewCapture, Upload }
 
-pub fn add_routes(edit router: http.Router<Text>) {
+pub fn add_routes(edit router: http.Router<Bearer>) {
   router.with(http.Options { max_body: 8 << 20, cpu: 5s }, large => {
     large.write("POST /captures", upload)
   })

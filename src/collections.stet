@@ -7,13 +7,13 @@ import server/http { Created }
 import server/owned
 import server/row
 import server/verbs { Verbs }
-import ./access { CollectionPages, Curator, Member }
+import ./access { Bearer, CollectionPages, Curator, Member }
 import ./address { Address }
 
 // A collection is judged in one request.
 const max_pages = 10_000
 
-pub fn add_routes(edit router: http.Router<Text>) {
+pub fn add_routes(edit router: http.Router<Bearer>) {
   router.query("GET /collections", list_collections)
   router.change("POST /collections", add_collection)
   router.change("DELETE /collections/:id", remove_collection)

@@ -8,14 +8,14 @@ import system
 import server/config
 import server/db { Db, Tx }
 import server/http
-import ./access { Role }
+import ./access { Bearer, Role }
 import ./accounts
 import ./captures
 import ./collections
 import ./database
 import ./reports
 
-fn add_routes(edit router: http.Router<Text>) {
+fn add_routes(edit router: http.Router<Bearer>) {
   accounts.add_routes(edit router)
   captures.add_routes(edit router)
   collections.add_routes(edit router)

@@ -7,7 +7,7 @@ import time
 import server/db
 import server/http
 import server/verbs { Verbs }
-import ./access { Captures, Member }
+import ./access { Bearer, Captures, Member }
 import ./address { Address }
 import ./archive
 import ./capture { Terms }
@@ -21,7 +21,7 @@ import ./walk { covers }
 const page_limits = archive.Limits { addresses: 20_000, reference_bytes: 64 << 20 }
 const collection_limits = archive.Limits { addresses: 250_000, reference_bytes: 256 << 20 }
 
-pub fn add_routes(edit router: http.Router<Text>) {
+pub fn add_routes(edit router: http.Router<Bearer>) {
   router.with(http.Options { cpu: 10s, memory: 1 << 30 }, large => {
     large.read("GET /report", report_page)
     large.read("GET /collections/:id/report", report_collection)
