@@ -111,6 +111,10 @@ def wordy_page():
     assert len(ok(report_path(f"{site}four"))["missing"]) == 7500
     too_large(report_path(f"{site}five"))
 
+    # A later crawl isn't chosen, so it doesn't count toward the limit.
+    upload([record(frame, map(str, range(7500)), second=10**8) for frame in frames], batch=1)
+    assert len(ok(report_path(f"{site}four"))["missing"]) == 7500
+
 
 def much_captured_page():
     upload([record("http://busy.example/", second=2 * n - 49_999) for n in range(50_000)])
