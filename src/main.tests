@@ -1,15 +1,21 @@
 // These tests run the real server beside an empty database, on a simulated network and clock.
+import error
 import json { Json }
 import keys { FakeKeys }
 import random
 import sql
 import tasks
+import time
 import server/access_test { Customer }
 import server/db { Schema }
 import server/scenarios { Reply, TestClient, anonymous, as_user, wait }
 import server/test_db
 import server/two_worlds
 import ./level { Level }
+import ./records
+import ./archive
+import ./capture
+import ./address
 
 with scenarios
 
@@ -771,6 +777,42 @@ test "at each clearance, reports agree with a plain model that has only the capt
         for page in File.all { model.check_page(page, member) }
         model.check_collection(id, member)
       }
+    }
+  })
+}
+
+// The size of a capture's references, as they're saved.
+fn Crawl.reference_bytes(self) -> Int {
+  sent = json.decode<records.Upload>(json.object().put("captures", [@record()]).finish())
+  json.encode(sent.rows()[0].refers_to.value).size
+}
+
+fn Model.fits(self, page: File, limits: archive.Limits) -> Bool {
+  at = time.parse(january(@day)) else panic("it's a day of January")
+  terms = capture.Terms { at, window: 0s, reader: @reader }
+  with db.Pool = db.new_pool(), db.Db = test_db.of_scene() {
+    db.snapshot(tx => {
+      pages = [address.Address(on_site(page.name))]
+      _ = archive.gather(edit tx, access.every_capture(), pages, terms, :all, limits)
+      true
+    }) catch error.Error { status: 422, .. } {
+      false
+    }
+  }
+}
+
+test "a page is too large exactly if the captures that are chosen for it pass a limit" {
+  set_time_limit(120s)
+  model = Model { ..random_model(each(0..12)), reader: :reading_room }
+  with_server(() => {
+    _ = model.set_up()
+    for page in File.all {
+      files = model.reached(page, false)
+      bytes = files.filter_map(file => model.chosen(file)).sum(it => it.reference_bytes())
+      exact = archive.Limits { addresses: files.size, reference_bytes: bytes }
+      expect model.fits(page, exact)
+      expect not model.fits(page, archive.Limits { ..exact, reference_bytes: bytes - 1 })
+      expect not model.fits(page, archive.Limits { ..exact, addresses: files.size - 1 })
     }
   })
 }
