@@ -59,8 +59,7 @@ pub fn gather(
       invariant has_grown_by(layer[..done], before, extract)
 
       end = min(done + addresses_per_statement, layer.size)
-      bytes_left -= look_up(edit tx, captures, layer[done..end], limits, edit extract)
-      if bytes_left < 0 { fail too_large() }
+      bytes_left -= look_up(edit tx, captures, layer[done..end], bytes_left, edit extract)
       done = end
     }
 
@@ -80,7 +79,7 @@ fn look_up(
   edit tx: Tx,
   captures: sql.Rows<Captures>,
   addresses: [Address],
-  limits: Limits,
+  max_bytes: Int,
   edit extract: Extract,
 ) -> Int {
   proved require are_new(addresses, extract)
@@ -91,14 +90,9 @@ fn look_up(
     }
   }
 
-  found = candidates(edit tx, captures, addresses, extract.terms, limits.reference_bytes)
+  found = candidates(edit tx, captures, addresses, extract.terms, max_bytes)
   add_all(edit extract, addresses, found)
-
-  // Only the chosen captures stay in memory.
-  found.sum(it => {
-    is_chosen = extract.chosen.get(it.address)?.capture.id == it.capture.id
-    if is_chosen { it.reference_bytes } else { 0 }
-  })
+  found.sum(it => it.reference_bytes)
 }
 
 fn add_all(edit extract: Extract, addresses: [Address], found: [Candidate]) {
@@ -156,9 +150,8 @@ fn too_large() -> error.Error {
   error.new(422, "That leads to more than one request can follow.", code: "too_large")
 }
 
-// An address may have been captured a million times, so this only returns the captures that could
-// be chosen: the usable one on each side of the requested time. If there's none, it returns one
-// that shows why.
+// Returns the capture to choose for each address, or if none is usable, one that shows why. Only
+// the references of the chosen ones are read, and only they count toward `max_bytes`.
 fn candidates(
   edit tx: Tx,
   captures: sql.Rows<Captures>,
@@ -166,33 +159,86 @@ fn candidates(
   terms: Terms,
   max_bytes: Int,
 ) -> List<Candidate> {
-  usable = captures.where("is_replayable and access = any({access.levels_open_to(terms.reader)})")
-  (neighbors, has_more) = tx.all_up_to_bytes<Candidate>(
-    """
-      select near.address, near.id, near.captured_at, near.status, near.is_replayable, near.access,
-        near.refers_to, octet_length(near.refers_to) as reference_bytes
-      from unnest({addresses}::text[]) as wanted (address), lateral (
-        (select * from {usable}
-          where capture.address = wanted.address and captured_at <= {terms.at}
-          order by captured_at desc limit 1)
-        union all
-        (select * from {usable}
-          where capture.address = wanted.address and captured_at > {terms.at}
-          order by captured_at limit 1)
-      ) as near
-      """,
-    max_bytes,
-  )
-  if has_more { fail too_large() }
+  claim before with_references(_, _, wanted) {
+    any neighbors(_, _, _, _) returned found { are_nearest(wanted, found, terms) }
+  }
 
-  served = Set.of(neighbors.map(it => it.address))
+  nearest = nearest_of_each(neighbors(edit tx, captures, addresses, terms), terms)
+  if nearest.sum(it => it.reference_bytes) > max_bytes { fail too_large() }
+
+  served = Set.of(nearest.map(it => it.address))
   unserved = addresses.filter(address => not served.has(address))
-  if unserved.is_empty() { return neighbors }
+  chosen = with_references(edit tx, captures, nearest)
+  chosen + best_unusable(edit tx, captures, unserved)
+}
 
-  neighbors + tx.all<Candidate>("""
+data Neighbor is Row { address: Address, capture: Capture, reference_bytes: Int }
+
+// An address may have been captured a million times, so this only returns the captures that could
+// be chosen: the usable one on each side of the requested time.
+fn neighbors(
+  edit tx: Tx,
+  captures: sql.Rows<Captures>,
+  addresses: [Address],
+  terms: Terms,
+) -> List<Neighbor> {
+  usable = captures.where("is_replayable and access = any({access.levels_open_to(terms.reader)})")
+  tx.all<Neighbor>("""
+    select near.address, near.id, near.captured_at, near.status, near.is_replayable, near.access,
+      octet_length(near.refers_to) as reference_bytes
+    from unnest({addresses}::text[]) as wanted (address), lateral (
+      (select * from {usable}
+        where capture.address = wanted.address and captured_at <= {terms.at}
+        order by captured_at desc limit 1)
+      union all
+      (select * from {usable}
+        where capture.address = wanted.address and captured_at > {terms.at}
+        order by captured_at limit 1)
+    ) as near
+    """)
+}
+
+fn nearest_of_each(found: [Neighbor], terms: Terms) -> List<Neighbor> {
+  claim are_nearest(result, found, terms)
+
+  groups = found.group_by(it => it.address)
+  found.filter(it => terms.choose(groups[it.address].map(other => other.capture)) == it.capture)
+}
+
+// A usable capture is only left out for one of the same address that's as good.
+spec fn are_nearest(kept: [Neighbor], found: [Neighbor], terms: Terms) -> Bool {
+  (every it in kept { found.has(it) and terms.can_use(it.capture) }) and every other in found {
+    if terms.can_use(other.capture) {
+      any it in kept {
+        it.address == other.address and terms.is_as_good(it.capture, other.capture)
+      }
+    }
+  }
+}
+
+fn with_references(
+  edit tx: Tx,
+  captures: sql.Rows<Captures>,
+  wanted: [Neighbor],
+) -> List<Candidate> {
+  if wanted.is_empty() { return [] }
+  tx.all<Candidate>("""
+    select address, id, captured_at, status, is_replayable, access,
+      refers_to, octet_length(refers_to) as reference_bytes
+    from {captures} where id = any({wanted.map(it => it.capture.id)})
+    """)
+}
+
+fn best_unusable(
+  edit tx: Tx,
+  captures: sql.Rows<Captures>,
+  addresses: [Address],
+) -> List<Candidate> {
+  if addresses.is_empty() { return [] }
+  tx.all<Candidate>("""
     select best.address, best.id, best.captured_at, best.status, best.is_replayable, best.access,
       '[]' as refers_to, 0 as reference_bytes
-    from unnest({unserved}::text[]) as wanted (address), lateral (
+    from unnest({addresses}::text[]) as wanted (address), lateral (
       select * from {captures} where capture.address = wanted.address
       order by is_replayable desc limit 1
     ) as best
