@@ -415,6 +415,16 @@ test "the first and last dates that can be written are handled" {
   })
 }
 
+test "an upload with a time just before the year 0 gets the same answer when it's sent again" {
+  with_server(() => {
+    records = [
+      record("p", 1),
+      Record { ..record("q", 1), captured_at: "0000-01-01T00:00:00+01:00" },
+    ]
+    expect upload(records).status() == upload(records).status()
+  })
+}
+
 test "a date alone is midnight UTC, even the first and the last" {
   with_server(() => {
     for date in ["0000-01-01", "1969-12-31", "2020-02-29", "9999-12-31"] {
