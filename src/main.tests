@@ -425,6 +425,25 @@ test "an upload with a time just before the year 0 gets the same answer when it'
   })
 }
 
+test "a time can be uploaded, and sent again, exactly if a report can be asked for at it" {
+  day = each("-005000-01-01", "0000-01-01", "1969-12-31", "9999-12-31", "+012000-01-01")
+  with_server(() => {
+    for clock in ["00:00:00", "23:59:59.9999999", "23:59:60"] {
+      for zone in ["Z", "+00:01", "-00:01", "+23:59", "-23:59"] {
+        captured_at = "{day}T{clock}{zone}"
+        records = [Record { ..record(captured_at, 1), captured_at }]
+        first = upload(records)
+        reply = report(captured_at, "at={captured_at.percent_encode()}&window_seconds=0")
+        if reply.status() == 200 {
+          expect reply.json_at("complete") == "true" and upload(records).int_at("already_held") == 1
+        } else {
+          expect first.status() == 400 and first.text_at("field") == "captures[0].captured_at"
+        }
+      }
+    }
+  })
+}
+
 test "a date alone is midnight UTC, even the first and the last" {
   with_server(() => {
     for date in ["0000-01-01", "1969-12-31", "2020-02-29", "9999-12-31"] {
