@@ -44,7 +44,8 @@ SPEC.md is a brief, so these were decided without the owner.
 - Once a curator has changed a capture's access, its first record still counts as already held, and
   doesn't change it back. A capture that's been removed is forgotten, so it can be uploaded again.
 - An address that begins more than 20 redirects in a row counts as a `redirect_loop`, as in a browser.
-- A date with no time means midnight UTC. Times are kept to the microsecond.
+- A date with no time means midnight UTC. Times are kept to the microsecond, and have to be in the
+  years 0 to 9999 in UTC.
 - A capture outside the window is still chosen and followed, as a replay would, so it counts in the
   spread. So do the captures of optional files.
 - An address is only called `closed` or `failed` on the evidence of captures within the caller's

@@ -10,6 +10,11 @@ import ./level { Level }
 // A short relative reference can resolve to a long address, so a body's size doesn't limit this.
 const max_resolved_bytes = 16 << 20
 
+// A report can be asked for at just these times.
+const year_0 = Moment.from_seconds(-62_167_219_200)
+const year_10000 = Moment.from_seconds(253_402_300_800)
+type CaptureTime = Moment where year_0 <= it < year_10000, "must be in the years 0 to 9999, in UTC"
+
 type Status = Int where 100 <= it <= 599
 type SentKind = Kind where it is not :redirect, "can't be redirect: send a location instead"
 type SentReferences = List<SentReference> where it.size <= 10_000
@@ -19,7 +24,7 @@ pub data SentReference { address: Text, kind: SentKind = :other, required: Bool 
 
 pub data Record {
   address: Text,
-  captured_at: Moment,
+  captured_at: CaptureTime,
   status: Status,
   access: Level,  // This has no default, so that nothing is made public by an omission.
   location: Text? = none,
