@@ -135,6 +135,16 @@ def largest_collection():
     assert [file["pages_affected"] for file in reply["absent"]] == [10_000] * 100
 
 
+def collection_with_shared_icons():
+    site = "http://icons.example/"
+    pages = [f"{site}{n}" for n in range(10_000)]
+    sheets = [f"{site}sheet{n}/" for n in range(3)]
+    upload([record(page, sheets) for page in pages])
+    upload([record(sheet, (f"{n}.png" for n in range(6000))) for sheet in sheets])
+    reply = ok(collection_path("icons", pages))
+    assert reply["absent_files"] == 18_000 and reply["absent"][99]["pages_affected"] == 10_000
+
+
 def tangled_collection():
     site = "http://tangle.example/"
     files = [f"{site}f{n}" for n in range(700)]
@@ -162,6 +172,7 @@ try:
         wordy_page,
         much_captured_page,
         largest_collection,
+        collection_with_shared_icons,
         tangled_collection,
     ]:
         began = time.monotonic()
