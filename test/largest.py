@@ -148,11 +148,20 @@ def collection_with_shared_icons():
 def tangled_collection():
     site = "http://tangle.example/"
     files = [f"{site}f{n}" for n in range(700)]
-    pages = [f"{site}{n}" for n in range(100)]
+    pages = [f"{site}{n}" for n in range(5000)]
     upload([record(file, files) for file in files], batch=100)
-    upload([record(page, files[:1]) for page in pages])
+    upload([record(page, [files[n % 700]]) for n, page in enumerate(pages)])
     assert len(ok(report_path(pages[0]))["resources"]) == 701
-    assert ok(collection_path("tangle", pages))["complete_pages"] == 100
+    assert ok(collection_path("tangle", pages))["complete_pages"] == 5000
+
+
+def nested_collection():
+    """Each page frames the next, so no two lead to the same files."""
+    pages = [f"http://nest.example/{n}/" for n in range(10_000)]
+    upload([record(page, [*pages[n + 1 : n + 2], *"abcd"]) for n, page in enumerate(pages)])
+    reply = ok(collection_path("nest", pages) + "&limit=40000")
+    counts = [file["pages_affected"] for file in reply["absent"]]
+    assert counts == [10_000 - n // 4 for n in range(40_000)]
 
 
 servers = [
@@ -174,6 +183,7 @@ try:
         largest_collection,
         collection_with_shared_icons,
         tangled_collection,
+        nested_collection,
     ]:
         began = time.monotonic()
         check()
