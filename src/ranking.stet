@@ -2,6 +2,7 @@
 import json { Json }
 import ./address { Address }
 import ./extract { Extract, State }
+import ./needs { Needs }
 import ./verdict { is_gap }
 import ./walk
 
@@ -35,23 +36,29 @@ pub fn rank(extract: Extract, pages: [Address]) -> Ranking {
 
   claim terminates
 
-  var counts = Map<Address, Int>(), incomplete = List<Address>()
+  numbered = Needs(extract, pages)
+  addresses = numbered.addresses.keys()
+  var counts = List.filled(addresses.size, 0), incomplete = List<Address>()
   for done, page in pages {
     invariant every other: Address {
       incomplete.has(other) == (pages[..done].has(other) and has_gap(extract, other))
     }
 
     invariant incomplete == pages[..done].filter(other => has_gap(extract, other))
-    invariant every address: Address {
-      (counts.get(address) else 0) == affected(extract, pages[..done], address)
+    invariant counts.size == addresses.size and every at in 0..addresses.size {
+      counts[at] == affected(extract, pages[..done], addresses[at])
     }
 
-    gaps = verdict.gaps(extract, page)
+    invariant every address: Address {
+      addresses.has(address) or affected(extract, pages[..done], address) == 0
+    }
+
+    gaps = numbered.gaps(page, proof_only(extract))
     if not gaps.is_empty() { incomplete.push(page) }
     tally(edit counts, gaps)
   }
 
-  Ranking { incomplete, absent: worst_first(extract, counts) }
+  Ranking { incomplete, absent: worst_first(extract, counted(addresses, counts)) }
 }
 
 fn worst_first(extract: Extract, counts: Map<Address, Int>) -> List<AbsentFile> {
@@ -76,17 +83,33 @@ fn worst_first(extract: Extract, counts: Map<Address, Int>) -> List<AbsentFile> 
   absent
 }
 
-fn tally(edit counts: Map<Address, Int>, addresses: [Address]) {
-  claim every address: Address {
-    (counts.get(address) else 0)
-      == ((old counts).get(address) else 0) + addresses.count(it => it == address)
+fn tally(edit counts: List<Int>, numbers: [u32]) {
+  claim counts.size == (old counts).size and every at in 0..counts.size {
+    counts[at] == (old counts)[at] + numbers.count(it => Int(it) == at)
   }
 
-  claim every address: Address {
-    counts.has(address) == ((old counts).has(address) or addresses.has(address))
+  for number in numbers { counts[number] += 1 }
+}
+
+// Each address that was counted at all, with its count.
+fn counted(addresses: [Address], counts: [Int]) -> Map<Address, Int> {
+  proved require addresses.all_distinct(it => it) and counts.size == addresses.size
+  claim every address, _ in result { addresses.has(address) }
+  claim every at in 0..counts.size {
+    result.get(addresses[at]) == if counts[at] > 0 { some(counts[at]) } else { none }
   }
 
-  for address in addresses { counts.get_or_insert(address, 0) += 1 }
+  var found = Map<Address, Int>()
+  for at, count in counts {
+    invariant every address, _ in found { addresses[..at].has(address) }
+    invariant every i in 0..at {
+      found.get(addresses[i]) == if counts[i] > 0 { some(counts[i]) } else { none }
+    }
+
+    if count > 0 { found[addresses[at]] = count }
+  }
+
+  found
 }
 
 // The worst come first, and those that affect equally many pages go by address.

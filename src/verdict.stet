@@ -116,7 +116,7 @@ pub spec fn traces_back_in(
     })
 }
 
-pub fn gaps(extract: Extract, page: Address) -> List<Address> {
+fn gaps(extract: Extract, page: Address) -> List<Address> {
   claim every address: Address {
     result.count(it => it == address) == if is_gap(extract, page, address) { 1 } else { 0 }
   }
