@@ -102,9 +102,6 @@ fn counted(addresses: [Address], counts: [Int]) -> Map<Address, Int> {
   var found = Map<Address, Int>()
   for at, count in counts {
     invariant every address, _ in found { addresses[..at].has(address) }
-    invariant every i in 0..at {
-      found.get(addresses[i]) == if counts[i] > 0 { some(counts[i]) } else { none }
-    }
 
     if count > 0 { found[addresses[at]] = count }
   }

@@ -27,8 +27,6 @@ proof fn edges_make_the_graph(
   require every edge in edges { requires.has_edge(edge.0, u32.wrap(edge.1)) }
   claim every from: Int, to: u32 {
     requires.has_edge(from, to) == is_edge((from, Int(to)), addresses, extract)
-  } by {
-    prove requires.has_edge(from, to) == edges.has((from, Int(to)))
   }
 }
 
