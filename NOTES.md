@@ -17,6 +17,23 @@ SPEC.md is a brief, so these were decided without the owner.
 - **Should older captures get new ids?** The first build numbered captures in one sequence, and a gap
   between two of those ids can show that a capture is hidden, and of which address. That breaks rule 4
   for those captures. They keep their ids, since clients may have saved them.
+- **Should older redirects be checked?** Earlier builds saved a redirect whose location they couldn't
+  read as unusable, so its page may wrongly be called complete from another capture. The location
+  wasn't kept, so only the crawl's records can tell those from redirects that really are unusable.
+- **May an operator learn of captures above their clearance?** An upload tells them whether one is
+  held at an address and moment, and whether a guess at its record is right. They can try about 1,000
+  moments in a request that saves nothing. The alternative is to let only staff clearance upload.
+- **May an operator undo a curator's closing?** One whose clearance covers the capture can remove it and
+  upload it again as public. The alternative is to remember a closing after its capture is removed.
+- **Should addresses be read as loosely as a browser reads them?** One with a backslash, a line break
+  or a host that isn't ASCII gets its upload refused. And `?a='b'` differs from the `?a=%27b%27` that a
+  browser asks for, as do two spellings of an IPv6 host, so a file that's held can be called
+  `not_captured`. Merging those would mean respelling saved addresses, and their digests.
+- **Should a capture that gives no page be passed over?** A 204 counts as content. And if the nearest
+  capture is a redirect that sets a cookie and comes back, the address is a `redirect_loop`, even with
+  its content captured a second later. The alternative is to go on to the next nearest.
+- **Can an address have two captures at one moment?** A crawler that records whole seconds can get a
+  redirect and then content within one, and that upload is refused. The alternative is to keep both.
 
 ## What must always hold
 1. I'm shown the usable capture nearest the time that I asked for, and the earlier one in a tie.

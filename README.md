@@ -74,9 +74,10 @@ dates, and all of its `resources`, each with its chosen `capture`, its `referrer
 
 **Limits.** An address has up to 2,048 bytes. An upload has up to 8 MiB, 1,000 records, 10,000
 references in each, and 16 MiB of resolved addresses. A collection has up to 10,000 pages. A report
-follows references 1,000 deep, to 20,000 addresses and 64 MiB of references for a page, or 250,000
-and 256 MiB for a collection. Past that it gets 422, and after 30 s it gets 504. On four cores, a
-collection of 10,000 pages with 124 references each took 3 s, and the server's memory peaked at 440 MB.
+follows references 1,000 deep, to 20,000 addresses and 64 MiB of the chosen captures' references for
+a page, or 250,000 and 256 MiB for a collection. Past that it gets 422, and after 30 s it gets 504.
+On four cores, a collection of 10,000 pages took 2 s with 124 references on each page, and 4 s when
+each led to the same 490,000 references.
 
 ## What's proved, and what's tested
 These are proved, for whatever captures the database returns:
@@ -84,7 +85,8 @@ These are proved, for whatever captures the database returns:
   midnight UTC. Terms that can be read are refused exactly when their reader is above the caller's
   clearance, and captures are only fetched through the caller's own view of them (src/reports.stet).
 - Before a page is judged, the database has been asked about every address that it leads to, and
-  each has been given just the rows that came back for it (src/archive.stet).
+  each has been given just the rows that came back for it. A usable capture is only passed over for
+  one that's nearer, or as near and no later (src/archive.stet).
 - Of an address's captures, it chooses the usable one nearest the requested time, and the earlier in
   a tie. It keeps that capture's own references, and never shows one that's closed to the reader.
   The address's `state` is the one that's true of those captures (src/capture.stet, src/extract.stet).
@@ -101,6 +103,9 @@ These are proved, for whatever captures the database returns:
 - A record that's accepted keeps its time, status and access. Apart from redirects, it can be
   replayed exactly if it's whole content. A redirect that can be replayed requires one other address
   (src/records.stet).
+- An accepted record loses nothing that it leads to. Whole content keeps each reference that needs a
+  capture, and a redirect keeps its location, unless that's its own address or isn't on the web
+  (src/records.stet).
 
 The proofs stop at the SQL, and at the report that a handler is about to send. They don't say that a
 request succeeds, or how long it takes. The rest is only tested:
@@ -112,9 +117,10 @@ request succeeds, or how long it takes. The rest is only tested:
   archive changes no byte of a report, a listing or a refusal. Every route is also tried in two
   worlds, with and without a hidden upload, apart from `POST /captures`, which has to refuse a record
   that contradicts one. Timing isn't compared, and NOTES.md has a question about older ids.
-- Roles (src/access.stet).
-- Spelling addresses, resolving references, and which redirects can be replayed (src/address.stet,
-  src/records.stet).
+- Roles, and that a revoked token stops a request that was begun with it (src/access.stet).
+- Spelling addresses, resolving references, and telling which need no capture or aren't on the web
+  (src/address.stet).
+- That a report is only refused as too large if it passes a limit.
 - That an upload is saved whole and once, through races, crashes and lost replies. Digests are
   compared with fixed values, and a row as the first build saved it is still recognized.
 - The largest inputs, and two real servers that race (test/largest.py).
