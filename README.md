@@ -79,6 +79,18 @@ a page, or 250,000 and 256 MiB for a collection. Past that it gets 422, and afte
 On four cores, a collection of 10,000 pages took 2 s with 124 references on each page, and 4 s when
 each led to the same 490,000 references.
 
+These are limits too:
+- Older captures keep their sequential ids, and a gap between two can show that a capture is hidden.
+  Older redirects aren't checked again: one whose location couldn't be read may be held as unusable,
+  so that its page is judged by another capture. To correct one, remove it and upload it again.
+- Operators are trusted with what an upload tells them about captures above their clearance: whether
+  one is held at an address and moment, and whether a record matches it.
+- A host has to be sent as punycode. `'` and `%27` in a query differ, as do two spellings of an IPv6
+  host, so a file that's held under one is `not_captured` under the other.
+- A 204 counts as content, since it's the whole answer that a beacon gives. A nearest capture that
+  redirects and comes back, as to set a cookie, is a `redirect_loop`.
+- An address has one capture for each moment. A crawler tells two apart by a fraction of a second.
+
 ## What's proved, and what's tested
 These are proved, for whatever captures the database returns:
 - A page is judged on the time, the window and the reader that were asked for, and a date alone means
@@ -116,7 +128,7 @@ request succeeds, or how long it takes. The rest is only tested:
 - That nothing is learned of a capture above one's clearance. Removing such captures from a drawn
   archive changes no byte of a report, a listing or a refusal. Every route is also tried in two
   worlds, with and without a hidden upload, apart from `POST /captures`, which has to refuse a record
-  that contradicts one. Timing isn't compared, and NOTES.md has a question about older ids.
+  that contradicts one. Timing isn't compared, and nor are older captures' ids.
 - Roles, and that a revoked token stops a request that was begun with it (src/access.stet).
 - Spelling addresses, resolving references, and telling which need no capture or aren't on the web
   (src/address.stet).
