@@ -273,6 +273,57 @@ test "an operator corrects a record by removing it first" {
   })
 }
 
+fn first_id(name: Str) -> Int { captures_of(name).int_at("items.0.id") }
+
+fn first_access(name: Str) -> Text { captures_of(name).text_at("items.0.access") }
+
+fn remove(id: Int, client: TestClient = admin()) -> Int { client.delete("/captures/{id}").status() }
+
+// Removes the only capture of p, uploads it at this level, and returns the access that it then has.
+fn correct(access: Level) -> Text {
+  expect remove(first_id("p")) == 204
+  expect upload([record("p", 10, access: access)]).body == `{"added":1,"already_held":0}`
+  first_access("p")
+}
+
+test "a closing outlasts corrections and a restart, until a curator opens the capture" {
+  with_server(() => {
+    (olu, cy) = (add_account("olu", "operator"), add_account("cy", "curator"))
+    _ = upload([record("p", 10)], olu)
+    expect set_access(first_id("p"), :staff, cy) == 204 and remove(first_id("p"), olu) == 204
+    expect summary(report("p", "at=2020-01-10")) == "p:not_captured"
+    expect captures_of("p").int_at("items.size") == 0
+
+    corrected = [record("p", 10, ["a.css"])]
+    expect upload(corrected, olu).body == `{"added":1,"already_held":0}`
+    expect summary(report("p", "at=2020-01-10")) == "p:closed" and first_access("p") == "staff"
+    expect upload(corrected, olu).body == `{"added":0,"already_held":1}`
+
+    scenarios.kill()
+    scenarios.start([])
+    expect correct(:public) == "staff"
+    expect set_access(first_id("p"), :public, cy) == 204
+    expect correct(:public) == "public"
+  })
+}
+
+test "a stricter record doesn't change what a curator set" {
+  with_server(() => {
+    _ = upload([record("p", 10)])
+    expect set_access(first_id("p"), :reading_room) == 204
+    expect correct(:staff) == "staff"
+    expect correct(:public) == "reading_room"
+  })
+}
+
+test "an access that no curator set is forgotten with its capture" {
+  with_server(() => {
+    _ = upload([record("p", 10, access: :staff)])
+    expect correct(:public) == "public"
+    expect report("p", "at=2020-01-10").json_at("complete") == "true"
+  })
+}
+
 // ## Reports
 
 const two_days: Str = "window_seconds=172800"
