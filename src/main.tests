@@ -324,6 +324,91 @@ test "an access that no curator set is forgotten with its capture" {
   })
 }
 
+// The first shares its address with the second, and its moment with the third.
+table Slot | name_on_site: Str | day: Int {
+  p_first  | "p"               | 1
+  p_second | "p"               | 2
+  q_first  | "q"               | 1
+}
+
+// What the archive has to know of one address and moment.
+data Known { uploaded_as: Level? = none, access: Level? = none, curator_set: Level? = none }
+
+// Uploads these slots at one level, each twice in the same request.
+fn upload_slots(edit known: [Known], slots: [Slot], level: Level) {
+  records = slots.map(slot => record(slot.name_on_site, slot.day, access: level))
+  reply = upload(records + records)
+  if slots.any(slot => (known[Int(slot)].uploaded_as else level) != level) {
+    expect reply.status() == 409
+    return
+  }
+
+  new = slots.filter(slot => known[Int(slot)].uploaded_as is none)
+  expect reply.int_at("added") == new.size
+  for slot in new {
+    edit it = known[Int(slot)]
+    it.uploaded_as = level
+    it.access = Level.all[max(Int(level), Int(it.curator_set else level))]
+  }
+}
+
+data Shown is Json { id: Int, captured_at: Text, access: Level }
+
+fn Slot.listed(self) -> Shown? {
+  items = json.decode<List<Shown>>(captures_of(@name_on_site).json_at("items"))
+  items.first_where(it => it.captured_at == january(@day))
+}
+
+test "whatever is uploaded, set and removed, a capture has the access that a plain model gives it" {
+  set_time_limit(120s)
+  var rng = random.new(u64(each(0..12)))
+  with_server(() => {
+    var known = Slot.all.map(_ => Known {}), ids = Slot.all.map(_ => 0)
+    for _ in 0..50 {
+      (at, level) = (rng.below(3), Level.all[rng.below(3)])
+
+      // The id may be that of a capture which has been removed.
+      status = if known[at].access is none { 404 } else { 204 }
+      match rng.below(5) {
+        0 => {
+          expect set_access(ids[at], level) == status
+          if status == 204 {
+            known[at] = Known { ..known[at], access: level, curator_set: level }
+          }
+        }
+        1 | 2 => {
+          expect remove(ids[at]) == status
+          known[at] = Known { curator_set: known[at].curator_set }
+        }
+        else => upload_slots(edit known, Slot.all.filter(_ => rng.below(2) == 0), level)
+      }
+
+      for index, slot in Slot.all {
+        listed = slot.listed()
+        expect listed?.access == known[index].access
+        if listed is some(it) { ids[index] = it.id }
+      }
+    }
+  })
+}
+
+test "however uploads race with a closing and a removal, the capture stays closed" {
+  set_time_limit(120s)
+  with_server(() => {
+    records = [record("p", 1)]
+    _ = upload(records)
+    id = first_id("p")
+    added = simulate(only: [], () => tasks.map_index(3, i => {
+      if i > 0 { return upload(records).int_at("added") }
+      expect set_access(id, :staff) == 204 and remove(id) == 204
+      0
+    }))
+
+    expect added.sum() + upload(records).int_at("added") == 1
+    expect first_access("p") == "staff"
+  })
+}
+
 // ## Reports
 
 const two_days: Str = "window_seconds=172800"

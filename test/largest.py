@@ -12,15 +12,16 @@ TOKEN = "a-token-for-this-script"
 PORTS = [int(os.environ["PORT"]), int(os.environ["PORT"]) + 1]
 
 
-def call(path, body=None, port=PORTS[0]):
+def call(path, body=None, port=PORTS[0], method=None):
     request = urllib.request.Request(
         f"http://127.0.0.1:{port}{path}",
+        method=method,
         data=None if body is None else json.dumps(body).encode(),
         headers={"authorization": f"Bearer {TOKEN}", "content-type": "application/json"},
     )
     try:
         with urllib.request.urlopen(request, timeout=120) as reply:
-            return reply.status, json.load(reply)
+            return reply.status, None if reply.status == 204 else json.load(reply)
     except urllib.error.HTTPError as refusal:
         return refusal.code, json.load(refusal)
 
@@ -80,6 +81,22 @@ def racing_uploads():
 
     with ThreadPoolExecutor(8) as pool:
         assert sum(pool.map(crawler, range(8))) == 9 * 3000
+
+
+def closings_during_uploads():
+    """A capture is closed and removed while a long upload is on its way to that record."""
+    site = "http://closing.example/"
+    with ThreadPoolExecutor(1) as pool:
+        for turn in range(20):
+            last = record(f"{site}last", second=turn)
+            upload([last])
+            path = f"/captures/{ok(f'/captures?address={site}last')['items'][turn]['id']}"
+            sending = pool.submit(upload, [record(f"{site}{turn}/{n}") for n in range(999)] + [last])
+            time.sleep(turn / 500)
+            assert call(f"{path}/access", {"access": "staff"}, PORTS[1], "PUT")[0] == 204
+            assert call(path, None, PORTS[1], "DELETE")[0] == 204
+            assert sending.result() + upload([last]) == 1000
+    assert [it["access"] for it in ok(f"/captures?address={site}last")["items"]] == ["staff"] * 20
 
 
 def largest_upload():
@@ -176,6 +193,7 @@ try:
         wait_for(port)
     for check in [
         racing_uploads,
+        closings_during_uploads,
         largest_upload,
         largest_page,
         wordy_page,
