@@ -13,6 +13,7 @@ None.
 6. An absent file counts once for each page that requires it, and the worst come first.
 7. An upload is saved whole or not at all, and sending it again changes nothing.
 8. Once my token is revoked or replaced, I can't get a new one, or finish sending a request with it.
+9. Once I've closed a capture, nothing that an operator removes or uploads opens it again.
 
 ## Other rules
 - Each capture has a level of access: `public`, `reading_room` or `staff`. A report is for a reader at
@@ -42,7 +43,12 @@ None.
   even just another `access`, is refused. That holds above the operator's clearance too, and
   operators are trusted with what an upload tells them about such captures.
 - Once a curator has changed a capture's access, its first record still counts as already held, and
-  doesn't change it back. A capture that's been removed is forgotten, so it can be uploaded again.
+  doesn't change it back.
+- The access that a curator last set outlives the capture's removal, and only a curator's next setting
+  changes it. A record that's uploaded again for that address and moment is added with the stricter of
+  that access and its own. It then counts as already held if it's sent as it was, with its own access.
+- A removed capture leaves no trace in reports or listings, and its id gets 404. One whose access no
+  curator set is forgotten. A record at another moment is another capture, and inherits nothing.
 - An address that begins more than 20 redirects in a row counts as a `redirect_loop`, as in a browser.
 - A date with no time means midnight UTC. Times are kept to the microsecond, and have to be in the
   years 0 to 9999 in UTC.

@@ -44,7 +44,7 @@ and a `next` to pass as `after` for more. An error has `error`, and may have `co
 | `POST /captures` | operator | Saves all of `{captures}` or none. Sending a record again is harmless |
 | `GET /captures?address=`, `GET /captures/:id` | any account | Lists an address's captures, or shows one with its references |
 | `PUT /captures/:id/access` | curator | Sets `{access}` |
-| `DELETE /captures/:id` | operator | Removes a capture, as to correct its record |
+| `DELETE /captures/:id` | operator | Removes a capture, as to correct its record. If it's uploaded again, it gets the stricter of its own access and the one that a curator last set |
 | `GET /report?page=&at=` | any account | Judges a page |
 | `GET /collections`, `GET /collections/:id/pages` | any account | Lists collections, or one's pages |
 | `POST /collections`, `DELETE /collections/:id` | curator | Adds one with a `{name}`, or removes it |

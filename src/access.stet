@@ -137,10 +137,11 @@ pub fn levels_open_to(reader: Level) -> List<Level> {
 }
 
 fn Member.cleared_captures(self) -> sql.Writable<Captures, sql.Everyone> {
-  Captures.rows().where("access = any({levels_open_to(@clearance)})")
+  Captures.rows().where("not is_removed and access = any({levels_open_to(@clearance)})")
 }
 
-// The captures within a member's clearance. To them, the others don't exist.
+// The captures within a member's clearance. To them, the others don't exist, and nor do the rows
+// that removed captures have left.
 pub fn Member.captures(self) -> sql.Rows<Captures> { @cleared_captures().read_only() }
 
 // An operator may upload at any level, and a record has to agree with what's there at any level.

@@ -25,7 +25,7 @@ pub fn add_routes(edit router: http.Router<Bearer>) {
   router.change("DELETE /captures/:id", remove_capture)
 }
 
-data Numbered is Row { id: Int, capture: NewCapture }
+data Numbered is Row { id: Int, capture: NewCapture, closed_to: Level = :public }
 data Uploaded is Json { added: Int, already_held: Int }
 
 // This needs no idempotency key, since a record that's sent again is recognized.
@@ -37,7 +37,8 @@ fn upload(operator: Operator, request: http.Request, sent: Upload) -> Uploaded {
   var sorted = List.filled_by(rows.size, at => Numbered { id: drawn[at], capture: rows[at] })
   sorted.sort_by(it => (Str(it.capture.address), it.capture.captured_at))
   added = db.transaction(tx => {
-    count = insert_new(operator, edit tx, sorted)
+    var count = insert_new(operator, edit tx, sorted)
+    if count < rows.size { count += replace_removed(operator, edit tx, sorted) }
     if count < rows.size { refuse_contradictions(operator, edit tx, rows) }
     count
   })
@@ -55,6 +56,27 @@ fn insert_new(operator: Operator, edit tx: Tx, rows: [Numbered]) -> Int {
   ) catch error.Error { status: 409, .. } {
     fail error.unavailable("an id was already taken")
   }
+}
+
+data Removed is Row { address: Address, captured_at: Moment, closed_to: Level }
+
+// Saves the records of captures that were closed and then removed, and returns how many it added.
+fn replace_removed(operator: Operator, edit tx: Tx, rows: [Numbered]) -> Int {
+  removed = tx.execute_all<Removed>("""
+    delete from {operator.captures_to_upload()}
+    where is_removed and (address, captured_at) in (select * from unnest(
+      {rows.map(it => it.capture.address)}::text[],
+      {rows.map(it => it.capture.captured_at)}::timestamptz[]))
+    returning address, captured_at, closed_to
+    """)
+  closings = Map.of(removed, it => ((it.address, it.captured_at), it.closed_to))
+  closed = rows.filter_map(it => {
+    closed_to = try closings.get((it.capture.address, it.capture.captured_at))
+    access = level.stricter(closed_to, it.capture.access)
+    Numbered { id: it.id, capture: NewCapture { ..copy it.capture, access }, closed_to }
+  })
+
+  insert_new(operator, edit tx, closed)
 }
 
 // Fails if a record differs from the one that's held for its address and time.
@@ -105,11 +127,16 @@ data NewAccess is Json { access: Level }
 
 // The digest stays as it was, so uploading the first record again doesn't undo this.
 fn set_access(curator: Curator, edit tx: Tx, id: Int, new: NewAccess) {
-  tx.must_change(
-    "update {curator.captures_to_open_or_close()} set access = {new.access} where id = {id}"
-  )
+  tx.must_change("""
+    update {curator.captures_to_open_or_close()}
+    set access = {new.access}, closed_to = {new.access} where id = {id}
+    """)
 }
 
+// A capture that a curator has closed leaves a row that remembers it, for `replace_removed`.
 fn remove_capture(operator: Operator, edit tx: Tx, id: Int) {
-  tx.must_change("delete from {operator.captures_to_remove()} where id = {id}")
+  table = operator.captures_to_remove()
+  if tx.execute_and_count("delete from {table} where id = {id} and closed_to = 'public'") == 0 {
+    tx.must_change("update {table} set is_removed = true, refers_to = '[]' where id = {id}")
+  }
 }

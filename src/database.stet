@@ -1,5 +1,6 @@
 // The tables.
 import server/db
+import server/db_rules
 import server/idempotency_sql
 
 pub type Migrations {}
@@ -49,6 +50,30 @@ pub Migrations is db.Schema {
           collection_id bigint not null references collection on delete cascade,
           address text collate "C" not null,
           primary key (collection_id, address))
+        """,
+    ),
+
+    // `closed_to` is the access that a curator last set. Having none is the same as `public`.
+    // A closed capture keeps its row when it's removed, so an upload that races with the closing
+    // meets that row's key. It could miss a row in another table, which its snapshot wouldn't have.
+    // An older build would show removed captures.
+    db.step(
+      "add_capture_closed_to",
+      """
+        alter table capture
+          add column closed_to text not null default 'public'
+            check (closed_to in ('public', 'reading_room', 'staff')),
+          add column is_removed boolean not null default false,
+          add constraint stays_closed check (closed_to in ('public', access) or access = 'staff')
+        """,
+    ).block_rollback(),
+    db_rules.on_delete(
+      "closing_outlives_capture",
+      "capture",
+      """
+        old.closed_to = 'public' or exists (
+          select 1 from capture
+          where address = old.address and captured_at = old.captured_at and closed_to = old.closed_to)
         """,
     ),
   ]

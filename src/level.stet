@@ -18,3 +18,12 @@ pub table may_open(reader: Level, capture: Level) -> Bool {
 claim every reader: Level, capture: Level {
   may_open(reader, capture) == (Int(capture) <= Int(reader))
 }
+
+pub fn stricter(one: Level, other: Level) -> Level {
+  claim result == one or result == other
+  claim every reader: Level {
+    may_open(reader, result) == (may_open(reader, one) and may_open(reader, other))
+  }
+
+  if may_open(one, other) { one } else { other }
+}

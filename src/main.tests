@@ -409,6 +409,28 @@ test "however uploads race with a closing and a removal, the capture stays close
   })
 }
 
+fn is_refused(statement: sql.Statement) -> Bool {
+  with db.Pool = db.new_pool(), db.Db = test_db.of_scene() {
+    db.transaction(tx => {
+      _ = tx.execute_and_count(statement)
+      false
+    }) catch error.Error { .. } {
+      true
+    }
+  }
+}
+
+test "the database won't open a closed capture, or forget its closing" {
+  with_server(() => {
+    _ = upload([record("p", 1)])
+    expect set_access(first_id("p"), :reading_room) == 204
+    table = access.every_capture_to_change()
+    expect not is_refused("update {table} set access = 'staff' where id > 0")
+    expect is_refused("update {table} set access = 'public' where id > 0")
+    expect is_refused("delete from {table} where id > 0")
+  })
+}
+
 // ## Reports
 
 const two_days: Str = "window_seconds=172800"
