@@ -35,6 +35,14 @@ In another shell with the same `ADMIN_TOKEN`:
 
 Both reports say that the page is incomplete, since logo.png was never captured.
 
+**Upgrading from a build that didn't remember closings.** Stop its copies first, since they would
+show removed captures, and wouldn't remember a closing. It can't start on the database afterwards.
+The first start remembers each earlier closing that left a capture with an access other than its
+record's. Two kinds can't be recognized: a setting that was the same as the record's own access, and
+one whose capture had already been removed, even if it was uploaded again. A curator should set the
+access of those captures once more, even if it looks right. If one is still removed, have it uploaded
+as `staff`, and then set it.
+
 ## Routes
 Each takes a bearer token, apart from `GET /healthz`. An admin may use them all. A list has `items`,
 and a `next` to pass as `after` for more. An error has `error`, and may have `code` and `field`.

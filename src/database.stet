@@ -76,5 +76,19 @@ pub Migrations is db.Schema {
           where address = old.address and captured_at = old.captured_at and closed_to = old.closed_to)
         """,
     ),
+
+    // A digest has the access that was uploaded (src/records.stet). If it doesn't fit the access
+    // that the capture has now, a curator set that.
+    db.step(
+      "fill_capture_closed_to",
+      """
+        update capture set closed_to = access
+        where access <> 'public' and digest <> sha256(convert_to(concat(status, ' ', access, (
+          select string_agg(concat(chr(10), address, ' ', kind, ' ', required), '' order by position)
+          from rows from (json_to_recordset(refers_to::json) as (address text, kind text, required text))
+            with ordinality as reference (address, kind, required, position)
+        )), 'UTF8'))
+        """,
+    ),
   ]
 }

@@ -409,6 +409,43 @@ test "however uploads race with a closing and a removal, the capture stays close
   })
 }
 
+// Captures of p as they were saved before closings were remembered. Each has the digest of its
+// record, which another program worked out, and the access that it was left with. Don't update
+// them.
+const saved_before_closings: Sql = """
+  insert into capture (address, captured_at, status, is_replayable, access, refers_to, digest)
+  select 'http://a.example/p', make_timestamptz(2020, 1, day, 0, 0, 0, 'UTC'), 200, true, access,
+    case when day > 3 then '[]' else json_build_array(
+      json_build_object('address', 'http://a.example/Z', 'kind', 'image', 'required', false),
+      json_build_object('address', 'http://a.example/a', 'kind', 'other', 'required', true))::text end,
+    decode(digest, 'hex')
+  from (values
+    (1, 'staff', 'a63529608b9faf83495a3ad5a50400edf05fc31dd74ae080f94675c674717a17'),
+    (2, 'reading_room', '6e29ae993676092266ae0bed749674d1f530a33dee84532908370e7e0b6baaba'),
+    (3, 'staff', '6e29ae993676092266ae0bed749674d1f530a33dee84532908370e7e0b6baaba'),
+    (4, 'staff', 'bcd5b8d89011537e3a9a812e0dd9f82f8085c15ba601bdd492db4f44918ddfe4'),
+    (5, 'staff', '82b4634c31ce4bf7634f6793a8618e01a579971d8ec5fbac6b48a680b0e477f1')
+  ) as saved (day, access, digest)
+  """
+
+test "an access that a curator changed in an older build is remembered, and no other is" {
+  test_db.run(main, database.Migrations.steps[..5], inserts: [saved_before_closings], () => {
+    links = [Link { address: "a" }, Link { address: "Z", kind: "image", required: false }]
+    uploaded_as: List<Level> = [:public, :staff, :staff, :public, :staff]
+    records = List.filled_by(5, at => Record {
+      ..record("p", at + 1, access: uploaded_as[at]),
+      references: if at < 3 { copy links } else { [] },
+    })
+
+    expect upload(records).body == `{"added":0,"already_held":5}`
+
+    for id in 1..=5 { expect remove(id) == 204 }
+    expect upload(List.filled_by(5, at => record("p", at + 1))).int_at("added") == 5
+    listed = json.decode<List<Shown>>(captures_of("p").json_at("items"))
+    expect listed.map(it => it.access) == [:staff, :reading_room, :public, :staff, :public]
+  })
+}
+
 fn is_refused(statement: sql.Statement) -> Bool {
   with db.Pool = db.new_pool(), db.Db = test_db.of_scene() {
     db.transaction(tx => {
