@@ -760,6 +760,62 @@ test "a collection's report ranks what's absent, as the archive now stands" {
   })
 }
 
+// ## Backslashes and line breaks
+
+const news_page: Str = "http://news.example/d/p"
+
+fn news_record(needs: [Str] = []) -> Record {
+  Record { ..record("", 10, needs), address: news_page }
+}
+
+fn news_report(page: Str = news_page) -> Reply {
+  admin().get("/report?page={page.percent_encode()}&at=2020-01-10")
+}
+
+fn missing_from(reply: Reply) -> List<Text> { json.decode<List<Text>>(reply.json_at("missing")) }
+
+test "a file that's written with backslashes or line breaks is the same file" {
+  with_server(() => {
+    image = Record { ..news_record(), address: "http://news.example/d/img/a.png" }
+    page = news_record(["img/a.png", `img\a.png`, `\d\img\a.png`, "img/\n\ta.png"])
+    expect upload([image, page]).status() == 200
+
+    reply = news_report()
+    expect reply.json_at("complete") == "true" and reply.int_at("resources.size") == 2
+    expect news_report(`http://news.example\d\p`).body == reply.body
+  })
+}
+
+test "backslashes can begin a host, but aren't slashes when they're escaped or in a query" {
+  with_server(() => {
+    page = news_record([`\\cdn.example\x.js`, "a%5Cb.png", `q?p=x\y`, "da\nta:,x"])
+    expect upload([page]).status() == 200
+    expect missing_from(news_report()).sorted() == [
+      "http://cdn.example/x.js",
+      "http://news.example/d/a%5Cb.png",
+      "http://news.example/d/q?p=x%5Cy",
+    ]
+  })
+}
+
+test "a redirect requires a location that's written with a backslash" {
+  with_server(() => {
+    expect upload([Record { ..news_record(), status: 301, location: `..\home` }]).status() == 200
+    expect missing_from(news_report()) == ["http://news.example/home"]
+  })
+}
+
+test "a reference that still can't be read is still refused" {
+  with_server(() => {
+    for reference in [`file:///C:\a.gif`, "http://bücher.example/a"] {
+      refused = upload([news_record([reference])])
+      expect refused.status() == 400
+        and refused.text_at("field") == "captures[0].references[0].address"
+      expect summary(news_report()) == "{news_page}:not_captured"
+    }
+  })
+}
+
 // ## Wide layers
 // Addresses are looked up 1,000 at a time. One that was left out would read as `not_captured`, so
 // here every address has a capture.
