@@ -72,4 +72,50 @@ test "an address reads back as itself" (pieces: List<Piece>) {
   expect Address.parse(Str(address)) == address
 }
 
+// Whatever the service can decide about a text.
+fn readings(text: Str) -> (Text?, Text?, Bool, Bool) {
+  (spelled(text), resolved(text), needs_no_capture(text), leaves_the_web(text))
+}
+
+table Start | text: Str {
+  relative  | ""
+  padded    | " "
+  host      | "//b.example"
+  whole     | "http://ann@b.example:80"
+  no_file   | "data:"
+  elsewhere | "ftp://b.example/"
+}
+
+test "a tab or a line break makes no difference, wherever it is" (
+  start: Start,
+  pieces: List<Piece>,
+) {
+  plain = start.text + pieces.map(piece => piece.text).join("")
+  var before = ""
+  for letter in plain.chars {
+    for gap in ["\t", "\n", "\r\n"] {
+      expect readings("{before}{gap}{plain[before.size..]}{gap}") == readings(plain)
+    }
+
+    before.push_char(letter)
+  }
+}
+
+test "a backslash is a slash in a path, and is escaped after one" (
+  start: Start,
+  pieces: List<Piece>,
+) {
+  var loose = start.text.replace("/", `\`), plain = Text(start.text), is_past_path = false
+  for piece in pieces {
+    if piece is :question | :hash { is_past_path = true }
+    loose.add(if piece is :slash { `\` } else { piece.text })
+    plain.add(if piece is :slash and is_past_path { "%5C" } else { piece.text })
+  }
+
+  expect readings(loose) == readings(plain)
+}
+
+// What follows the backslash looks like a host, but a browser doesn't ask it.
+expect spelled(`http://a.example\@b.example/`) == "http://a.example/@b.example/"
+
 test "no reference panics" (reference: Text) { _ = resolved(reference) }

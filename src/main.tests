@@ -816,6 +816,21 @@ test "a reference that still can't be read is still refused" {
   })
 }
 
+test "every route that takes an address reads it in the same way" {
+  loose = each(`http:\\news.example\d\p`, "ht\ttp://news.\r\nexample/d/\np")
+  with_server(() => {
+    expect upload([Record { ..news_record(), address: loose }]).status() == 200
+    expect upload([news_record()]).int_at("already_held") == 1
+    expect news_report(loose).body == news_report().body
+    expect admin().get("/captures?address={loose.percent_encode()}").int_at("items.size") == 1
+
+    pages = "/collections/{add_collection("News", [])}/pages"
+    both = json.object().put("pages", [loose, news_page]).finish()
+    expect admin().post(pages, both).body == `{"added":1,"pages":1}`
+    expect admin().delete("{pages}?address={loose.percent_encode()}").status() == 204
+  })
+}
+
 // ## Wide layers
 // Addresses are looked up 1,000 at a time. One that was left out would read as `not_captured`, so
 // here every address has a capture.
