@@ -14,6 +14,7 @@ None.
 7. An upload is saved whole or not at all, and sending it again changes nothing.
 8. Once my token is revoked or replaced, I can't get a new one, or finish sending a request with it.
 9. Once I've closed a capture, nothing that an operator removes or uploads opens it again.
+10. Two ways of writing one address count once.
 
 ## Other rules
 - Each capture has a level of access: `public`, `reading_room` or `staff`. A report is for a reader at
@@ -33,6 +34,9 @@ None.
   host, a default port, a user name, dot segments, needless escapes or the fragment. `http` and
   `https` differ, and so do `www.`, the order of a query, `'` and `%27` in a query, and two spellings
   of an IPv6 host. A host has to be ASCII (punycode).
+- Wherever an address is taken, tabs, line feeds and carriage returns are dropped before anything else
+  is decided, and a backslash before the first `?` or `#` is a slash. `%5C` stays as it is, and a
+  backslash in a query becomes `%5C`.
 - A redirect (301, 302, 303, 307 or 308) requires its `location`. It isn't usable if that's missing,
   is its own address, or has a scheme other than `http` and `https`. Any other location that can't be
   read gets the upload refused. Only a capture of whole content has its `references` read.

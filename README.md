@@ -64,7 +64,8 @@ and a `next` to pass as `after` for more. An error has `error`, and may have `co
 **A record** has `address`, `captured_at`, its HTTP `status`, `access` (`public`, `reading_room` or
 `staff`), and its `references` or a redirect's `location`. A reference has an `address`, which may be
 relative, a `kind` (`stylesheet`, `frame`, `image`, `script`, `font`, `media` or by default `other`)
-and `required` (by default true).
+and `required` (by default true). In any address, as in a browser, tabs and line breaks are dropped,
+and a backslash before the first `?` or `#` is a slash.
 
 **Both reports** take `at` (a date or an RFC 3339 time), `window_seconds` (by default 30 days) and
 `reader` (a level of access, by default `public`). Percent-encode an address that has `&`, `+`, `%`

@@ -16,7 +16,7 @@ pub fn Address.size(self) -> Size { Str(self).size }
 
 // Reads a whole URL.
 pub fn Address.parse(text: Str) -> Address? {
-  parts = try url.parse(try url.repair(text))
+  parts = try url.parse(try url.repair(tidy(text)))
   scheme = try parts.normalized_scheme()
   default_port: u16 = match scheme {
     "http" => 80
@@ -35,7 +35,7 @@ pub fn Address.parse(text: Str) -> Address? {
 
 // Reads a reference that was found at this address, and so may be relative to it.
 pub fn Address.resolve(self, reference: Str) -> Address? {
-  Address.parse(try url.resolve(Str(self), reference.trim()))
+  Address.parse(try url.resolve(Str(self), tidy(reference)))
 }
 
 // The refusal of a request whose field isn't an address.
@@ -58,13 +58,27 @@ pub fn leaves_the_web(reference: Str) -> Bool {
 
 // RFC 3986, 3.1. A relative reference has none, even if there's a colon in it.
 fn scheme_of(reference: Str) -> Text? {
-  (scheme, rest) = reference.trim().cut(':')
+  plain = tidy(reference)
+  (scheme, rest) = plain.cut(':')
   if rest is none or not (try scheme.get(0)).is_letter() { return none }
   if not scheme.bytes.all(it => it.is_letter() or it.is_digit() or it is '+' | '-' | '.') {
     return none
   }
 
   scheme.lower_ascii()
+}
+
+const loose_bytes = ascii_set("\t\n\r\\")
+const path_ends = ascii_set("?#")
+
+// What a browser does to a text before it decides anything about it: tabs and line breaks are
+// dropped, the ends are trimmed, and a backslash before the query or the fragment is a slash.
+fn tidy(text: Str) -> Text {
+  if text.find_in(loose_bytes) is none { return text.trim() }
+  joined = text.replace("\t", "").replace("\n", "").replace("\r", "")
+  plain = joined.trim()
+  end = plain.find_in(path_ends) else plain.size
+  plain[..end].replace(`\`, "/") + plain[end..]
 }
 
 // Decodes the escapes that are never needed, and writes the others in capitals (RFC 3986, 6.2.2).
