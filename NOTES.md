@@ -40,7 +40,9 @@ None.
 - A redirect (301, 302, 303, 307 or 308) requires its `location`. It isn't usable if that's missing,
   is its own address, or has a scheme other than `http` and `https`. Any other location that can't be
   read gets the upload refused. Only a capture of whole content has its `references` read.
-- A redirect that an older build saved as unusable isn't checked again.
+- A redirect that an older build saved as unusable isn't checked again. A record of it whose location
+  has a backslash or a line break, which that build couldn't read, counts as already held and changes
+  nothing. One whose location still can't be read is refused.
 - `data:`, `about:`, `blob:` and `javascript:` references need no capture, and are left out. Any
   other that isn't a web address gets the upload refused, since dropping it could hide a gap.
 - An address has one capture for each moment. A record that says something else about that moment,

@@ -91,7 +91,8 @@ each led to the same 490,000 references.
 These are limits too:
 - Older captures keep their sequential ids, and a gap between two can show that a capture is hidden.
   Older redirects aren't checked again: one whose location couldn't be read may be held as unusable,
-  so that its page is judged by another capture. To correct one, remove it and upload it again.
+  so that its page is judged by another capture. Sending its record again doesn't correct it, so
+  remove it first.
 - Operators are trusted with what an upload tells them about captures above their clearance: whether
   one is held at an address and moment, and whether a record matches it.
 - A host has to be sent as punycode. `'` and `%27` in a query differ, as do two spellings of an IPv6

@@ -56,6 +56,9 @@ pub fn leaves_the_web(reference: Str) -> Bool {
   scheme_of(reference) is some(scheme) and scheme is not "http" | "https"
 }
 
+// Whether this has a line break, a tab or a backslash that a browser would mend.
+pub fn is_loosely_written(reference: Str) -> Bool { tidy(reference) != reference.trim() }
+
 // RFC 3986, 3.1. A relative reference has none, even if there's a colon in it.
 fn scheme_of(reference: Str) -> Text? {
   plain = tidy(reference)

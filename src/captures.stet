@@ -31,6 +31,7 @@ data Uploaded is Json { added: Int, already_held: Int }
 // This needs no idempotency key, since a record that's sent again is recognized.
 fn upload(operator: Operator, request: http.Request, sent: Upload) -> Uploaded {
   rows = request.compute(() => sent.rows())
+  older_digests = sent.captures.map(it => it.digest_without_location())
   drawn = ids.draw(rows.size)
 
   // Two uploads that overlap take their keys in the same order, so they can't deadlock.
@@ -39,7 +40,10 @@ fn upload(operator: Operator, request: http.Request, sent: Upload) -> Uploaded {
   added = db.transaction(tx => {
     var count = insert_new(operator, edit tx, sorted)
     if count < rows.size { count += replace_removed(operator, edit tx, sorted) }
-    if count < rows.size { refuse_contradictions(operator, edit tx, rows) }
+    if count < rows.size {
+      refuse_contradictions(operator, edit tx, rows, older_digests)
+    }
+
     count
   })
 
@@ -80,17 +84,24 @@ fn replace_removed(operator: Operator, edit tx: Tx, rows: [Numbered]) -> Int {
 }
 
 // Fails if a record differs from the one that's held for its address and time.
-fn refuse_contradictions(operator: Operator, edit tx: Tx, rows: [NewCapture]) {
+fn refuse_contradictions(
+  operator: Operator,
+  edit tx: Tx,
+  rows: [NewCapture],
+  older_digests: [List<u8>?],
+) {
   index = tx.one<Int>("""
     select sent.position - 1
     from unnest(
       {rows.map(it => it.address)}::text[],
       {rows.map(it => it.captured_at)}::timestamptz[],
-      {rows.map(it => it.digest)}::bytea[]
-    ) with ordinality as sent (address, captured_at, digest, position)
+      {rows.map(it => it.digest)}::bytea[],
+      {older_digests}::bytea[]
+    ) with ordinality as sent (address, captured_at, digest, older_digest, position)
     join {operator.captures_to_upload()}
       on capture.address = sent.address and capture.captured_at = sent.captured_at
     where capture.digest <> sent.digest
+      and not (capture.may_lack_location and capture.digest is not distinct from sent.older_digest)
     order by sent.position limit 1
     """)
     else return

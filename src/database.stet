@@ -90,5 +90,15 @@ pub Migrations is db.Schema {
         )), 'UTF8'))
         """,
     ),
+
+    // Early builds saved a redirect as leading nowhere if they couldn't read its location.
+    db.step(
+      "add_capture_may_lack_location",
+      """
+        alter table capture add column may_lack_location boolean not null default false;
+        update capture set may_lack_location = true
+        where status in (301, 302, 303, 307, 308) and not is_replayable
+        """,
+    ),
   ]
 }

@@ -831,6 +831,42 @@ test "every route that takes an address reads it in the same way" {
   })
 }
 
+// An early build saved this for a 301 whose location it couldn't read. Don't update it.
+const saved_without_location: Sql = """
+  insert into capture (address, captured_at, status, is_replayable, access, refers_to, digest)
+  values ('http://a.example/p', '2020-01-01T00:00:00Z', 301, false, 'public', '[]',
+    decode('b2738125f736cdb29461fb13e2f2b105306f18e79054bcb62251cc9b3fe5cbb7', 'hex'))
+  """
+
+fn moved(day: Int, location: Text?) -> Record {
+  Record { ..record("p", day), status: 301, location }
+}
+
+test "a redirect that was saved when its location couldn't be read is still already held" {
+  test_db.run(main, database.Migrations.steps[..5], inserts: [saved_without_location], () => {
+    for location in [`..\home`, "ho\nme"] {
+      expect upload([moved(1, location)]).body == `{"added":0,"already_held":1}`
+    }
+
+    expect summary(report("p", "at=2020-01-01")) == "p:failed"
+
+    // No build would have saved these records that way.
+    for other in [
+      moved(1, "../home"),
+      moved(1, " home\n"),
+      moved(1, `home?a\b`),
+      Record { ..moved(1, `..\home`), status: 302 },
+      Record { ..moved(1, `..\home`), access: :staff },
+    ] {
+      expect upload([other]).status() == 409
+    }
+
+    // A redirect that's saved with no location today really had none.
+    expect upload([moved(2, none)]).status() == 200
+      and upload([moved(2, `..\home`)]).status() == 409
+  })
+}
+
 // ## Wide layers
 // Addresses are looked up 1,000 at a time. One that was left out would read as `not_captured`, so
 // here every address has a capture.

@@ -153,6 +153,12 @@ fn Record.resolved_references(self, own: Address, path: Str) -> List<Reference> 
   references
 }
 
+// The digest that early builds gave this redirect, if they couldn't read its location.
+pub fn Record.digest_without_location(self) -> List<u8>? {
+  if not address.is_loosely_written(try @location) { return none }
+  @digest([])
+}
+
 // Digests are saved, so what goes into one mustn't change.
 fn Record.digest(self, references: [Reference]) -> List<u8> {
   var hash = sha256.Sha256.new()
