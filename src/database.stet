@@ -67,14 +67,13 @@ pub Migrations is db.Schema {
           add constraint stays_closed check (closed_to in ('public', access) or access = 'staff')
         """,
     ).block_rollback(),
+
+    // Only the row that a removed capture has left may go, as it does when an upload replaces it.
+    // A subquery here would cost every upload a trigger for each record.
     db_rules.on_delete(
-      "closing_outlives_capture",
+      "closed_row_is_kept",
       "capture",
-      """
-        old.closed_to = 'public' or exists (
-          select 1 from capture
-          where address = old.address and captured_at = old.captured_at and closed_to = old.closed_to)
-        """,
+      "old.closed_to = 'public' or old.is_removed",
     ),
 
     // A digest has the access that was uploaded (src/records.stet). If it doesn't fit the access

@@ -457,7 +457,7 @@ fn is_refused(statement: sql.Statement) -> Bool {
   }
 }
 
-test "the database won't open a closed capture, or forget its closing" {
+test "the database won't open a closed capture, or delete its row" {
   with_server(() => {
     _ = upload([record("p", 1)])
     expect set_access(first_id("p"), :reading_room) == 204
