@@ -39,12 +39,14 @@ fn upload(operator: Operator, request: http.Request, sent: Upload) -> Uploaded {
   sorted.sort_by(it => (Str(it.capture.address), it.capture.captured_at))
   added = db.transaction(tx => {
     var count = insert_new(operator, edit tx, sorted)
-    if count < rows.size { count += replace_removed(operator, edit tx, sorted) }
-    if count < rows.size {
-      refuse_contradictions(operator, edit tx, rows, older_digests)
+    if count == rows.size or first_unheld(operator, edit tx, rows, older_digests) is none {
+      return count
     }
 
-    count
+    count += replace_removed(operator, edit tx, sorted)
+    index = first_unheld(operator, edit tx, rows, older_digests) else return count
+    refusal = error.conflict("differs from another record of that address and time", "contradicts")
+    fail error.with_field(refusal, "captures[{index}]")
   })
 
   Uploaded { added, already_held: rows.size - added }
@@ -83,14 +85,14 @@ fn replace_removed(operator: Operator, edit tx: Tx, rows: [Numbered]) -> Int {
   insert_new(operator, edit tx, closed)
 }
 
-// Fails if a record differs from the one that's held for its address and time.
-fn refuse_contradictions(
+// Finds the first record whose address and time have another record, or a removed capture's row.
+fn first_unheld(
   operator: Operator,
   edit tx: Tx,
   rows: [NewCapture],
   older_digests: [List<u8>?],
-) {
-  index = tx.one<Int>("""
+) -> Int? {
+  tx.one<Int>("""
     select sent.position - 1
     from unnest(
       {rows.map(it => it.address)}::text[],
@@ -100,14 +102,10 @@ fn refuse_contradictions(
     ) with ordinality as sent (address, captured_at, digest, older_digest, position)
     join {operator.captures_to_upload()}
       on capture.address = sent.address and capture.captured_at = sent.captured_at
-    where capture.digest <> sent.digest
-      and not (capture.may_lack_location and capture.digest is not distinct from sent.older_digest)
+    where capture.is_removed or (capture.digest <> sent.digest
+      and not (capture.may_lack_location and capture.digest is not distinct from sent.older_digest))
     order by sent.position limit 1
     """)
-    else return
-
-  refusal = error.conflict("differs from another record of that address and time", "contradicts")
-  fail error.with_field(refusal, "captures[{index}]")
 }
 
 data OfAddress is http.Query { address: Text }
