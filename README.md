@@ -122,9 +122,11 @@ These are proved, for whatever captures the database returns:
 - Each absent file is ranked once, with the number of pages that require it. The worst come first,
   and ties go by address. A collection's totals are exact, and `limit` only cuts the end off that
   list (src/ranking.stet, src/reports.stet).
-- A record that's accepted keeps its time, status and access. Apart from redirects, it can be
-  replayed exactly if it's whole content. A redirect that can be replayed requires one other address
-  (src/records.stet).
+- A record that's accepted is read with its own time, status and access. Apart from redirects, it can
+  be replayed exactly if it's whole content. A redirect that can be replayed requires one other
+  address (src/records.stet).
+- The stricter of two levels is open to just the readers who may open both (src/level.stet). That an
+  upload gets it after a curator's closing is only tested.
 - An accepted record loses nothing that it leads to. Whole content keeps each reference that needs a
   capture, and a redirect keeps its location, unless that's its own address or isn't on the web
   (src/records.stet).
@@ -140,12 +142,15 @@ request succeeds, or how long it takes. The rest is only tested:
   worlds, with and without a hidden upload, apart from `POST /captures`, which has to refuse a record
   that contradicts one. Timing isn't compared, and nor are older captures' ids.
 - Roles, and that a revoked token stops a request that was begun with it (src/access.stet).
+- That a closing outlasts its capture's removal. Drawn uploads, settings and removals are compared
+  with a plain model, uploads race with a closing, and older builds' closings are recognized.
 - Spelling addresses, resolving references, and telling which need no capture or aren't on the web
-  (src/address.stet).
+  (src/address.stet). Drawn texts with backslashes and line breaks are read as their plain twins are.
 - That a report is only refused as too large if it passes a limit.
 - That an upload is saved whole and once, through races, crashes and lost replies. Digests are
   compared with fixed values, and a row as the first build saved it is still recognized.
 - The largest inputs, and two real servers that race (test/largest.py).
 
-Checked at run time: the database refuses two captures of one address at one moment, and a report
-that passes a limit is refused.
+Checked at run time: the database refuses two captures of one address at one moment, and an access
+that's more open than the curator's setting in its row. It won't delete a closed capture's row until
+that's marked as removed. A report that passes a limit is refused.

@@ -290,7 +290,9 @@ test "a closing outlasts corrections and a restart, until a curator opens the ca
   with_server(() => {
     (olu, cy) = (add_account("olu", "operator"), add_account("cy", "curator"))
     _ = upload([record("p", 10)], olu)
-    expect set_access(first_id("p"), :staff, cy) == 204 and remove(first_id("p"), olu) == 204
+    id = first_id("p")
+    expect set_access(id, :staff, cy) == 204 and remove(id, olu) == 204
+    expect admin().get("/captures/{id}").status() == 404
     expect summary(report("p", "at=2020-01-10")) == "p:not_captured"
     expect captures_of("p").int_at("items.size") == 0
 
