@@ -15,13 +15,29 @@ None.
 8. Once my token is revoked or replaced, I can't get a new one, or finish sending a request with it.
 9. Once I've closed a capture, nothing that an operator removes or uploads opens it again.
 10. Two ways of writing one address count once.
+11. A revisit never makes a page complete unless its original is there, and open to my reader. Once
+    I've closed a capture, no revisit of it gets around that.
+12. I learn nothing from a revisit about an original above my clearance, not even whether it's held.
+13. The order in which revisits and originals are uploaded changes no verdict.
 
 ## Other rules
 - Each capture has a level of access: `public`, `reading_room` or `staff`. A report is for a reader at
   one level, who may open that level and the ones before it. Each account has a clearance, and can't
   ask on behalf of a reader above it.
-- A capture is usable if it's open to the reader, and is either whole content (2xx, but not 206) or a
-  redirect to another address. An error or a closed capture is passed over, however near.
+- A capture that isn't a revisit is usable if it's open to the reader, and is either whole content
+  (2xx, but not 206) or a redirect to another address. An unusable capture is passed over, however near.
+- A revisit names its original by an address and an earlier moment. Its status is 304 or that of whole
+  content. It has no location, not even an empty one, and no references, not even one to `data:`.
+- A revisit can be replayed if its original is held, is whole content and isn't a revisit. An original
+  at another address must also have no references, apart from those that need no capture. An original
+  that's above the caller's clearance counts as not held.
+- A revisit is usable if it can be replayed, and both it and its original are open to the reader.
+  Nearness, ties, the window and the spread go by its own time. Its original's references are
+  followed, and count toward a report's limits.
+- Whatever is done to an original takes effect on all of its revisits at once. Closing a revisit
+  closes only that one.
+- A revisit is orphaned only if its original isn't held. One whose original is held, but is an error,
+  a redirect or another revisit, just can't be replayed.
 - A 204 counts as content. A nearest capture that redirects and comes back is a `redirect_loop`, and
   isn't passed over.
 - What's required is the page, and whatever it reaches by required references alone. A reference is
@@ -46,8 +62,8 @@ None.
 - `data:`, `about:`, `blob:` and `javascript:` references need no capture, and are left out. Any
   other that isn't a web address gets the upload refused, since dropping it could hide a gap.
 - An address has one capture for each moment. A record that says something else about that moment,
-  even just another `access`, is refused. That holds above the operator's clearance too, and
-  operators are trusted with what an upload tells them about such captures.
+  even just another `access`, or another original or none, is refused. That holds above the operator's
+  clearance too, and operators are trusted with what an upload tells them about such captures.
 - Once a curator has changed a capture's access, its first record still counts as already held, and
   doesn't change it back.
 - The access that a curator last set outlives the capture's removal, and only a curator's next setting
@@ -60,8 +76,9 @@ None.
   years 0 to 9999 in UTC.
 - A capture outside the window is still chosen and followed, as a replay would, so it counts in the
   spread. So do the captures of optional files.
-- An address is only called `closed` or `failed` on the evidence of captures within the caller's
-  clearance. Otherwise it's `not_captured`.
+- An address with no usable capture gets the first state that fits its captures within the caller's
+  clearance: `closed` if one can be replayed, `original_missing` if one is an orphaned revisit, `failed`
+  if it has any, and otherwise `not_captured`.
 - A file affects a page if the page requires it and it isn't `present`, for whatever reason. That
   includes the page itself. Files that affect equally many pages are listed by address.
 - Collections are shared: any member can read one, and any curator can change it.
