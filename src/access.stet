@@ -127,7 +127,7 @@ pub type Captures {}
 
 Captures is tables.Shared {
   name = "capture"
-  fixed = ["address", "captured_at"]
+  fixed = ["address", "captured_at", "original_address", "original_at"]
 }
 
 pub fn levels_open_to(reader: Level) -> List<Level> {

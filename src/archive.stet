@@ -7,7 +7,7 @@ import sql { Row }
 import server/db { Tx }
 import ./access { Captures }
 import ./address { Address }
-import ./capture { Capture, Reference, Terms }
+import ./capture { Capture, CaptureRow, Reference, Terms }
 import ./extract { Extract, Held }
 import ./walk { Scope, covers }
 
@@ -18,12 +18,14 @@ pub data Limits { addresses: Int, reference_bytes: Int, depth: Int = 1_000 }
 
 data Candidate is Row {
   address: Address,
-  capture: Capture,
+  row: CaptureRow,
   refers_to: json.AsText<List<Reference>>,
   reference_bytes: Int,
 }
 
-fn Candidate.held(self) -> Held { Held { capture: @capture, references: @refers_to.value } }
+fn Candidate.held(self) -> Held {
+  Held { capture: @row.capture(), references: @refers_to.value }
+}
 
 // Returns a choice for every address that the pages lead to, among these captures.
 pub fn gather(
@@ -172,7 +174,8 @@ fn candidates(
   chosen + best_unusable(edit tx, captures, unserved)
 }
 
-data Neighbor is Row { address: Address, capture: Capture, reference_bytes: Int }
+data Neighbor { address: Address, capture: Capture, reference_bytes: Int }
+data NeighborRow is Row { address: Address, row: CaptureRow, reference_bytes: Int }
 
 // An address may have been captured a million times, so this only returns the captures that could
 // be chosen: the usable one on each side of the requested time.
@@ -183,9 +186,9 @@ fn neighbors(
   terms: Terms,
 ) -> List<Neighbor> {
   usable = captures.where("is_replayable and access = any({access.levels_open_to(terms.reader)})")
-  tx.all<Neighbor>("""
+  found = tx.all<NeighborRow>("""
     select near.address, near.id, near.captured_at, near.status, near.is_replayable, near.access,
-      octet_length(near.refers_to) as reference_bytes
+      near.original_address, near.original_at, octet_length(near.refers_to) as reference_bytes
     from unnest({addresses}::text[]) as wanted (address), lateral (
       (select * from {usable}
         where capture.address = wanted.address and captured_at <= {terms.at}
@@ -196,6 +199,11 @@ fn neighbors(
         order by captured_at limit 1)
     ) as near
     """)
+  found.map(it => Neighbor {
+    address: it.address,
+    capture: it.row.capture(),
+    reference_bytes: it.reference_bytes,
+  })
 }
 
 fn nearest_of_each(found: [Neighbor], terms: Terms) -> List<Neighbor> {
@@ -223,7 +231,7 @@ fn with_references(
 ) -> List<Candidate> {
   if wanted.is_empty() { return [] }
   tx.all<Candidate>("""
-    select address, id, captured_at, status, is_replayable, access,
+    select address, id, captured_at, status, is_replayable, access, original_address, original_at,
       refers_to, octet_length(refers_to) as reference_bytes
     from {captures} where id = any({wanted.map(it => it.capture.id)})
     """)
@@ -237,7 +245,7 @@ fn best_unusable(
   if addresses.is_empty() { return [] }
   tx.all<Candidate>("""
     select best.address, best.id, best.captured_at, best.status, best.is_replayable, best.access,
-      '[]' as refers_to, 0 as reference_bytes
+      best.original_address, best.original_at, '[]' as refers_to, 0 as reference_bytes
     from unnest({addresses}::text[]) as wanted (address), lateral (
       select * from {captures} where capture.address = wanted.address
       order by is_replayable desc limit 1

@@ -5,12 +5,43 @@ import ./address { Address }
 import ./level { Level, may_open }
 
 // What a crawler got from an address at one time. An address has at most one for each moment.
-pub data Capture is Json, Row {
+pub data Capture is Json {
   id: Int,
   captured_at: Moment,
   status: Int,
   is_replayable: Bool,  // False for an error, and for anything else that gives a browser no file.
   access: Level,
+  revisit_of: RevisitOf? = none,
+}
+
+// A revisit says that a file was the same as in an earlier capture, which is its original.
+pub data RevisitOf { address: Address, captured_at: Moment }
+
+// A capture as a statement returns it.
+pub data CaptureRow is Row {
+  id: Int,
+  captured_at: Moment,
+  status: Int,
+  is_replayable: Bool,
+  access: Level,
+  original_address: Address?,
+  original_at: Moment?,
+}
+
+pub fn CaptureRow.capture(self) -> Capture {
+  revisit_of = @original_at.map(captured_at => RevisitOf {
+    address: @original_address else panic("the table has both parts of an original, or neither"),
+    captured_at,
+  })
+
+  Capture {
+    id: @id,
+    captured_at: @captured_at,
+    status: @status,
+    is_replayable: @is_replayable,
+    access: @access,
+    revisit_of,
+  }
 }
 
 pub type Kind = stylesheet | frame | image | script | font | media | other | redirect

@@ -9,7 +9,7 @@ import server/owned
 import server/verbs { Verbs }
 import ./access { Bearer, Curator, Member, Operator }
 import ./address { Address }
-import ./capture { Capture, Reference }
+import ./capture { Capture, CaptureRow, Reference }
 import ./ids
 import ./level { Level }
 import ./records { NewCapture, Upload }
@@ -117,16 +117,18 @@ fn list_captures(
   paging: owned.Wanted<1_000>,
 ) -> Page<Capture> {
   wanted = Address.parse(query.address) else fail address.invalid("address")
-  tx.page<Capture>(member.captures().where("address = {wanted}"), "captured_at", paging.page())
+  rows = member.captures().where("address = {wanted}")
+  page = tx.page<CaptureRow>(rows, "captured_at", paging.page())
+  Page { items: page.items.map(row => row.capture()), next: page.next }
 }
 
-data Stored is Row { capture: Capture, address: Address, refers_to: json.AsText<List<Reference>> }
+data Stored is Row { row: CaptureRow, address: Address, refers_to: json.AsText<List<Reference>> }
 data Detail is Json { capture: format.Flat<Capture>, address: Address, references: List<Reference> }
 
 fn show_capture(member: Member, edit tx: Tx, id: Int) -> Detail {
   found = error.found(tx.find<Stored>(member.captures(), id))
   Detail {
-    capture: format.Flat(found.capture),
+    capture: format.Flat(found.row.capture()),
     address: found.address,
     references: found.refers_to.value,
   }

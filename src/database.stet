@@ -99,5 +99,19 @@ pub Migrations is db.Schema {
         where status in (301, 302, 303, 307, 308) and not is_replayable
         """,
     ),
+
+    // A revisit names its original, which may not be held. Its row has nothing to replay, and keeps
+    // no copy of anything about the original, so nothing in it can go stale.
+    db.step(
+      "add_capture_original",
+      """
+        alter table capture
+          add column original_address text collate "C",
+          add column original_at timestamptz,
+          add constraint names_whole_original check ((original_address is null) = (original_at is null)),
+          add constraint revisit_holds_nothing check (original_at is null
+            or (original_at < captured_at and not is_replayable and refers_to = '[]'))
+        """,
+    ),
   ]
 }

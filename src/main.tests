@@ -112,6 +112,7 @@ test "a request that was begun before its token was revoked or replaced is refus
 // Every address is on one site, and every time is a day of January 2020.
 
 data Link is Json { address: Text, kind: Text = "other", required: Bool = true }
+data Named is Json { address: Text? = none, captured_at: Text }
 
 data Record is Json {
   address: Text,
@@ -120,6 +121,7 @@ data Record is Json {
   access: Level = :public,
   location: Text? = none,
   references: List<Link> = [],
+  revisit_of: Named? = none,
 }
 
 fn on_site(name: Str) -> Text { "http://a.example/{name}" }
@@ -866,6 +868,89 @@ test "a redirect that was saved when its location couldn't be read is still alre
     // A redirect that's saved with no location today really had none.
     expect upload([moved(2, none)]).status() == 200
       and upload([moved(2, `..\home`)]).status() == 409
+  })
+}
+
+// ## Revisits
+
+const front_page: Str = "http://news.example/"
+const sheet: Str = "http://news.example/site.css"
+const logo: Str = "http://news.example/logo.png"
+
+fn midnight(date: Str) -> Text { "{date}T00:00:00.000Z" }
+
+fn in_full(address: Str, date: Str, needs: [Str] = []) -> Record {
+  Record {
+    address,
+    captured_at: midnight(date),
+    references: needs.map(need => Link { address: need }),
+  }
+}
+
+fn revisit(address: Str, date: Str, of_date: Str, of_address: Text? = none) -> Record {
+  revisit_of = Named { address: of_address, captured_at: midnight(of_date) }
+  Record { address, captured_at: midnight(date), status: 304, revisit_of }
+}
+
+fn sheet_revisit() -> Record { revisit(sheet, "2020-01-09", "2018-01-10") }
+
+const names_old_sheet: Str =
+  `{"address":"http://news.example/site.css","captured_at":"2018-01-10T00:00:00.000Z"}`
+
+fn listing(address: Str, client: TestClient = admin()) -> Reply {
+  client.get("/captures?address={address.percent_encode()}")
+}
+
+test "a revisit that says what a revisit can't is refused by name, and stops its whole upload" {
+  with_server(() => {
+    for (bad, field) in [
+      (Record { ..sheet_revisit(), status: 301 }, "status"),
+      (Record { ..sheet_revisit(), status: 206 }, "status"),
+      (Record { ..sheet_revisit(), status: 404 }, "status"),
+      (Record { ..sheet_revisit(), references: [Link { address: "a.png" }] }, "references"),
+      (Record { ..sheet_revisit(), references: [Link { address: "data:,x" }] }, "references"),
+      (Record { ..sheet_revisit(), location: logo }, "location"),
+      (Record { ..sheet_revisit(), location: "" }, "location"),
+      (revisit(sheet, "2020-01-09", "2020-01-09"), "revisit_of.captured_at"),
+      (revisit(sheet, "2020-01-09", "2020-01-10", logo), "revisit_of.captured_at"),
+      (revisit(sheet, "2020-01-09", "-000001-12-31"), "revisit_of.captured_at"),
+      (revisit(sheet, "2020-01-09", "2018-01-10", "site.css"), "revisit_of.address"),
+      (revisit(sheet, "2020-01-09", "2018-01-10", ""), "revisit_of.address"),
+    ] {
+      refused = upload([bad, in_full(logo, "2020-01-10")])
+      expect refused.status() == 400 and refused.text_at("field") == "captures[0].{field}"
+    }
+
+    expect listing(sheet).int_at("items.size") == 0 and listing(logo).int_at("items.size") == 0
+  })
+}
+
+test "a revisit is already held however its original is written, and contradicts another or none" {
+  with_server(() => {
+    expect upload([sheet_revisit()]).int_at("added") == 1
+    respelled = Named {
+      address: "http://NEWS.example/site.css#x",
+      captured_at: "2018-01-10T01:00:00+01:00",
+    }
+
+    for same in [sheet_revisit(), Record { ..sheet_revisit(), revisit_of: respelled }] {
+      expect upload([same]).body == `{"added":0,"already_held":1}`
+    }
+
+    plain_304 = Record { ..in_full(logo, "2020-01-09"), status: 304 }
+    expect upload([plain_304]).int_at("added") == 1
+    for other in [
+      revisit(sheet, "2020-01-09", "2018-01-11"),
+      revisit(sheet, "2020-01-09", "2018-01-10", logo),
+      Record { ..sheet_revisit(), revisit_of: none },
+      revisit(logo, "2020-01-09", "2018-01-10"),
+    ] {
+      refused = upload([other])
+      expect refused.status() == 409 and refused.text_at("code") == "contradicts"
+    }
+
+    expect listing(sheet).json_at("items.0.revisit_of") == names_old_sheet
+    expect not listing(logo).contains("revisit_of")
   })
 }
 

@@ -4,7 +4,7 @@ import json { Json }
 import sha256
 import sql { Row }
 import ./address { Address }
-import ./capture { Kind, Reference }
+import ./capture { Kind, Reference, RevisitOf }
 import ./level { Level }
 
 // A short relative reference can resolve to a long address, so a body's size doesn't limit this.
@@ -21,6 +21,7 @@ type SentReferences = List<SentReference> where it.size <= 10_000
 type Records = List<Record> where it.size <= 1_000
 
 pub data SentReference { address: Text, kind: SentKind = :other, required: Bool = true }
+pub data SentOriginal { address: Text? = none, captured_at: CaptureTime }
 
 pub data Record {
   address: Text,
@@ -29,6 +30,7 @@ pub data Record {
   access: Level,  // This has no default, so that nothing is made public by an omission.
   location: Text? = none,
   references: SentReferences = [],
+  revisit_of: SentOriginal? = none,
 }
 
 pub data Upload is Json { captures: Records }
@@ -40,6 +42,8 @@ pub data NewCapture is Row {
   is_replayable: Bool,
   access: Level,
   refers_to: json.AsText<List<Reference>>,
+  original_address: Address?,
+  original_at: Moment?,
   digest: List<u8>,  // Tells a record that's sent again from one that contradicts it.
 }
 
@@ -67,9 +71,22 @@ fn Record.row(self, path: Str) -> NewCapture {
       and result.access == @access
   }
 
-  // Only whole content or a redirect can be replayed, and whole content always can.
+  // Only whole content or a redirect can be replayed by itself, and whole content always can,
+  // unless it's a revisit.
   claim if succeeds and not @is_redirect() {
-    result.is_replayable == (200 <= @status <= 299 and @status != 206)
+    result.is_replayable == (200 <= @status <= 299 and @status != 206 and @revisit_of is none)
+  }
+
+  // A revisit names the original that it was sent with, which is earlier, and holds nothing itself.
+  claim if succeeds { result.original_at == @revisit_of?.captured_at }
+  claim if succeeds and @revisit_of is some(sent) {
+    result.original_address is some(named)
+      and Address.parse(sent.address else @address) == named
+      and sent.captured_at < @captured_at
+      and (@status == 304 or (200 <= @status <= 299 and @status != 206))
+      and @references.is_empty()
+      and @location is none
+      and result.refers_to.value.is_empty()
   }
 
   // A redirect's target is required, or a page that had moved to a lost address would be complete.
@@ -93,7 +110,8 @@ fn Record.row(self, path: Str) -> NewCapture {
   }
 
   own = Address.parse(@address) else fail address.invalid("{path}.address")
-  replayed = @replayed_references(own, path)
+  revisit_of = @named_original(own, path)
+  replayed = if revisit_of is none { @replayed_references(own, path) } else { none }
   is_replayable = replayed is not none
   references = replayed else List<Reference>()
   NewCapture {
@@ -102,9 +120,36 @@ fn Record.row(self, path: Str) -> NewCapture {
     status: @status,
     is_replayable,
     access: @access,
-    digest: @digest(references),
+    digest: @digest(references, revisit_of),
     refers_to: json.AsText(references),
+    original_address: revisit_of?.address,
+    original_at: revisit_of?.captured_at,
   }
+}
+
+// Returns none if this isn't a revisit, and fails if it says something that a revisit can't.
+fn Record.named_original(self, own: Address, path: Str) -> RevisitOf? {
+  sent = try @revisit_of
+  if @status == 206 or @status is not 200..=299 | 304 {
+    fail bad_revisit("{path}.status", "must be 304 or that of whole content")
+  }
+
+  if not @references.is_empty() { fail bad_revisit("{path}.references", "must be empty") }
+  if @location is not none { fail bad_revisit("{path}.location", "must be left out") }
+  if sent.captured_at >= @captured_at {
+    fail bad_revisit("{path}.revisit_of.captured_at", "must be before the record's own time")
+  }
+
+  named = match sent.address {
+    some(text) => Address.parse(text) else fail address.invalid("{path}.revisit_of.address")
+    none => own
+  }
+
+  RevisitOf { address: named, captured_at: sent.captured_at }
+}
+
+fn bad_revisit(field: Str, rule: Literal) -> error.Error {
+  error.with_field(error.bad_request("{rule} in a revisit"), field)
 }
 
 spec fn Record.is_redirect(self) -> Bool { @status is 301 | 302 | 303 | 307 | 308 }
@@ -156,13 +201,17 @@ fn Record.resolved_references(self, own: Address, path: Str) -> List<Reference> 
 // The digest that early builds gave this redirect, if they couldn't read its location.
 pub fn Record.digest_without_location(self) -> List<u8>? {
   if not address.is_loosely_written(try @location) { return none }
-  @digest([])
+  @digest([], none)
 }
 
 // Digests are saved, so what goes into one mustn't change.
-fn Record.digest(self, references: [Reference]) -> List<u8> {
+fn Record.digest(self, references: [Reference], revisit_of: RevisitOf?) -> List<u8> {
   var hash = sha256.Sha256.new()
   hash.add("{@status} {@access.name}")
+  if revisit_of is some(it) {
+    hash.add(" revisit_of {it.address} {it.captured_at.micros()}")
+  }
+
   for it in references { hash.add("\n{it.address} {it.kind.name} {it.required}") }
   copy hash.digest()[..]
 }

@@ -104,3 +104,11 @@ test "a digest has each kind's name, in the order that was saved" {
   expect digest_of(Record { ..record(203, references), access: :reading_room })
     == "132b8cb6268a06a0a1cc863c10cfbb8e553a8b16e0ca51c2c320b4d063b2e85a"
 }
+
+// "304 public revisit_of http://a.example/news/ -1000000"
+test "a revisit's digest has its original, however that's written" {
+  address: Text? = each(none, "HTTP://A.example:80/news/#x")
+  revisit_of = SentOriginal { address, captured_at: Moment.from_seconds(-1) }
+  expect digest_of(Record { ..record(304), revisit_of })
+    == "67ddf69a0059c30661baf494398524e82e47491bc4b40e3feed9e82a54430cfc"
+}
