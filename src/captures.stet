@@ -13,6 +13,7 @@ import ./capture { Capture, CaptureRow, Reference }
 import ./ids
 import ./level { Level }
 import ./records { NewCapture, Upload }
+import ./revisits { Resolved }
 
 pub fn add_routes(edit router: http.Router<Bearer>) {
   router.with(http.Options { max_body: 8 << 20, cpu: 5s }, large => {
@@ -117,16 +118,15 @@ fn list_captures(
   paging: owned.Wanted<1_000>,
 ) -> Page<Capture> {
   wanted = Address.parse(query.address) else fail address.invalid("address")
-  rows = member.captures().where("address = {wanted}")
+  rows = revisits.resolve(member.captures()).where("address = {wanted}")
   page = tx.page<CaptureRow>(rows, "captured_at", paging.page())
   Page { items: page.items.map(row => row.capture()), next: page.next }
 }
 
-data Stored is Row { row: CaptureRow, address: Address, refers_to: json.AsText<List<Reference>> }
 data Detail is Json { capture: format.Flat<Capture>, address: Address, references: List<Reference> }
 
 fn show_capture(member: Member, edit tx: Tx, id: Int) -> Detail {
-  found = error.found(tx.find<Stored>(member.captures(), id))
+  found = error.found(tx.find<Resolved>(revisits.resolve(member.captures()), id))
   Detail {
     capture: format.Flat(found.row.capture()),
     address: found.address,

@@ -954,6 +954,58 @@ test "a revisit is already held however its original is written, and contradicts
   })
 }
 
+fn id_of(address: Str, date: Str) -> Int {
+  items = json.decode<List<Shown>>(listing(address).json_at("items"))
+  items.first_where(it => it.captured_at == midnight(date))?.id else panic("it isn't listed")
+}
+
+fn detail(address: Str, date: Str, client: TestClient = admin()) -> Reply {
+  client.get("/captures/{id_of(address, date)}")
+}
+
+test "a revisit is shown as itself, with the references of an original within the clearance" {
+  with_server(() => {
+    outside = add_account("outside", "curator", "public")
+    _ = upload([sheet_revisit()])
+    alone = detail(sheet, "2020-01-09")
+    expect alone.json_at("is_replayable") == "false" and alone.json_at("references") == "[]"
+    expect alone.json_at("revisit_of") == names_old_sheet
+
+    _ = upload([Record { ..in_full(sheet, "2018-01-10", ["logo.png"]), access: :staff }])
+    expect detail(sheet, "2020-01-09").text_at("references.0.address") == logo
+    expect listing(sheet).json_at("items.1")
+      == "\{\"id\":{alone.int_at("id")},"
+        + `"captured_at":"2020-01-09T00:00:00.000Z","status":304,"is_replayable":true,`
+        + `"access":"public","revisit_of":`
+        + "{names_old_sheet}}"
+    expect detail(sheet, "2020-01-09", outside).body == alone.body
+    expect listing(sheet, outside).json_at("items.0.is_replayable") == "false"
+  })
+}
+
+test "a revisit can be replayed from whole content, and from elsewhere if that has no references" {
+  plain = in_full(sheet, "2018-01-10")
+  (original, can_be_replayed) = each(
+    (copy plain, true),
+    (Record { ..copy plain, status: 204 }, true),
+    (Record { ..copy plain, status: 299 }, true),
+    (Record { ..copy plain, status: 199 }, false),
+    (Record { ..copy plain, status: 206 }, false),
+    (Record { ..copy plain, status: 304 }, false),
+    (Record { ..copy plain, status: 301, location: logo }, false),
+    (Record { ..revisit(sheet, "2018-01-10", "2017-01-10"), status: 200 }, false),
+    (in_full(logo, "2018-01-10", ["data:,x"]), true),
+    (in_full(logo, "2018-01-10", [front_page]), false),
+  )
+  with_server(() => {
+    later = revisit(sheet, "2020-01-09", "2018-01-10", original.address)
+    expect upload([in_full(sheet, "2017-01-10"), original, later]).int_at("added") == 3
+    shown = detail(sheet, "2020-01-09")
+    expect shown.json_at("is_replayable") == "{can_be_replayed}"
+      and shown.json_at("references") == "[]"
+  })
+}
+
 // ## Wide layers
 // Addresses are looked up 1,000 at a time. One that was left out would read as `not_captured`, so
 // here every address has a capture.
