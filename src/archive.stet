@@ -9,6 +9,7 @@ import ./access { Captures }
 import ./address { Address }
 import ./capture { Capture, CaptureRow, Reference, Terms }
 import ./extract { Extract, Held }
+import ./revisits
 import ./walk { Scope, covers }
 
 const addresses_per_statement = 1_000
@@ -185,17 +186,21 @@ fn neighbors(
   addresses: [Address],
   terms: Terms,
 ) -> List<Neighbor> {
-  usable = captures.where("is_replayable and access = any({access.levels_open_to(terms.reader)})")
+  open = access.levels_open_to(terms.reader)
+  usable = revisits.resolve(captures).where("""
+    is_replayable and access = any({open}) and (original_at is null or original_access = any({open}))
+    """)
   found = tx.all<NeighborRow>("""
     select near.address, near.id, near.captured_at, near.status, near.is_replayable, near.access,
-      near.original_address, near.original_at, octet_length(near.refers_to) as reference_bytes
+      near.original_address, near.original_at, near.original_access,
+      octet_length(near.refers_to) as reference_bytes
     from unnest({addresses}::text[]) as wanted (address), lateral (
-      (select * from {usable}
-        where capture.address = wanted.address and captured_at <= {terms.at}
+      (select * from {usable} earlier
+        where earlier.address = wanted.address and captured_at <= {terms.at}
         order by captured_at desc limit 1)
       union all
-      (select * from {usable}
-        where capture.address = wanted.address and captured_at > {terms.at}
+      (select * from {usable} later
+        where later.address = wanted.address and captured_at > {terms.at}
         order by captured_at limit 1)
     ) as near
     """)
@@ -232,8 +237,8 @@ fn with_references(
   if wanted.is_empty() { return [] }
   tx.all<Candidate>("""
     select address, id, captured_at, status, is_replayable, access, original_address, original_at,
-      refers_to, octet_length(refers_to) as reference_bytes
-    from {captures} where id = any({wanted.map(it => it.capture.id)})
+      original_access, refers_to, octet_length(refers_to) as reference_bytes
+    from {revisits.resolve(captures)} chosen where id = any({wanted.map(it => it.capture.id)})
     """)
 }
 
@@ -245,9 +250,10 @@ fn best_unusable(
   if addresses.is_empty() { return [] }
   tx.all<Candidate>("""
     select best.address, best.id, best.captured_at, best.status, best.is_replayable, best.access,
-      best.original_address, best.original_at, '[]' as refers_to, 0 as reference_bytes
+      best.original_address, best.original_at, best.original_access,
+      '[]' as refers_to, 0 as reference_bytes
     from unnest({addresses}::text[]) as wanted (address), lateral (
-      select * from {captures} where capture.address = wanted.address
+      select * from {revisits.resolve(captures)} own where own.address = wanted.address
       order by is_replayable desc limit 1
     ) as best
     """)

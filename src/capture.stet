@@ -5,14 +5,17 @@ import ./address { Address }
 import ./level { Level, may_open }
 
 // What a crawler got from an address at one time. An address has at most one for each moment.
-pub data Capture is Json {
+pub data Capture {
   id: Int,
   captured_at: Moment,
   status: Int,
   is_replayable: Bool,  // False for an error, and for anything else that gives a browser no file.
   access: Level,
   revisit_of: RevisitOf? = none,
+  original_access: Level? = none,  // A revisit has this if its original is held.
 }
+
+pub Capture is Json { skip original_access }
 
 // A revisit says that a file was the same as in an earlier capture, which is its original.
 pub data RevisitOf { address: Address, captured_at: Moment }
@@ -26,6 +29,7 @@ pub data CaptureRow is Row {
   access: Level,
   original_address: Address?,
   original_at: Moment?,
+  original_access: Level?,
 }
 
 pub fn CaptureRow.capture(self) -> Capture {
@@ -41,6 +45,7 @@ pub fn CaptureRow.capture(self) -> Capture {
     is_replayable: @is_replayable,
     access: @access,
     revisit_of,
+    original_access: @original_access,
   }
 }
 
@@ -54,9 +59,17 @@ pub Reference is Json { is_saved = true }
 pub data Terms { at: Moment, window: Duration, reader: Level }
 
 pub fn Terms.can_use(self, capture: Capture) -> Bool {
-  claim result == (capture.is_replayable and Int(capture.access) <= Int(@reader))
+  claim result == (capture.is_replayable and capture.is_open_to(@reader))
 
-  capture.is_replayable and may_open(@reader, capture.access)
+  if not capture.is_replayable or not may_open(@reader, capture.access) { return false }
+  capture.revisit_of is none
+    or (capture.original_access is some(level) and may_open(@reader, level))
+}
+
+// A revisit is only open to a reader if its original is there, and is open to them too.
+pub spec fn Capture.is_open_to(self, reader: Level) -> Bool {
+  Int(@access) <= Int(reader)
+    and (@revisit_of is none or (@original_access is some(level) and Int(level) <= Int(reader)))
 }
 
 pub fn Terms.is_in_window(self, capture: Capture) -> Bool {

@@ -30,6 +30,15 @@ test "a nearer capture is passed over if it's an error, or closed to the reader"
   expect at_100(:public).choose(captures[..3]) is none
 }
 
+test "a revisit is only used if its original is there, and both are open to the reader" {
+  revisit_of = RevisitOf { address: "a", captured_at: second(1) }
+  orphan = Capture { ..taken_at(100, :reading_room), revisit_of }
+  expect not at_100(:staff).can_use(orphan)
+  expect not at_100(:public).can_use(Capture { ..copy orphan, original_access: :public })
+  expect not at_100(:reading_room).can_use(Capture { ..copy orphan, original_access: :staff })
+  expect at_100(:reading_room).can_use(Capture { ..copy orphan, original_access: :reading_room })
+}
+
 test "the window includes both of its ends" {
   expect at_100().is_in_window(taken_at(each(90, 100, 110)))
   expect not at_100().is_in_window(taken_at(each(89, 111)))

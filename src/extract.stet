@@ -123,7 +123,7 @@ pub spec fn Extract.stands(self, address: Address, state: State) -> Bool {
       and @terms.gap(held.capture) <= @terms.window.micros()
       and @after_redirects(address, 21) is not none
     :closed => (any it in candidates { it.capture.is_replayable }) and every it in candidates {
-      if it.capture.is_replayable { Int(it.capture.access) > Int(@terms.reader) }
+      if it.capture.is_replayable { not it.capture.is_open_to(@terms.reader) }
     }
     :failed => not candidates.is_empty() and every it in candidates { not it.capture.is_replayable }
     :not_captured => candidates.is_empty()
@@ -140,7 +140,7 @@ pub proof fn has_one_state(extract: Extract, address: Address, one: State, other
 pub spec fn Extract.is_present(self, address: Address) -> Bool {
   held = @chosen.get(address) else return false
   held.capture.is_replayable
-    and Int(held.capture.access) <= Int(@terms.reader)
+    and held.capture.is_open_to(@terms.reader)
     and @terms.gap(held.capture) <= @terms.window.micros()
     and @after_redirects(address, 21) is none
 }

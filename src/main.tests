@@ -1006,6 +1006,87 @@ test "a revisit can be replayed from whole content, and from elsewhere if that h
   })
 }
 
+// Like `summary`, with the whole date of each capture.
+fn news_summary(page: Str, client: TestClient = admin(), reader: Level = :public) -> Text {
+  reply = client.get("/report?page={page.percent_encode()}&at=2020-01-10&reader={reader.name}")
+  parsed = json.parse(reply.body)
+  lines = parsed.at("resources").items().map(it => {
+    date = it.at("capture").at("captured_at").opt_text().map(at => "@{at[..10]}")
+    "/{it.at("address").text().trim_prefix(front_page)}:{it.at("state").text()}{date else ""}"
+  })
+
+  lines.join(" ")
+}
+
+fn front_page_in_full() -> Record { in_full(front_page, "2020-01-10", [sheet]) }
+
+test "a revisit is judged at its own time, and leads where its original does" {
+  with_server(() => {
+    _ = upload([front_page_in_full(), in_full(sheet, "2018-01-10", ["logo.png"]), sheet_revisit()])
+    expect news_summary(front_page)
+      == "/:present@2020-01-10 /site.css:present@2020-01-09 /logo.png:not_captured"
+
+    reply = news_report(front_page)
+    expect reply.json_at("resources.1.capture") == listing(sheet).json_at("items.1")
+    expect reply.int_at("resources.1.capture.status") == 304
+    expect reply.json_at("resources.1.capture.is_replayable") == "true"
+    expect reply.json_at("resources.1.capture.revisit_of") == names_old_sheet
+    expect missing_from(reply) == [logo] and reply.text_at("resources.2.referrer") == sheet
+    expect reply.int_at("spread.seconds") == 86_400
+
+    _ = upload([in_full(logo, "2020-01-10")])
+    expect news_report(front_page).json_at("complete") == "true"
+  })
+}
+
+test "a revisit competes with other captures, and closing it closes only that one" {
+  with_server(() => {
+    _ = upload([
+      in_full(sheet, "2018-01-10", ["a.png"]),
+      revisit(sheet, "2020-01-08", "2018-01-10"),
+      revisit(sheet, "2020-01-10", "2019-01-01"),
+      in_full(sheet, "2020-01-12", ["b.png"]),
+    ])
+    expect news_summary(sheet) == "/site.css:present@2020-01-08 /a.png:not_captured"
+
+    expect set_access(id_of(sheet, "2020-01-08"), :staff) == 204
+    expect news_summary(sheet) == "/site.css:present@2020-01-12 /b.png:not_captured"
+    expect admin().get("/report?page={sheet}&at=2018-01-10").int_at("resources.0.capture.id")
+      == id_of(sheet, "2018-01-10")
+  })
+}
+
+test "a revisit of another address is used only if its original has no references" {
+  with_server(() => {
+    _ = upload([
+      in_full(logo, "2018-01-10"),
+      in_full(sheet, "2018-01-10", ["logo.png"]),
+      Record {
+        ..revisit("{logo}?v=2", "2020-01-10", "2018-01-10", "HTTP://NEWS.example:80/logo.png"),
+        status: 200,
+      },
+      Record { ..revisit("{sheet}?v=2", "2020-01-10", "2018-01-10", sheet), status: 200 },
+    ])
+    reply = news_report("{logo}?v=2")
+    expect reply.json_at("complete") == "true" and reply.int_at("resources.size") == 1
+    expect reply.int_at("spread.seconds") == 0
+    expect news_summary("{sheet}?v=2") == "/site.css?v=2:failed"
+  })
+}
+
+test "a revisit's closing outlasts its removal" {
+  with_server(() => {
+    _ = upload([in_full(sheet, "2018-01-10"), sheet_revisit()])
+    id = id_of(sheet, "2020-01-09")
+    expect set_access(id, :staff) == 204 and remove(id) == 204
+    expect news_summary(sheet, reader: :staff) == "/site.css:outside_window@2018-01-10"
+
+    expect upload([sheet_revisit()]).int_at("added") == 1
+    expect news_summary(sheet) == "/site.css:outside_window@2018-01-10"
+    expect news_summary(sheet, reader: :staff) == "/site.css:present@2020-01-09"
+  })
+}
+
 // ## Wide layers
 // Addresses are looked up 1,000 at a time. One that was left out would read as `not_captured`, so
 // here every address has a capture.

@@ -65,6 +65,13 @@ pub fn judge(extract: Extract, page: Address) -> Verdict {
 
   claim if result.complete { extract.chosen.has(page) }
 
+  // No revisit stands in for an original that's lost, or gets a reader into one that's closed.
+  claim every it in result.resources {
+    if it.capture is some(shown) and shown.revisit_of is not none {
+      shown.original_access is some(level) and Int(level) <= Int(extract.terms.reader)
+    }
+  }
+
   // Whoever follows the referrers to see why a file is wanted gets to the page, and not into a
   // loop.
   claim every it in result.resources { traces_back(result.resources, page, it.address) }
