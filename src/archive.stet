@@ -254,7 +254,7 @@ fn best_unusable(
       '[]' as refers_to, 0 as reference_bytes
     from unnest({addresses}::text[]) as wanted (address), lateral (
       select * from {revisits.resolve(captures)} own where own.address = wanted.address
-      order by is_replayable desc limit 1
+      order by is_replayable desc, is_orphaned desc limit 1
     ) as best
     """)
 }

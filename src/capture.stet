@@ -20,6 +20,9 @@ pub Capture is Json { skip original_access }
 // A revisit says that a file was the same as in an earlier capture, which is its original.
 pub data RevisitOf { address: Address, captured_at: Moment }
 
+// It's a revisit whose original isn't held.
+pub fn Capture.is_orphaned(self) -> Bool { @revisit_of is not none and @original_access is none }
+
 // A capture as a statement returns it.
 pub data CaptureRow is Row {
   id: Int,

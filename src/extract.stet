@@ -13,8 +13,9 @@ pub type State =
   | present
   | outside_window
   | redirect_loop
-  | closed  // It could be replayed, but not to this reader.
-  | failed  // No capture of it can be replayed.
+  | closed            // It could be replayed, but not to this reader.
+  | original_missing  // None of its captures can be replayed, and one is an orphaned revisit.
+  | failed            // None can be replayed, and none is waiting for its original.
   | not_captured
 
 pub State is Json
@@ -46,11 +47,12 @@ pub type Extract {
     @chosen.has(address) or @unusable.get(address) == why_unusable(@offered.get(address) else [])
   }
 
-type Unusable = closed | failed
+type Unusable = closed | original_missing | failed
 
 spec fn why_unusable(candidates: [Held]) -> Unusable? {
   if candidates.is_empty() { return none }
-  if any held in candidates { held.capture.is_replayable } { :closed } else { :failed }
+  if any held in candidates { held.capture.is_replayable } { return :closed }
+  if any held in candidates { held.capture.is_orphaned() } { :original_missing } else { :failed }
 }
 
 pub fn Extract.new(terms: Terms) -> Extract {
@@ -79,6 +81,8 @@ pub fn Extract.add(edit self, address: Address, candidates: [Held]) {
       else panic("the chosen capture is one of the candidates")
   } else if candidates.any(held => held.capture.is_replayable) {
     @unusable[address] = :closed
+  } else if candidates.any(held => held.capture.is_orphaned()) {
+    @unusable[address] = :original_missing
   } else if not candidates.is_empty() {
     @unusable[address] = :failed
   }
@@ -103,6 +107,7 @@ pub fn Extract.state(self, address: Address) -> State {
   held = @chosen.get(address) else {
     return match @unusable.get(address) {
       some(:closed) => :closed
+      some(:original_missing) => :original_missing
       some(:failed) => :failed
       none => :not_captured
     }
@@ -125,7 +130,11 @@ pub spec fn Extract.stands(self, address: Address, state: State) -> Bool {
     :closed => (any it in candidates { it.capture.is_replayable }) and every it in candidates {
       if it.capture.is_replayable { not it.capture.is_open_to(@terms.reader) }
     }
-    :failed => not candidates.is_empty() and every it in candidates { not it.capture.is_replayable }
+    :original_missing => (every it in candidates { not it.capture.is_replayable })
+      and any it in candidates { it.capture.is_orphaned() }
+    :failed => not candidates.is_empty() and every it in candidates {
+      not it.capture.is_replayable and not it.capture.is_orphaned()
+    }
     :not_captured => candidates.is_empty()
   }
 }

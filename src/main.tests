@@ -1087,6 +1087,72 @@ test "a revisit's closing outlasts its removal" {
   })
 }
 
+test "closing an original closes its revisits, and to those below it, it's as if it were gone" {
+  with_server(() => {
+    original = in_full(sheet, "2018-01-10", ["logo.png"])
+    _ = upload([front_page_in_full(), original, sheet_revisit(), in_full(logo, "2020-01-10")])
+    expect set_access(id_of(sheet, "2018-01-10"), :staff) == 204
+    expect news_summary(front_page) == "/:present@2020-01-10 /site.css:closed"
+    expect news_summary(front_page, reader: :staff)
+      == "/:present@2020-01-10 /site.css:present@2020-01-09 /logo.png:present@2020-01-10"
+
+    outside = add_account("outside", "curator", "public")
+    expect news_summary(front_page, outside) == "/:present@2020-01-10 /site.css:original_missing"
+    shown = detail(sheet, "2020-01-09", outside)
+    expect shown.json_at("is_replayable") == "false" and shown.json_at("references") == "[]"
+
+    paths: List<Text> = [
+      "/report?page={front_page}&at=2020-01-10",
+      "/captures?address={sheet}",
+      "/captures/{shown.int_at("id")}",
+    ]
+    before = paths.map(path => outside.get(path).body)
+    expect remove(id_of(sheet, "2018-01-10")) == 204
+    expect paths.map(path => outside.get(path).body) == before
+
+    // The row that remembers the closing isn't an original.
+    expect news_summary(sheet, reader: :staff) == "/site.css:original_missing"
+    expect upload([original]).int_at("added") == 1
+    expect news_summary(front_page) == "/:present@2020-01-10 /site.css:closed"
+    expect paths.map(path => outside.get(path).body) == before
+  })
+}
+
+test "an original that arrives late, or is corrected, takes effect on its revisit" {
+  with_server(() => {
+    _ = upload([front_page_in_full(), sheet_revisit()])
+    expect news_summary(front_page) == "/:present@2020-01-10 /site.css:original_missing"
+    path = "/collections/{add_collection("News", [])}"
+    _ = admin().post("{path}/pages", json.object().put("pages", [front_page]).finish())
+    expect admin().get("{path}/report?at=2020-01-10").json_at("absent")
+      == `[{"address":"http://news.example/site.css","state":"original_missing","pages_affected":1}]`
+
+    _ = upload([in_full(sheet, "2018-01-10")])
+    expect news_report(front_page).json_at("complete") == "true"
+
+    expect remove(id_of(sheet, "2018-01-10")) == 204
+    _ = upload([in_full(sheet, "2018-01-10", ["new.png"])])
+    expect missing_from(news_report(front_page)) == ["http://news.example/new.png"]
+  })
+}
+
+test "a revisit of a revisit or of an error is passed over, though its original isn't missing" {
+  with_server(() => {
+    _ = upload([
+      in_full(sheet, "2018-01-10"),
+      revisit(sheet, "2019-01-10", "2018-01-10"),
+      revisit(sheet, "2020-01-10", "2019-01-10"),
+      Record { ..in_full(logo, "2018-01-10"), status: 404 },
+      revisit(logo, "2020-01-10", "2018-01-10"),
+    ])
+    expect news_summary(sheet) == "/site.css:outside_window@2019-01-10"
+    expect news_summary(logo) == "/logo.png:failed"
+
+    _ = upload([revisit(logo, "2020-01-11", "2017-01-01")])
+    expect news_summary(logo) == "/logo.png:original_missing"
+  })
+}
+
 // ## Wide layers
 // Addresses are looked up 1,000 at a time. One that was left out would read as `not_captured`, so
 // here every address has a capture.

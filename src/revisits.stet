@@ -9,6 +9,7 @@ import ./capture { CaptureRow, Reference }
 pub data Resolved is Row {
   address: Address,
   row: CaptureRow,
+  is_orphaned: Bool,
   refers_to: json.AsText<List<Reference>>,
 }
 
@@ -19,6 +20,7 @@ pub fn resolve(captures: sql.Rows<Captures>) -> sql.Rows<Resolved> {
     select own.address, own.id, own.captured_at, own.status, own.access,
       own.original_address, own.original_at, original.access as original_access,
       own.is_replayable or original.can_stand_in is true as is_replayable,
+      own.original_at is not null and original.access is null as is_orphaned,
       case when original.can_stand_in then original.refers_to else own.refers_to end as refers_to
     from {captures} own left join lateral (
       select held.access, held.refers_to,
