@@ -24,6 +24,7 @@ pub fn add_routes(edit router: http.Router<Bearer>) {
   router.query("GET /captures/:id", show_capture)
   router.change("PUT /captures/:id/access", set_access)
   router.change("DELETE /captures/:id", remove_capture)
+  router.query("GET /revisits/orphaned", list_orphaned)
 }
 
 data Numbered is Row { id: Int, capture: NewCapture, closed_to: Level = :public }
@@ -121,6 +122,16 @@ fn list_captures(
   rows = revisits.resolve(member.captures()).where("address = {wanted}")
   page = tx.page<CaptureRow>(rows, "captured_at", paging.page())
   Page { items: page.items.map(row => row.capture()), next: page.next }
+}
+
+data Orphan is Json { capture: format.Flat<Capture>, address: Address }
+
+fn list_orphaned(member: Member, edit tx: Tx, paging: owned.Wanted<1_000>) -> Page<Orphan> {
+  rows = revisits.resolve(member.captures()).where("is_orphaned")
+  page = tx.page<Resolved>(rows, "address, captured_at", paging.page())
+  items =
+    page.items.map(it => Orphan { capture: format.Flat(it.row.capture()), address: it.address })
+  Page { items, next: page.next }
 }
 
 data Detail is Json { capture: format.Flat<Capture>, address: Address, references: List<Reference> }

@@ -113,5 +113,14 @@ pub Migrations is db.Schema {
             or (original_at < captured_at and not is_replayable and refers_to = '[]'))
         """,
     ),
+
+    // With this, looking for orphaned revisits doesn't read every capture.
+    db.step(
+      "index_revisits",
+      """
+        create index concurrently if not exists revisit_by_address on capture (address, captured_at)
+        where original_at is not null
+        """,
+    ),
   ]
 }

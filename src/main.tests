@@ -567,7 +567,12 @@ test "no route tells a member that captures above their clearance were uploaded"
     cy = add_account("cy", "curator", "reading_room")
     olu = add_account("olu", "operator", "public")
     id = add_collection("News", ["page", "a"])
-    _ = upload([record("page", 1, ["a", "b", "c"])])
+    _ = upload([record("page", 1, ["a", "b", "c", "d", "e"])])
+    _ = upload([
+      revisit(on_site("page"), "2020-01-03", "2020-01-02"),
+      revisit(on_site("d"), "2020-01-03", "2020-01-02", on_site("a")),
+      revisit(on_site("e"), "2020-01-03", "2020-01-02", on_site("b")),
+    ])
     _ = worlds.secretly(owner: admin(), outsiders: [cy, olu, anonymous()], () => upload([
       record("page", 2, ["secret"], :staff),
       record("a", 2, access: :staff),
@@ -1018,6 +1023,17 @@ fn news_summary(page: Str, client: TestClient = admin(), reader: Level = :public
   lines.join(" ")
 }
 
+data Orphan is Json { address: Text, captured_at: Text }
+
+// Each orphaned revisit, as "address@date".
+fn orphans_in(reply: Reply) -> List<Text> {
+  json.decode<List<Orphan>>(reply.json_at("items")).map(it => "{it.address}@{it.captured_at[..10]}")
+}
+
+fn orphans(client: TestClient = admin()) -> List<Text> {
+  orphans_in(client.get("/revisits/orphaned"))
+}
+
 fn front_page_in_full() -> Record { in_full(front_page, "2020-01-10", [sheet]) }
 
 test "a revisit is judged at its own time, and leads where its original does" {
@@ -1070,7 +1086,7 @@ test "a revisit of another address is used only if its original has no reference
     reply = news_report("{logo}?v=2")
     expect reply.json_at("complete") == "true" and reply.int_at("resources.size") == 1
     expect reply.int_at("spread.seconds") == 0
-    expect news_summary("{sheet}?v=2") == "/site.css?v=2:failed"
+    expect news_summary("{sheet}?v=2") == "/site.css?v=2:failed" and orphans().is_empty()
   })
 }
 
@@ -1098,6 +1114,7 @@ test "closing an original closes its revisits, and to those below it, it's as if
 
     outside = add_account("outside", "curator", "public")
     expect news_summary(front_page, outside) == "/:present@2020-01-10 /site.css:original_missing"
+    expect orphans().is_empty() and orphans(outside) == ["{sheet}@2020-01-09"]
     shown = detail(sheet, "2020-01-09", outside)
     expect shown.json_at("is_replayable") == "false" and shown.json_at("references") == "[]"
 
@@ -1105,6 +1122,7 @@ test "closing an original closes its revisits, and to those below it, it's as if
       "/report?page={front_page}&at=2020-01-10",
       "/captures?address={sheet}",
       "/captures/{shown.int_at("id")}",
+      "/revisits/orphaned",
     ]
     before = paths.map(path => outside.get(path).body)
     expect remove(id_of(sheet, "2018-01-10")) == 204
@@ -1126,9 +1144,10 @@ test "an original that arrives late, or is corrected, takes effect on its revisi
     _ = admin().post("{path}/pages", json.object().put("pages", [front_page]).finish())
     expect admin().get("{path}/report?at=2020-01-10").json_at("absent")
       == `[{"address":"http://news.example/site.css","state":"original_missing","pages_affected":1}]`
+    expect orphans() == ["{sheet}@2020-01-09"]
 
     _ = upload([in_full(sheet, "2018-01-10")])
-    expect news_report(front_page).json_at("complete") == "true"
+    expect news_report(front_page).json_at("complete") == "true" and orphans().is_empty()
 
     expect remove(id_of(sheet, "2018-01-10")) == 204
     _ = upload([in_full(sheet, "2018-01-10", ["new.png"])])
@@ -1150,6 +1169,34 @@ test "a revisit of a revisit or of an error is passed over, though its original 
 
     _ = upload([revisit(logo, "2020-01-11", "2017-01-01")])
     expect news_summary(logo) == "/logo.png:original_missing"
+    expect orphans() == ["{logo}@2020-01-11"]
+  })
+}
+
+test "orphaned revisits are listed as captures are, by address and time, in pages" {
+  with_server(() => {
+    outside = add_account("outside", "operator", "public")
+    longest = "{front_page}{"m".repeat(2_048 - front_page.size)}"
+    _ = upload([
+      sheet_revisit(),
+      revisit(sheet, "0000-01-02", "0000-01-01"),
+      revisit(longest, "2020-01-01", "2018-01-10"),
+      revisit(logo, "2020-01-20", "2018-01-10"),
+      Record { ..revisit(logo, "2020-01-21", "2018-01-10"), access: :staff },
+    ])
+
+    var reply = outside.get("/revisits/orphaned?limit=1"), listed = orphans_in(reply)
+    expect reply.json_at("items.0")
+      == listing(logo).json_at("items.0").trim_suffix("}")
+        + `,"address":"http://news.example/logo.png"}`
+    while json.parse(reply.body).at("next").opt_text() is some(next) {
+      reply = outside.get("/revisits/orphaned?limit=1&after={next}")
+      listed += orphans_in(reply)
+    }
+
+    expect listed
+      == ["{logo}@2020-01-20", "{longest}@2020-01-01", "{sheet}@0000-01-02", "{sheet}@2020-01-09"]
+    expect orphans().size == 5 and anonymous().get("/revisits/orphaned").status() == 401
   })
 }
 
@@ -1495,6 +1542,15 @@ fn set_up_staff(name: Str) -> Customer {
   first = "/captures?address={on_site("{name}-spare")}&limit=1"
   _ = curator.get("{first}&after={curator.get(first).text_at("next")}")
   _ = report(name, "at=2020-01-02", curator)
+  _ = upload(
+    [
+      revisit(on_site(name), "2020-01-03", "2020-01-02"),
+      revisit(on_site(name), "2020-01-04", "2020-01-02", on_site("lost")),
+    ],
+    operator,
+  )
+  orphaned = "/revisits/orphaned?limit=1"
+  _ = operator.get("{orphaned}&after={operator.get(orphaned).text_at("next")}")
 
   id = add_collection(name, [name, "spare"], curator)
   _ = curator.get("/collections/{id}/report?at=2020-01-02")
