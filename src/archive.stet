@@ -46,6 +46,7 @@ pub fn gather(
   claim never uses Extract.add except [look_up]
   claim before candidates(_, among, _, on, _) { identical(among, captures) and on == terms }
 
+  revisits.keep_to_indexes(edit tx)
   var extract = Extract(terms), seen = Set.of(pages), layer = seen.keys()
   var depth = 0, bytes_left = limits.reference_bytes
   while not layer.is_empty() {
@@ -186,10 +187,9 @@ fn neighbors(
   addresses: [Address],
   terms: Terms,
 ) -> List<Neighbor> {
-  open = access.levels_open_to(terms.reader)
-  usable = revisits.resolve(captures).where("""
-    is_replayable and access = any({open}) and (original_at is null or original_access = any({open}))
-    """)
+  // A revisit is usable if it can be replayed from the captures that are open to the reader.
+  open = captures.where("access = any({access.levels_open_to(terms.reader)})")
+  usable = revisits.replayable(open)
   found = tx.all<NeighborRow>("""
     select near.address, near.id, near.captured_at, near.status, near.is_replayable, near.access,
       near.original_address, near.original_at, near.original_access,
@@ -242,19 +242,25 @@ fn with_references(
     """)
 }
 
+// Returns the capture that decides each address's state: one that can be replayed, or else an
+// orphaned revisit, or else any.
 fn best_unusable(
   edit tx: Tx,
   captures: sql.Rows<Captures>,
   addresses: [Address],
 ) -> List<Candidate> {
   if addresses.is_empty() { return [] }
+  (resolved, replayable) = (revisits.resolve(captures), revisits.replayable(captures))
   tx.all<Candidate>("""
-    select best.address, best.id, best.captured_at, best.status, best.is_replayable, best.access,
-      best.original_address, best.original_at, best.original_access,
-      '[]' as refers_to, 0 as reference_bytes
-    from unnest({addresses}::text[]) as wanted (address), lateral (
-      select * from {revisits.resolve(captures)} own where own.address = wanted.address
-      order by is_replayable desc, is_orphaned desc limit 1
-    ) as best
+    select address, id, captured_at, status, is_replayable, access, original_address, original_at,
+      original_access, '[]' as refers_to, 0 as reference_bytes
+    from {resolved} best where id = any(array(
+      select coalesce(
+        (select id from {replayable} own where own.address = wanted.address limit 1),
+        (select id from {resolved} own where own.address = wanted.address and is_orphaned limit 1),
+        any_one.id)
+      from unnest({addresses}::text[]) as wanted (address), lateral (
+        select id from {captures} where capture.address = wanted.address limit 1
+      ) as any_one))
     """)
 }

@@ -119,6 +119,7 @@ fn list_captures(
   paging: owned.Wanted<1_000>,
 ) -> Page<Capture> {
   wanted = Address.parse(query.address) else fail address.invalid("address")
+  revisits.keep_to_indexes(edit tx)
   rows = revisits.resolve(member.captures()).where("address = {wanted}")
   page = tx.page<CaptureRow>(rows, "captured_at", paging.page())
   Page { items: page.items.map(row => row.capture()), next: page.next }
@@ -127,6 +128,7 @@ fn list_captures(
 data Orphan is Json { capture: format.Flat<Capture>, address: Address }
 
 fn list_orphaned(member: Member, edit tx: Tx, paging: owned.Wanted<1_000>) -> Page<Orphan> {
+  revisits.keep_to_indexes(edit tx)
   rows = revisits.resolve(member.captures()).where("is_orphaned")
   page = tx.page<Resolved>(rows, "address, captured_at", paging.page())
   items =

@@ -2,6 +2,7 @@
 // original reaches all of its revisits at once, and it doesn't matter which was uploaded first.
 import json
 import sql { Row }
+import server/db { Tx }
 import ./access { Captures }
 import ./address { Address }
 import ./capture { CaptureRow, Reference }
@@ -32,4 +33,21 @@ pub fn resolve(captures: sql.Rows<Captures>) -> sql.Rows<Resolved> {
       limit 1
     ) as original on true
     """
+}
+
+// Those that can be replayed. Errors are left out before the join, which makes them cheap to pass
+// over.
+pub fn replayable(captures: sql.Rows<Captures>) -> sql.Rows<Resolved> {
+  resolve(captures.where("is_replayable or original_at is not null")).where("is_replayable")
+}
+
+// Call this before searching resolved captures. For the rest of the transaction, Postgres then
+// walks an index in order, and stops once it has enough. If its statistics are stale, as after a
+// large upload, it may otherwise resolve every capture and sort them, or scan the table for each
+// original. It would also spend longer compiling these statements than running them.
+pub fn keep_to_indexes(edit tx: Tx) {
+  _ = tx.all<Text>("""
+    select set_config(name, 'off', true)
+    from unnest(array['enable_seqscan', 'enable_bitmapscan', 'enable_sort', 'jit']) as name
+    """)
 }

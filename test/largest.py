@@ -4,6 +4,7 @@ import json
 import os
 import subprocess
 import time
+import timeit
 import urllib.error
 import urllib.request
 from concurrent.futures import ThreadPoolExecutor
@@ -54,6 +55,11 @@ def record(address, needs=(), second=0):
         "access": "public",
         "references": [{"address": need} for need in needs],
     }
+
+
+def revisit(address, second, of_second, of_address=None):
+    original = {"address": of_address, "captured_at": record(address, second=of_second)["captured_at"]}
+    return {**record(address, second=second), "status": 304, "revisit_of": original}
 
 
 def upload(records, batch=1000, port=PORTS[0]):
@@ -132,10 +138,58 @@ def wordy_page():
     upload([record(frame, map(str, range(7500)), second=10**8) for frame in frames], batch=1)
     assert len(ok(report_path(f"{site}four"))["missing"]) == 7500
 
+    # A revisit has no references of its own, but its original's count.
+    upload([revisit(frame, 86_400, 0) for frame in frames])
+    assert len(ok(f"/report?page={site}four&at=2020-01-02")["missing"]) == 7500
+    too_large(f"/report?page={site}five&at=2020-01-02")
+
 
 def much_captured_page():
     upload([record("http://busy.example/", second=2 * n - 49_999) for n in range(50_000)])
     assert ok(report_path("http://busy.example/"))["spread"]["latest"] == "2019-12-31T23:59:59.000Z"
+
+
+def buried_capture():
+    """A usable capture lies behind 100,000 nearer revisits, each of another lost original."""
+    page = "http://buried.example/"
+    upload([record(page, second=-100_000)] + [revisit(page, -n, -200_000 - n) for n in range(100_000)])
+    reply = ok(report_path(page))
+    assert reply["complete"] and reply["resources"][0]["capture"]["status"] == 200
+
+    listed, after = [], ""
+    while after is not None:
+        reply = ok(f"/revisits/orphaned?after={after}")
+        listed += [it["captured_at"] for it in reply["items"]]
+        after = reply.get("next")
+    assert len(listed) == 100_000 and listed == sorted(set(listed))
+
+
+def longest_revisits():
+    long = [f"http://long.example/{n}/".ljust(2048, "x") for n in range(1001)]
+    revisits = [revisit(address, 0, -1, long[0]) for address in long[1:]]
+    assert upload(revisits) == 1000 and upload(revisits) == 0
+    assert [it["address"] for it in ok("/revisits/orphaned")["items"]] == sorted(long[1:])
+    upload([record(long[0], second=-1)])
+    assert ok("/revisits/orphaned")["items"] == []
+
+
+def deduplicated_year():
+    """A year of weekly crawls is judged about as fast with revisits as it is in full."""
+    seconds = {}
+    for name in ("full", "deduplicated"):
+        pages = [f"http://{name}.example/{n}/" for n in range(200)]
+        files = [(page, "abcd") for page in pages] + [(page + n, ()) for page in pages for n in "abcd"]
+        first, *later = (week * 7 * 86_400 for week in range(-40, 12))
+        upload([record(address, needs, first) for address, needs in files])
+        for second in later:
+            if name == "full":
+                upload([record(address, needs, second) for address, needs in files])
+            else:
+                upload([revisit(address, second, first) for address, _ in files])
+        path = collection_path(name, pages)
+        assert ok(path)["complete_pages"] == 200
+        seconds[name] = min(timeit.repeat(lambda: ok(path), number=1, repeat=20))
+    assert seconds["deduplicated"] < 3 * seconds["full"] + 0.02, seconds
 
 
 def largest_collection():
@@ -198,6 +252,9 @@ try:
         largest_page,
         wordy_page,
         much_captured_page,
+        longest_revisits,
+        buried_capture,
+        deduplicated_year,
         largest_collection,
         collection_with_shared_icons,
         tangled_collection,
