@@ -1200,6 +1200,28 @@ test "orphaned revisits are listed as captures are, by address and time, in page
   })
 }
 
+test "however a revisit and a report race with its original's correction, a closing holds" {
+  set_time_limit(120s)
+  with_server(() => {
+    _ = upload([in_full(sheet, "2018-01-10")])
+    id = id_of(sheet, "2018-01-10")
+    expect set_access(id, :staff) == 204
+    _ = simulate(only: [], () => tasks.map_index(3, i => {
+      match i {
+        0 => expect upload([sheet_revisit()]).int_at("added") == 1
+        1 => expect remove(id) == 204
+          and upload([in_full(sheet, "2018-01-10", ["new.png"])]).status() == 200
+        else => expect news_summary(sheet) is "/site.css:closed" | "/site.css:original_missing"
+          | "/site.css:not_captured"
+      }
+    }))
+
+    expect news_summary(sheet) == "/site.css:closed"
+    expect news_summary(sheet, reader: :staff)
+      == "/site.css:present@2020-01-09 /new.png:not_captured"
+  })
+}
+
 // ## Wide layers
 // Addresses are looked up 1,000 at a time. One that was left out would read as `not_captured`, so
 // here every address has a capture.
@@ -1246,7 +1268,7 @@ test "a layer of more addresses than one statement takes is looked up to its las
 
 type File = a | b | c | d
 type Links = List<(File, Bool)>  // The Bool says whether it's required.
-type Answer = content(Links) | redirect(File) | error
+type Answer = content(Links) | redirect(File) | error | revisit(file: File, day: Int)
 data Crawl { file: File, day: Int, access: Level, answer: Answer }
 
 fn Crawl.record(self) -> Record {
@@ -1258,21 +1280,42 @@ fn Crawl.record(self) -> Record {
     }
     :redirect(file) => Record { ..plain, status: 301, location: file.name }
     :error => Record { ..plain, status: 404 }
+    :revisit(file, day) => Record {
+      ..plain,
+      status: if @day % 2 == 0 { 200 } else { 304 },
+      revisit_of: Named { address: on_site(file.name), captured_at: january(day) },
+    }
   }
 }
 
-fn Crawl.replays(self) -> Bool { @answer != :error and @answer != :redirect(@file) }
-
 data Model { crawls: List<Crawl>, day: Int, window_days: Int, reader: Level }
+
+fn Model.held(self, file: File, day: Int) -> Crawl? {
+  @crawls.first_where(it => it.file == file and it.day == day)
+}
+
+// A crawl as it's replayed, if it can be. A revisit has its original's answer, and needs a reader
+// who may open both.
+fn Model.replayed(self, crawl: Crawl) -> Crawl? {
+  if crawl.answer == :error or crawl.answer == :redirect(crawl.file) { return none }
+  :revisit(file, day) = crawl.answer else return crawl
+  original = try @held(file, day)
+  :content(links) = original.answer else return none
+  if file != crawl.file and not links.is_empty() { return none }
+  access = Level.all[max(Int(crawl.access), Int(original.access))]
+  Crawl { file: crawl.file, day: crawl.day, access, answer: original.answer }
+}
+
+fn Model.is_orphaned(self, crawl: Crawl) -> Bool {
+  crawl.answer is :revisit(file, day) and @held(file, day) is none
+}
 
 // Looks outward from the day, at the earlier side first.
 fn Model.chosen(self, file: File) -> Crawl? {
   for distance in 0..5 {
     for day in [@day - distance, @day + distance] {
-      for it in @crawls {
-        is_open = Int(it.access) <= Int(@reader)
-        if it.file == file and it.day == day and it.replays() and is_open { return it }
-      }
+      crawl = @held(file, day) else continue
+      if @replayed(crawl) is some(it) and Int(it.access) <= Int(@reader) { return it }
     }
   }
 
@@ -1298,7 +1341,8 @@ fn Model.reached(self, page: File, is_required_only: Bool) -> List<File> {
 
 fn Model.state(self, file: File) -> Str {
   chosen = @chosen(file) else {
-    if @crawls.any(it => it.file == file and it.replays()) { return "closed" }
+    if @crawls.any(it => it.file == file and @replayed(it) is not none) { return "closed" }
+    if @crawls.any(it => it.file == file and @is_orphaned(it)) { return "original_missing" }
     return if @crawls.any(it => it.file == file) { "failed" } else { "not_captured" }
   }
 
@@ -1395,6 +1439,18 @@ fn Model.check_collection(self, id: Int, client: TestClient) {
   expect reply.json_at("incomplete") == json.encode(addresses_of(incomplete))
 }
 
+fn Model.check_listings(self, client: TestClient) {
+  for file in File.all {
+    listed = captures_of(file.name, client)
+    for index, crawl in @crawls.filter(it => it.file == file) {
+      expect listed.json_at("items.{index}.is_replayable") == "{@replayed(crawl) is not none}"
+    }
+  }
+
+  orphaned = @crawls.filter(it => @is_orphaned(it))
+  expect orphans(client) == orphaned.map(it => "{on_site(it.file.name)}@{january(it.day)[..10]}")
+}
+
 fn random_answer(edit rng: random.Rng) -> Answer {
   match rng.below(6) {
     0 => :error
@@ -1422,6 +1478,23 @@ fn random_model(seed: Size) -> Model {
   Model { crawls, day: 1 + rng.below(5), window_days: rng.below(4), reader: :public }
 }
 
+// Turns about half of the later crawls into revisits, mostly of their own address. What they name
+// may be any kind of crawl, or none.
+fn Model.with_revisits(self, seed: Size) -> Model {
+  var rng = random.new(u64(seed + 1_000)), crawls = @crawls
+  for edit it in crawls {
+    if it.day == 1 or rng.below(2) == 0 { continue }
+    file = if rng.below(3) == 0 { File.all[rng.below(4)] } else { it.file }
+    it.answer = :revisit(file, 1 + rng.below(it.day - 1))
+  }
+
+  Model { ..self, crawls }
+}
+
+fn drawn_model(seed: Size, has_revisits: Bool) -> Model {
+  if has_revisits { random_model(seed).with_revisits(seed) } else { random_model(seed) }
+}
+
 // Uploads the model's captures, and returns the id of a collection that has every file.
 fn Model.set_up(self) -> Int {
   expect upload(@crawls.map(it => it.record())).int_at("added") == @crawls.size
@@ -1430,18 +1503,31 @@ fn Model.set_up(self) -> Int {
 
 test "at each clearance, reports agree with a plain model that has only the captures within it" {
   set_time_limit(120s)
-  whole = random_model(each(0..48))
+  whole = drawn_model(each(0..48), each(false, true))
   with_server(() => {
     id = whole.set_up()
     for clearance in Level.all {
       member = add_account(clearance.name, "curator", clearance.name)
       crawls = whole.crawls.filter(it => Int(it.access) <= Int(clearance))
+      Model { ..whole, crawls }.check_listings(member)
       for reader in Level.all[..=Int(clearance)] {
         model = Model { ..whole, crawls, reader }
         for page in File.all { model.check_page(page, member) }
         model.check_collection(id, member)
       }
     }
+  })
+}
+
+test "in whatever order revisits and originals are uploaded, reports agree with the plain model" {
+  set_time_limit(120s)
+  model = Model { ..drawn_model(each(0..8), true), reader: :staff }
+  var rng = random.new(u64(each(0..3))), shuffled = copy model.crawls
+  rng.shuffle(edit shuffled)
+  with_server(() => {
+    for crawl in shuffled { expect upload([crawl.record()]).int_at("added") == 1 }
+    for page in File.all { model.check_page(page, admin()) }
+    model.check_listings(admin())
   })
 }
 
@@ -1467,7 +1553,7 @@ fn Model.fits(self, page: File, limits: archive.Limits) -> Bool {
 
 test "a page is too large exactly if the captures that are chosen for it pass a limit" {
   set_time_limit(120s)
-  model = Model { ..random_model(each(0..12)), reader: :reading_room }
+  model = Model { ..drawn_model(each(0..12), each(false, true)), reader: :reading_room }
   with_server(() => {
     _ = model.set_up()
     for page in File.all {
@@ -1484,6 +1570,7 @@ test "a page is too large exactly if the captures that are chosen for it pass a 
 // Every report that a member can ask for, including those that they're refused, and each listing.
 fn Model.replies(self, id: Int, client: TestClient) -> List<Text> {
   var replies = File.all.map(file => captures_of(file.name, client))
+  replies.push(client.get("/revisits/orphaned"))
   for reader in Level.all {
     terms = Model { ..self, reader }.terms()
     for page in File.all { replies.push(report(page.name, terms, client)) }
@@ -1496,7 +1583,7 @@ fn Model.replies(self, id: Int, client: TestClient) -> List<Text> {
 // This needs no model of a reply, so it also covers a field that's added later.
 test "removing the captures above a clearance changes no byte of what that member is sent" {
   set_time_limit(120s)
-  model = random_model(each(48..72))
+  model = drawn_model(each(48..72), each(false, true))
   with_server(() => {
     id = model.set_up()
 
