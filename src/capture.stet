@@ -21,7 +21,9 @@ pub Capture is Json { skip original_access }
 pub data RevisitOf { address: Address, captured_at: Moment }
 
 // It's a revisit whose original isn't held.
-pub fn Capture.is_orphaned(self) -> Bool { @revisit_of is not none and @original_access is none }
+pub spec fn Capture.is_orphaned(self) -> Bool {
+  @revisit_of is not none and @original_access is none
+}
 
 // A capture as a statement returns it.
 pub data CaptureRow is Row {
@@ -36,6 +38,10 @@ pub data CaptureRow is Row {
 }
 
 pub fn CaptureRow.capture(self) -> Capture {
+  // A revisit that passed for a full capture would get around its original's access.
+  claim result.revisit_of?.captured_at == @original_at
+    and result.original_access == @original_access
+
   revisit_of = @original_at.map(captured_at => RevisitOf {
     address: @original_address else panic("the table has both parts of an original, or neither"),
     captured_at,

@@ -81,7 +81,9 @@ pub fn Extract.add(edit self, address: Address, candidates: [Held]) {
       else panic("the chosen capture is one of the candidates")
   } else if candidates.any(held => held.capture.is_replayable) {
     @unusable[address] = :closed
-  } else if candidates.any(held => held.capture.is_orphaned()) {
+  } else if candidates.any(
+    held => held.capture is Capture { revisit_of: some(_), original_access: none, .. }
+  ) {
     @unusable[address] = :original_missing
   } else if not candidates.is_empty() {
     @unusable[address] = :failed
