@@ -22,7 +22,8 @@ const page_limits = archive.Limits { addresses: 20_000, reference_bytes: 64 << 2
 const collection_limits = archive.Limits { addresses: 250_000, reference_bytes: 256 << 20 }
 
 pub fn add_routes(edit router: http.Router<Bearer>) {
-  router.with(http.Options { cpu: 10s, memory: 1 << 30 }, large => {
+  // The largest collection needs most of this memory, if each of its revisits names a long address.
+  router.with(http.Options { cpu: 10s, memory: 2 << 30 }, large => {
     large.read("GET /report", report_page)
     large.read("GET /collections/:id/report", report_collection)
   })

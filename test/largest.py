@@ -235,17 +235,29 @@ def nested_collection():
     assert counts == [10_000 - n // 4 for n in range(40_000)]
 
 
-servers = [
-    subprocess.Popen(
-        [os.environ["PROGRAM"]],
-        env={**os.environ, "PORT": str(port), "ADMIN_TOKEN": TOKEN},
-    )
-    for port in PORTS
-]
-try:
-    for port in PORTS:
-        wait_for(port)
-    for check in [
+def run(*checks):
+    servers = [
+        subprocess.Popen(
+            [os.environ["PROGRAM"]],
+            env={**os.environ, "PORT": str(port), "ADMIN_TOKEN": TOKEN},
+        )
+        for port in PORTS
+    ]
+    try:
+        for port in PORTS:
+            wait_for(port)
+        for check in checks:
+            began = time.monotonic()
+            check()
+            print(f"{check.__name__}: {time.monotonic() - began:.1f} s", flush=True)
+    finally:
+        for server in servers:
+            server.terminate()
+            server.wait()
+
+
+if __name__ == "__main__":
+    run(
         racing_uploads,
         closings_during_uploads,
         largest_upload,
@@ -259,11 +271,4 @@ try:
         collection_with_shared_icons,
         tangled_collection,
         nested_collection,
-    ]:
-        began = time.monotonic()
-        check()
-        print(f"{check.__name__}: {time.monotonic() - began:.1f} s", flush=True)
-finally:
-    for server in servers:
-        server.terminate()
-        server.wait()
+    )
