@@ -43,6 +43,10 @@ one whose capture had already been removed, even if it was uploaded again. A cur
 access of those captures once more, even if it looks right. If one is still removed, have it uploaded
 as `staff`, and then set it.
 
+**Upgrading from a build without revisits.** Stop its copies before any revisit is uploaded, since
+they would take each for a capture that can't be replayed. A 304 that was uploaded without
+`revisit_of` stays unusable. To make it a revisit, remove it and upload it again.
+
 ## Routes
 Each takes a bearer token, apart from `GET /healthz`. An admin may use them all. A list has `items`,
 and a `next` to pass as `after` for more. An error has `error`, and may have `code` and `field`.
@@ -53,6 +57,7 @@ and a `next` to pass as `after` for more. An error has `error`, and may have `co
 | `GET /captures?address=`, `GET /captures/:id` | any account | Lists an address's captures, or shows one with its references |
 | `PUT /captures/:id/access` | curator | Sets `{access}` |
 | `DELETE /captures/:id` | operator | Removes a capture, as to correct its record. If it's uploaded again, it gets the stricter of its own access and the one that a curator last set |
+| `GET /revisits/orphaned` | any account | Lists the revisits whose originals aren't held, by address and then time |
 | `GET /report?page=&at=` | any account | Judges a page |
 | `GET /collections`, `GET /collections/:id/pages` | any account | Lists collections, or one's pages |
 | `POST /collections`, `DELETE /collections/:id` | curator | Adds one with a `{name}`, or removes it |
@@ -67,6 +72,13 @@ relative, a `kind` (`stylesheet`, `frame`, `image`, `script`, `font`, `media` or
 and `required` (by default true). In any address, as in a browser, tabs and line breaks are dropped,
 and a backslash before the first `?` or `#` is a slash.
 
+**A revisit** is a record that says that a file was unchanged. In place of references or a location
+it has `revisit_of`, with an earlier `captured_at` and a whole `address` (by default its own). Its
+status is 304 or that of whole content. The capture that it names is its original, which may arrive
+later. A revisit can be replayed if its original is held, is whole content and isn't a revisit. It's
+judged at its own time, with the original's references, for a reader who may open both. An original
+above the caller's clearance counts as not held.
+
 **Both reports** take `at` (a date or an RFC 3339 time), `window_seconds` (by default 30 days) and
 `reader` (a level of access, by default `public`). Percent-encode an address that has `&`, `+`, `%`
 or `#`. A page's report has `complete`, the required addresses that are `missing`, the `spread` of
@@ -78,7 +90,8 @@ dates, and all of its `resources`, each with its chosen `capture`, its `referrer
 | `outside_window` | Its nearest usable capture is too far from the date |
 | `redirect_loop` | Its capture begins redirects that don't end |
 | `closed` | It could be replayed, but not to this reader |
-| `failed` | It was crawled, but no capture can be replayed |
+| `original_missing` | No capture can be replayed, and one is a revisit whose original isn't held |
+| `failed` | It was crawled, but no capture can be replayed, and no original is missing |
 | `not_captured` | It has no capture |
 
 **Limits.** An address has up to 2,048 bytes. An upload has up to 8 MiB, 1,000 records, 10,000
@@ -86,9 +99,13 @@ references in each, and 16 MiB of resolved addresses. A collection has up to 10,
 follows references 1,000 deep, to 20,000 addresses and 64 MiB of the chosen captures' references for
 a page, or 250,000 and 256 MiB for a collection. Past that it gets 422, and after 30 s it gets 504.
 On four cores, a collection of 10,000 pages took 2 s with 124 references on each page, and 4 s when
-each led to the same 490,000 references.
+each led to the same 490,000 references. Passing over 100,000 unusable revisits took 0.13 s. The
+heaviest report needs 2 GB of memory.
 
 These are limits too:
+- A revisit of another address can only be replayed if its original has no references, since relative
+  ones would lead elsewhere. Send such a file in full.
+- A page of orphaned revisits checks each revisit until it's full. Finding none among a million took 3 s.
 - Older captures keep their sequential ids, and a gap between two can show that a capture is hidden.
   Older redirects aren't checked again: one whose location couldn't be read may be held as unusable,
   so that its page is judged by another capture. Sending its record again doesn't correct it, so
@@ -112,6 +129,9 @@ These are proved, for whatever captures the database returns:
 - Of an address's captures, it chooses the usable one nearest the requested time, and the earlier in
   a tie. It keeps that capture's own references, and never shows one that's closed to the reader.
   The address's `state` is the one that's true of those captures (src/capture.stet, src/extract.stet).
+- A report only uses a revisit, or counts it toward a complete page, if it came back with an original
+  that's open to the reader (src/capture.stet, src/verdict.stet). Finding that original, and deciding
+  whether the revisit can be replayed from it, are only tested.
 - A page's report lists exactly the addresses that the page leads to, once each. The walk ends,
   however references loop (src/walk.stet).
 - Each resource but the page has the `referrer` and `kind` of a real reference to it, which is a
@@ -122,9 +142,10 @@ These are proved, for whatever captures the database returns:
 - Each absent file is ranked once, with the number of pages that require it. The worst come first,
   and ties go by address. A collection's totals are exact, and `limit` only cuts the end off that
   list (src/ranking.stet, src/reports.stet).
-- A record that's accepted is read with its own time, status and access. Apart from redirects, it can
-  be replayed exactly if it's whole content. A redirect that can be replayed requires one other
-  address (src/records.stet).
+- A record that's accepted is read with its own time, status and access. Apart from redirects and
+  revisits, it can be replayed exactly if it's whole content. A redirect that can be replayed requires
+  one other address. A revisit that's accepted names the earlier capture that it was sent with, has a
+  status that a revisit may have, and has no references or location (src/records.stet).
 - The stricter of two levels is open to just the readers who may open both (src/level.stet). That an
   upload gets it after a curator's closing is only tested.
 - An accepted record loses nothing that it leads to. Whole content keeps each reference that needs a
@@ -137,6 +158,9 @@ request succeeds, or how long it takes. The rest is only tested:
   sent as it was worked out. Whole reports on drawn archives are compared with a plain model that
   looks at every capture, at each clearance and for each reader. Other tests have up to 2,001
   addresses in one layer, which takes three batches (src/main.tests).
+- That each revisit gets the right original, and the right ones are listed as orphaned
+  (src/revisits.stet). Drawn archives are tried with and without revisits, and uploaded in shuffled
+  orders. A revisit and a report race with the correction of a closed original.
 - That nothing is learned of a capture above one's clearance. Removing such captures from a drawn
   archive changes no byte of a report, a listing or a refusal. Every route is also tried in two
   worlds, with and without a hidden upload, apart from `POST /captures`, which has to refuse a record
@@ -149,8 +173,10 @@ request succeeds, or how long it takes. The rest is only tested:
 - That a report is only refused as too large if it passes a limit.
 - That an upload is saved whole and once, through races, crashes and lost replies. Digests are
   compared with fixed values, and a row as the first build saved it is still recognized.
-- The largest inputs, and two real servers that race (test/largest.py).
+- The largest inputs, and two real servers that race (test/largest.py). The heaviest report is in
+  slow/heaviest.py, which is run by hand.
 
 Checked at run time: the database refuses two captures of one address at one moment, and an access
 that's more open than the curator's setting in its row. It won't delete a closed capture's row until
-that's marked as removed. A report that passes a limit is refused.
+that's marked as removed, or save a revisit with references of its own.
+A report that passes a limit is refused.
