@@ -932,7 +932,10 @@ test "a revisit that says what a revisit can't is refused by name, and stops its
 
 test "a revisit is already held however its original is written, and contradicts another or none" {
   with_server(() => {
-    expect upload([sheet_revisit()]).int_at("added") == 1
+    shortest =
+      `{"captures":[{"address":"http://news.example/site.css","captured_at":"2020-01-09T00:00:00Z",`
+        + `"status":304,"access":"public","revisit_of":{"captured_at":"2018-01-10T00:00:00Z"}}]}`
+    expect admin().post("/captures", shortest).int_at("added") == 1
     respelled = Named {
       address: "http://NEWS.example/site.css#x",
       captured_at: "2018-01-10T01:00:00+01:00",
