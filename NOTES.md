@@ -1,7 +1,8 @@
 # Notes
 
 ## Open questions about the spec
-None.
+- May an operator correct a capture that's above their clearance? For now they may not, and get 409 as
+  they would without `replace`. They can't remove it either, and a correction could open it.
 
 ## What must always hold
 1. I'm shown the usable capture nearest the time that I asked for, and the earlier one in a tie.
@@ -19,6 +20,8 @@ None.
     I've closed a capture, no revisit of it gets around that.
 12. I learn nothing from a revisit about an original above my clearance, not even whether it's held.
 13. The order in which revisits and originals are uploaded changes no verdict.
+14. Unless I ask for `replace`, my upload changes no capture that's held.
+15. While a capture is being corrected, a report finds it as it was or as it becomes, and never absent.
 
 ## Other rules
 - Each capture has a level of access: `public`, `reading_room` or `staff`. A report is for a reader at
@@ -58,17 +61,22 @@ None.
   read gets the upload refused. Only a capture of whole content has its `references` read.
 - A redirect that an older build saved as unusable isn't checked again. A record of it whose location
   has a backslash or a line break, which that build couldn't read, counts as already held and changes
-  nothing. One whose location still can't be read is refused.
+  nothing, unless it's sent with `replace`, which corrects the capture. One whose location still can't
+  be read is refused.
 - `data:`, `about:`, `blob:` and `javascript:` references need no capture, and are left out. Any
   other that isn't a web address gets the upload refused, since dropping it could hide a gap.
 - An address has one capture for each moment. A record that says something else about that moment,
-  even just another `access`, or another original or none, is refused. That holds above the operator's
-  clearance too, and operators are trusted with what an upload tells them about such captures.
-- Once a curator has changed a capture's access, its first record still counts as already held, and
-  doesn't change it back.
+  even just another `access`, or another original or none, contradicts it. With `replace` it corrects
+  a capture that's within the operator's clearance, and otherwise it's refused. Operators are trusted
+  with what an upload tells them about captures above their clearance.
+- Two records in one upload that contradict each other get it refused, even with `replace`, and the
+  later one is named. If they agree, the later one counts as already held.
+- Once a curator has changed a capture's access, its latest record still counts as already held, and
+  doesn't change it back, even with `replace`.
 - The access that a curator last set outlives the capture's removal, and only a curator's next setting
-  changes it. A record that's uploaded again for that address and moment is added with the stricter of
-  that access and its own. It then counts as already held if it's sent as it was, with its own access.
+  changes it. A record that corrects the capture, or is uploaded after its removal, is saved with the
+  stricter of that access and its own. It then counts as already held if it's sent as it was, with its
+  own access. After a removal it counts as added, and gets a new id, even with `replace`.
 - A removed capture leaves no trace in reports or listings, and its id gets 404. One whose access no
   curator set is forgotten. A record at another moment is another capture, and inherits nothing.
 - An address that begins more than 20 redirects in a row counts as a `redirect_loop`, as in a browser.
