@@ -127,7 +127,7 @@ pub type Captures {}
 
 Captures is tables.Shared {
   name = "capture"
-  fixed = ["address", "captured_at", "original_address", "original_at"]
+  fixed = ["id", "address", "captured_at"]
 }
 
 pub fn levels_open_to(reader: Level) -> List<Level> {
@@ -146,6 +146,10 @@ pub fn Member.captures(self) -> sql.Rows<Captures> { @cleared_captures().read_on
 
 // An operator may upload at any level, and a record has to agree with what's there at any level.
 pub fn Operator.captures_to_upload(self) -> sql.Writable<Captures, sql.Everyone> { Captures.rows() }
+
+pub fn Operator.captures_to_correct(self) -> sql.Writable<Captures, sql.Everyone> {
+  @member.cleared_captures()
+}
 
 pub fn Operator.captures_to_remove(self) -> sql.Writable<Captures, sql.Everyone> {
   @member.cleared_captures()

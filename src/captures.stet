@@ -28,30 +28,38 @@ pub fn add_routes(edit router: http.Router<Bearer>) {
 }
 
 data Numbered is Row { id: Int, capture: NewCapture, closed_to: Level = :public }
-data Uploaded is Json { added: Int, already_held: Int }
+data Uploaded is Json { added: Int, replaced: Int?, already_held: Int }
 
 // This needs no idempotency key, since a record that's sent again is recognized.
 fn upload(operator: Operator, request: http.Request, sent: Upload) -> Uploaded {
   rows = request.compute(() => sent.rows())
-  older_digests = sent.captures.map(it => it.digest_without_location())
   drawn = ids.draw(rows.size)
+
+  // With `replace`, a redirect that an early build saved without its location is corrected too.
+  older_digests =
+    sent.captures.map(it => if sent.replace { none } else { it.digest_without_location() })
 
   // Two uploads that overlap take their keys in the same order, so they can't deadlock.
   var sorted = List.filled_by(rows.size, at => Numbered { id: drawn[at], capture: rows[at] })
   sorted.sort_by(it => (Str(it.capture.address), it.capture.captured_at))
-  added = db.transaction(tx => {
+  (added, replaced) = db.transaction(tx => {
     var count = insert_new(operator, edit tx, sorted)
     if count == rows.size or first_unheld(operator, edit tx, rows, older_digests) is none {
-      return count
+      return (count, 0)
     }
 
     count += replace_removed(operator, edit tx, sorted)
-    index = first_unheld(operator, edit tx, rows, older_digests) else return count
+    corrected = if sent.replace { correct_held(operator, edit tx, sorted) } else { 0 }
+    index = first_unheld(operator, edit tx, rows, older_digests) else return (count, corrected)
     refusal = error.conflict("differs from another record of that address and time", "contradicts")
     fail error.with_field(refusal, "captures[{index}]")
   })
 
-  Uploaded { added, already_held: rows.size - added }
+  Uploaded {
+    added,
+    replaced: if sent.replace { replaced } else { none },
+    already_held: rows.size - added - replaced,
+  }
 }
 
 // Returns how many weren't held already. The only other key that can clash is an id.
@@ -80,11 +88,47 @@ fn replace_removed(operator: Operator, edit tx: Tx, rows: [Numbered]) -> Int {
   closings = Map.of(removed, it => ((it.address, it.captured_at), it.closed_to))
   closed = rows.filter_map(it => {
     closed_to = try closings.get((it.capture.address, it.capture.captured_at))
-    access = level.stricter(closed_to, it.capture.access)
-    Numbered { id: it.id, capture: NewCapture { ..copy it.capture, access }, closed_to }
+    kept_closed(it.id, it.capture, closed_to)
   })
 
   insert_new(operator, edit tx, closed)
+}
+
+data Contradicted is Row { index: Int, id: Int, closed_to: Level }
+
+// Corrects the captures that these sorted records contradict, and returns how many it changed. Only
+// the first record of an address and time is used, so a later one that differs is left unheld.
+fn correct_held(operator: Operator, edit tx: Tx, rows: [Numbered]) -> Int {
+  table = operator.captures_to_correct()
+  contradicted = tx.execute_all<Contradicted>("""
+    select sent.position - 1 as index, capture.id, capture.closed_to
+    from (
+      select distinct on (address, captured_at) * from unnest(
+        {rows.map(it => it.capture.address)}::text[],
+        {rows.map(it => it.capture.captured_at)}::timestamptz[],
+        {rows.map(it => it.capture.digest)}::bytea[]
+      ) with ordinality as sent (address, captured_at, digest, position)
+      order by address, captured_at, position
+    ) as sent
+    join {table} on capture.address = sent.address and capture.captured_at = sent.captured_at
+    where capture.digest <> sent.digest
+    order by sent.position for update of capture
+    """)
+  corrections = contradicted.map(it => kept_closed(it.id, rows[it.index].capture, it.closed_to))
+
+  // Those rows are locked, so each of these updates one, and none is added.
+  tx.insert_all(table, corrections, on_conflict: """
+    (address, captured_at) do update set
+      status = excluded.status, is_replayable = excluded.is_replayable, access = excluded.access,
+      refers_to = excluded.refers_to, original_address = excluded.original_address,
+      original_at = excluded.original_at, digest = excluded.digest, may_lack_location = false
+    """)
+}
+
+// The row for a record, given the access that a curator last set at its address and time.
+fn kept_closed(id: Int, record: NewCapture, closed_to: Level) -> Numbered {
+  access = level.stricter(closed_to, record.access)
+  Numbered { id, capture: NewCapture { ..copy record, access }, closed_to }
 }
 
 // Finds the first record whose address and time have another record, or a removed capture's row.
@@ -149,7 +193,7 @@ fn show_capture(member: Member, edit tx: Tx, id: Int) -> Detail {
 
 data NewAccess is Json { access: Level }
 
-// The digest stays as it was, so uploading the first record again doesn't undo this.
+// The digest stays as it was, so uploading the same record again doesn't undo this.
 fn set_access(curator: Curator, edit tx: Tx, id: Int, new: NewAccess) {
   tx.must_change("""
     update {curator.captures_to_open_or_close()}

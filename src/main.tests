@@ -1225,6 +1225,151 @@ test "however a revisit and a report race with its original's correction, a clos
   })
 }
 
+// ## Corrections
+
+fn upload_with(replace_json: Str, records: [Record], client: TestClient = admin()) -> Reply {
+  client.post("/captures", "\{\"captures\":{json.encode(records)},\"replace\":{replace_json}}")
+}
+
+fn replacing(records: [Record], client: TestClient = admin()) -> Reply {
+  upload_with("true", records, client)
+}
+
+fn counts(added: Int = 0, replaced: Int = 0, already_held: Int = 0) -> Text {
+  "\{\"added\":{added},\"replaced\":{replaced},\"already_held\":{already_held}}"
+}
+
+fn contradicts(reply: Reply, index: Int = 0) -> Bool {
+  reply.status() == 409
+    and reply.text_at("code") == "contradicts"
+    and reply.text_at("field") == "captures[{index}]"
+}
+
+fn sheet_304() -> Record { Record { ..sheet_revisit(), revisit_of: none } }
+
+fn ids_of(address: Str) -> List<Int> {
+  json.decode<List<Shown>>(listing(address).json_at("items")).map(it => it.id)
+}
+
+// Uploads a page whose sheet has a plain 304, makes that a revisit, and returns the operator.
+fn upgrade_sheet() -> TestClient {
+  olu = add_account("olu", "operator")
+  _ = upload([front_page_in_full(), in_full(sheet, "2018-01-10"), sheet_304()], olu)
+  ids = ids_of(sheet)
+  expect contradicts(upload([sheet_revisit()], olu))
+  expect contradicts(upload_with("false", [sheet_revisit()], olu))
+  expect news_summary(front_page) == "/:present@2020-01-10 /site.css:outside_window@2018-01-10"
+
+  expect replacing([sheet_revisit()], olu).body == counts(replaced: 1)
+  reply = news_report(front_page)
+  expect reply.json_at("complete") == "true" and reply.int_at("spread.seconds") == 86_400
+  expect ids.size == 2 and ids_of(sheet) == ids
+  olu
+}
+
+test "one upload adds, corrects and recognizes, and a revisit follows its corrected original" {
+  with_server(() => {
+    olu = upgrade_sheet()
+    records = [
+      front_page_in_full(),
+      in_full(logo, "2020-01-10"),
+      in_full(sheet, "2018-01-10", ["logo.png", "new.png"]),
+    ]
+    expect replacing(records, olu).body == counts(added: 1, replaced: 1, already_held: 1)
+    expect news_summary(front_page)
+      == "/:present@2020-01-10 /site.css:present@2020-01-09 /logo.png:present@2020-01-10 "
+        + "/new.png:not_captured"
+    expect missing_from(news_report(front_page)) == ["http://news.example/new.png"]
+    expect replacing(records, olu).body == counts(already_held: 3)
+  })
+}
+
+test "after a correction, the new record is already held and the old one contradicts" {
+  with_server(() => {
+    olu = upgrade_sheet()
+    expect upload([sheet_revisit()], olu).body == `{"added":0,"already_held":1}`
+    expect contradicts(upload([sheet_304()], olu))
+    expect replacing([sheet_304()], olu).body == counts(replaced: 1)
+    expect not detail(sheet, "2020-01-09").contains("revisit_of")
+    expect news_summary(front_page) == "/:present@2020-01-10 /site.css:outside_window@2018-01-10"
+  })
+}
+
+test "a correction can make an original an error, or a revisit an orphan" {
+  with_server(() => {
+    olu = upgrade_sheet()
+    _ = replacing([Record { ..in_full(sheet, "2018-01-10"), status: 404 }], olu)
+    expect news_summary(front_page) == "/:present@2020-01-10 /site.css:failed"
+    expect orphans().is_empty()
+
+    _ = replacing([revisit(sheet, "2020-01-09", "2017-01-01")], olu)
+    expect news_summary(front_page) == "/:present@2020-01-10 /site.css:original_missing"
+    expect orphans() == ["{sheet}@2020-01-09"]
+  })
+}
+
+test "a correction opens a capture that no curator closed, however its address and time are written" {
+  with_server(() => {
+    olu = add_account("olu", "operator")
+    _ = upload([Record { ..in_full(logo, "2020-01-10"), access: :staff }], olu)
+    expect news_summary(logo) == "/logo.png:closed"
+
+    respelled = Record {
+      address: "HTTP://NEWS.example:80/logo.png",
+      captured_at: "2020-01-10T01:00:00+01:00",
+    }
+
+    expect replacing([respelled], olu).body == counts(replaced: 1)
+    expect ids_of(logo).size == 1 and news_report(logo).json_at("complete") == "true"
+  })
+}
+
+test "content that's corrected to a redirect loses its references" {
+  with_server(() => {
+    _ = upload([in_full(sheet, "2020-01-10", ["a.png"])])
+    _ = replacing([Record { ..in_full(sheet, "2020-01-10"), status: 301, location: "b.css" }])
+    expect news_summary(sheet) == "/site.css:present@2020-01-10 /b.css:not_captured"
+    expect missing_from(news_report(sheet)) == ["http://news.example/b.css"]
+  })
+}
+
+test "a bad `replace`, a bad record or a curator corrects nothing" {
+  with_server(() => {
+    _ = upload([sheet_304()])
+    before = listing(sheet).body
+    for bad in [`"yes"`, `"true"`, "1", "0", "null"] {
+      refused = upload_with(bad, [sheet_revisit()])
+      expect refused.status() == 400 and refused.text_at("field") == "replace"
+      expect listing(sheet).body == before
+    }
+
+    refused = replacing([Record { ..sheet_revisit(), status: 301 }])
+    expect refused.status() == 400 and refused.text_at("field") == "captures[0].status"
+    expect listing(sheet).body == before
+
+    expect replacing([sheet_revisit()], add_account("cy", "curator")).status() == 403
+    expect listing(sheet).body == before
+  })
+}
+
+test "a reply has `replaced` exactly if `replace` is true" {
+  with_server(() => {
+    expect replacing([]).body == counts()
+    expect replacing([record("p", 1)]).body == counts(added: 1)
+    expect upload_with("false", [record("p", 1)]).body == `{"added":0,"already_held":1}`
+  })
+}
+
+test "one upload turns 1,000 plain 304s into revisits" {
+  with_server(() => {
+    revisits = List.filled_by(1_000, n => revisit(on_site("{n}"), "2020-01-10", "2018-01-10"))
+    _ = upload(revisits.map(it => Record { ..copy it, revisit_of: none }))
+    expect replacing(revisits + [sheet_revisit()]).status() == 400
+    expect replacing(revisits).body == counts(replaced: 1_000)
+    expect orphans().size == 1_000
+  })
+}
+
 // ## Wide layers
 // Addresses are looked up 1,000 at a time. One that was left out would read as `not_captured`, so
 // here every address has a capture.

@@ -33,7 +33,7 @@ pub data Record {
   revisit_of: SentOriginal? = none,
 }
 
-pub data Upload is Json { captures: Records }
+pub data Upload is Json { captures: Records, replace: Bool = false }
 
 pub data NewCapture is Row {
   address: Address,
