@@ -356,6 +356,31 @@ fn upload_slots(edit known: [Known], slots: [Slot], level: Level) {
   }
 }
 
+// The same with `replace`, by an operator who has this clearance.
+fn replace_slots(
+  edit known: [Known],
+  slots: [Slot],
+  level: Level,
+  clearance: Level,
+  operator: TestClient,
+) {
+  records = slots.map(slot => record(slot.name_on_site, slot.day, access: level))
+  reply = replacing(records + records, operator)
+  changed = slots.filter(slot => known[Int(slot)].uploaded_as != level)
+  if changed.any(slot => known[Int(slot)].access is some(held) and Int(held) > Int(clearance)) {
+    expect reply.status() == 409
+    return
+  }
+
+  added = changed.count(slot => known[Int(slot)].access is none)
+  expect reply.body == counts(added, changed.size - added, 2 * slots.size - changed.size)
+  for slot in changed {
+    edit it = known[Int(slot)]
+    it.uploaded_as = level
+    it.access = Level.all[max(Int(level), Int(it.curator_set else level))]
+  }
+}
+
 data Shown is Json { id: Int, captured_at: Text, access: Level }
 
 fn Slot.listed(self) -> Shown? {
@@ -363,17 +388,20 @@ fn Slot.listed(self) -> Shown? {
   items.first_where(it => it.captured_at == january(@day))
 }
 
-test "whatever is uploaded, set and removed, a capture has the access that a plain model gives it" {
+test "whatever is uploaded, corrected, set and removed, a capture has a plain model's access" {
   set_time_limit(120s)
   var rng = random.new(u64(each(0..12)))
+  has_corrections = each(false, true)
   with_server(() => {
+    operators = Level.all.map(level => add_account(level.name, "operator", level.name))
     var known = Slot.all.map(_ => Known {}), ids = Slot.all.map(_ => 0)
     for _ in 0..50 {
       (at, level) = (rng.below(3), Level.all[rng.below(3)])
 
       // The id may be that of a capture which has been removed.
       status = if known[at].access is none { 404 } else { 204 }
-      match rng.below(5) {
+      were_held = known.map(it => it.access is not none)
+      match rng.below(if has_corrections { 8 } else { 5 }) {
         0 => {
           expect set_access(ids[at], level) == status
           if status == 204 {
@@ -384,13 +412,20 @@ test "whatever is uploaded, set and removed, a capture has the access that a pla
           expect remove(ids[at]) == status
           known[at] = Known { curator_set: known[at].curator_set }
         }
-        else => upload_slots(edit known, Slot.all.filter(_ => rng.below(2) == 0), level)
+        3 | 4 => upload_slots(edit known, Slot.all.filter(_ => rng.below(2) == 0), level)
+        else => {
+          (slots, clearance) = (Slot.all.filter(_ => rng.below(2) == 0), Level.all[rng.below(3)])
+          replace_slots(edit known, slots, level, clearance, operators[Int(clearance)])
+        }
       }
 
       for index, slot in Slot.all {
         listed = slot.listed()
         expect listed?.access == known[index].access
-        if listed is some(it) { ids[index] = it.id }
+        if listed is some(it) {
+          expect (it.id == ids[index]) == were_held[index]
+          ids[index] = it.id
+        }
       }
     }
   })
@@ -1370,6 +1405,65 @@ test "one upload turns 1,000 plain 304s into revisits" {
   })
 }
 
+test "a correction doesn't open a closed capture or its revisit, and the closing is still remembered" {
+  with_server(() => {
+    _ = upload([in_full(sheet, "2018-01-10"), sheet_revisit()])
+    id = id_of(sheet, "2018-01-10")
+    expect set_access(id, :reading_room) == 204
+    corrected = in_full(sheet, "2018-01-10", ["new.png"])
+    expect replacing([Record { ..copy corrected, access: :staff }]).body == counts(replaced: 1)
+    expect news_summary(sheet, reader: :reading_room) == "/site.css:closed"
+
+    expect replacing([corrected]).body == counts(replaced: 1)
+    expect replacing([corrected]).body == counts(already_held: 1)
+    expect news_summary(sheet) == "/site.css:closed"
+    expect news_summary(sheet, reader: :reading_room)
+      == "/site.css:present@2020-01-09 /new.png:not_captured"
+
+    expect remove(id) == 204 and replacing([corrected]).body == counts(added: 1)
+    expect admin().get("/captures/{id}").status() == 404
+    expect news_summary(sheet) == "/site.css:closed"
+  })
+}
+
+test "an operator can correct a capture to any level, but not one that's above their clearance" {
+  with_server(() => {
+    olu = add_account("olu", "operator", "reading_room")
+    _ = upload([record("p", 1), record("q", 1)], olu)
+    hidden = record("p", 1, access: :staff)
+    expect replacing([hidden], olu).body == counts(replaced: 1)
+    expect replacing([hidden], olu).body == counts(already_held: 1)
+
+    expect contradicts(replacing([record("q", 1, ["a"]), record("r", 1), record("p", 1)], olu), 2)
+    expect replacing([record("p", 1)], olu).body == upload([record("p", 1)], olu).body
+    expect first_access("p") == "staff" and captures_of("r").int_at("items.size") == 0
+    expect summary(report("q", "at=2020-01-01")) == "q:present@01"
+  })
+}
+
+test "records of one capture in one upload have to agree, even with `replace`" {
+  with_server(() => {
+    (held, one, other) = (record("p", 1), record("p", 1, ["a"]), record("p", 1, ["b"]))
+    expect contradicts(replacing([one, other]), 1) and upload([held]).int_at("added") == 1
+    for pair in [[one, other], [held, one], [one, held]] {
+      expect contradicts(replacing(pair), 1)
+      expect summary(report("p", "at=2020-01-01")) == "p:present@01"
+    }
+
+    expect replacing([one, one]).body == counts(replaced: 1, already_held: 1)
+  })
+}
+
+test "a redirect that was saved without its location can be corrected, and is then like any other" {
+  test_db.run(main, database.Migrations.steps[..5], inserts: [saved_without_location], () => {
+    expect replacing([moved(1, `..\home`)]).body == counts(replaced: 1) and first_id("p") == 1
+    expect summary(report("p", "at=2020-01-01")) == "p:present@01 home:not_captured"
+
+    expect replacing([moved(1, none)]).body == counts(replaced: 1)
+    expect contradicts(upload([moved(1, `..\home`)]))
+  })
+}
+
 // ## Wide layers
 // Addresses are looked up 1,000 at a time. One that was left out would read as `not_captured`, so
 // here every address has a capture.
@@ -1679,6 +1773,27 @@ test "in whatever order revisits and originals are uploaded, reports agree with 
   })
 }
 
+test "an archive that's corrected into another agrees with that one's plain model" {
+  set_time_limit(120s)
+  seed = each(0..16)
+  (first, second) = (drawn_model(seed, true), drawn_model(seed + 101, true))
+  kept = first.crawls.filter(it => second.held(it.file, it.day) is none)
+  crawls = (kept + second.crawls).sorted_by(it => (Int(it.file), it.day))
+  added = crawls.size - first.crawls.size
+  with_server(() => {
+    id = first.set_up()
+    records = second.crawls.map(it => it.record())
+    expect replacing(records).int_at("added") == added
+    expect upload(records).int_at("already_held") == records.size
+    Model { ..second, crawls }.check_listings(admin())
+    for reader in Level.all {
+      model = Model { ..second, crawls, reader }
+      for page in File.all { model.check_page(page, admin()) }
+      model.check_collection(id, admin())
+    }
+  })
+}
+
 // The size of a capture's references, as they're saved.
 fn Crawl.reference_bytes(self) -> Int {
   sent = json.decode<records.Upload>(json.object().put("captures", [@record()]).finish())
@@ -1770,6 +1885,7 @@ fn set_up_staff(name: Str) -> Customer {
   curator = add_account("{name} curator", "curator", "public")
   _ = upload([record(name, 1, ["logo"]), record(name, 2, ["closed-{name}"], :staff)], operator)
   _ = upload([1, 2, 3, 4, 5].map(day => record("{name}-spare", day)), operator)
+  _ = replacing([record("{name}-spare", 5, ["logo"])], operator)
   spares = captures_of("{name}-spare", operator)
   _ = operator.delete("/captures/{spares.int_at("items.0.id")}")
   _ = set_access(spares.int_at("items.1.id"), :reading_room, curator)
