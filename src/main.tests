@@ -1464,6 +1464,77 @@ test "a redirect that was saved without its location can be corrected, and is th
   })
 }
 
+test "a report finds captures as they were or as they become, and never absent" {
+  set_time_limit(120s)
+  with_server(() => {
+    _ = upload([record("page", 1, ["a"]), record("a", 1, ["old"])])
+    corrections = [record("page", 1, ["a", "b"]), record("a", 1, ["new"])]
+    _ = simulate(only: [], () => tasks.map_index(2, i => {
+      if i == 0 {
+        expect replacing(corrections).body == counts(replaced: 2)
+      } else {
+        for _ in 0..2 {
+          expect summary(
+            report("page", "at=2020-01-01")
+          ) is "page:present@01 a:present@01 old:not_captured"
+            | "page:present@01 a:present@01 b:not_captured new:not_captured"
+        }
+      }
+    }))
+  })
+}
+
+test "of corrections that race, those that agree count once, and rivals aren't mixed" {
+  set_time_limit(120s)
+  needs: List<Str> = ["x", each("x", "y")]
+  with_server(() => {
+    _ = upload([record("p", 1), record("q", 1)])
+    rivals = [
+      [record("p", 1, [needs[0]]), record("q", 1, [needs[0]])],
+      [record("q", 1, [needs[1]]), record("p", 1, [needs[1]])],
+    ]
+    replaced =
+      simulate(only: [], () => tasks.map_index(2, i => replacing(rivals[i]).int_at("replaced")))
+    statuses = rivals.map(records => upload(records).status()).sorted()
+    if needs[0] == needs[1] {
+      expect replaced.sorted() == [0, 2] and statuses == [200, 200]
+    } else {
+      expect replaced == [2, 2] and statuses == [200, 409]
+    }
+  })
+}
+
+test "however a correction races with a closing and a removal, the capture stays closed" {
+  set_time_limit(120s)
+  (is_closed, is_removed) = each((true, false), (true, true), (false, true))
+  with_server(() => {
+    _ = upload([record("p", 1)])
+    (id, corrected) = (first_id("p"), [record("p", 1, ["a"])])
+    added = simulate(only: [], () => tasks.map_index(2, i => {
+      if i == 0 { return replacing(corrected).int_at("added") }
+      if is_closed { expect set_access(id, :staff) == 204 }
+      if is_removed { expect remove(id) == 204 }
+      0
+    }))
+
+    expect added.sum() + upload(corrected).int_at("added") == if is_removed { 1 } else { 0 }
+    expect (first_id("p") != id) == is_removed and (first_access("p") == "staff") == is_closed
+  })
+}
+
+test "whatever fails, a correction is saved with all of its upload or not at all" {
+  set_time_limit(120s)
+  with_server(() => {
+    _ = upload([record("p", 1)])
+    (id, records) = (first_id("p"), [record("p", 1, ["a"]), record("p", 2)])
+    first = simulate(() => replacing(records))
+    again = replacing(records)
+    expect again.body == counts(already_held: 2)
+      or (again.body == counts(added: 1, replaced: 1) and first.end is not :status(200))
+    expect first_id("p") == id
+  })
+}
+
 // ## Wide layers
 // Addresses are looked up 1,000 at a time. One that was left out would read as `not_captured`, so
 // here every address has a capture.

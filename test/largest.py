@@ -67,6 +67,10 @@ def upload(records, batch=1000, port=PORTS[0]):
     return sum(ok("/captures", {"captures": each}, port)["added"] for each in batches)
 
 
+def replace(records, port=PORTS[0]):
+    return ok("/captures", {"captures": records, "replace": True}, port)["replaced"]
+
+
 def report_path(page):
     return f"/report?page={page}&at=2020-01-01"
 
@@ -103,6 +107,43 @@ def closings_during_uploads():
             assert call(path, None, PORTS[1], "DELETE")[0] == 204
             assert sending.result() + upload([last]) == 1000
     assert [it["access"] for it in ok(f"/captures?address={site}last")["items"]] == ["staff"] * 20
+
+
+def racing_corrections():
+    """Each correction points all of a page's frames at one file, while reports are being made."""
+    site = "http://correct.example/"
+    frames = [f"{site}{n}" for n in range(1000)]
+    upload([record(site, frames)] + [record(frame, ["first"]) for frame in frames])
+
+    def held():
+        reply = ok(report_path(site))
+        assert len(reply["missing"]) == 1
+        return [it["capture"]["id"] for it in reply["resources"] if "capture" in it]
+
+    def operator(number):
+        for turn in range(5):
+            records = [record(frame, [f"file-{number}-{turn}"]) for frame in frames]
+            assert replace(records[:: 1 if number < 2 else -1], PORTS[number % 2]) == 1000
+
+    ids = held()
+    with ThreadPoolExecutor(4) as pool:
+        operators = [pool.submit(operator, number) for number in range(4)]
+        while not all(it.done() for it in operators):
+            assert held() == ids
+        for it in operators:
+            it.result()
+
+
+def largest_correction():
+    pages = [f"http://redo.example/{n}/" for n in range(1000)]
+    upload([record(page) for page in pages])
+    records = [record(page, map(str, range(380))) for page in pages]
+    assert replace(records) == 1000 and replace(records) == 0
+
+    # These have nearly the longest addresses, and 16 MB of references once they're resolved.
+    pages = [page.ljust(2040, "x") + "/" for page in pages]
+    upload([record(page, "abcdefgh") for page in pages])
+    assert replace([record(page, "stuvwxyz") for page in pages]) == 1000
 
 
 def largest_upload():
@@ -260,6 +301,8 @@ if __name__ == "__main__":
     run(
         racing_uploads,
         closings_during_uploads,
+        racing_corrections,
+        largest_correction,
         largest_upload,
         largest_page,
         wordy_page,
