@@ -32,6 +32,10 @@ data Uploaded is Json { added: Int, replaced: Int?, already_held: Int }
 
 // This needs no idempotency key, since a record that's sent again is recognized.
 fn upload(operator: Operator, request: http.Request, sent: Upload) -> Uploaded {
+  // Of an upload's writes, only `correct_held` changes a capture that's held.
+  claim never uses db.Db.write except [insert_new, replace_removed, correct_held]
+  claim if not sent.replace { correct_held never called }
+
   rows = request.compute(() => sent.rows())
   drawn = ids.draw(rows.size)
 
@@ -127,6 +131,14 @@ fn correct_held(operator: Operator, edit tx: Tx, rows: [Numbered]) -> Int {
 
 // The row for a record, given the access that a curator last set at its address and time.
 fn kept_closed(id: Int, record: NewCapture, closed_to: Level) -> Numbered {
+  claim result.id == id and result.closed_to == closed_to
+  claim Int(result.capture.access) == max(Int(record.access), Int(closed_to))
+
+  // No record lets in a reader whom the curator shut out.
+  claim every reader: Level {
+    if level.may_open(reader, result.capture.access) { level.may_open(reader, closed_to) }
+  }
+
   access = level.stricter(closed_to, record.access)
   Numbered { id, capture: NewCapture { ..copy record, access }, closed_to }
 }
