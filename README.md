@@ -45,7 +45,8 @@ as `staff`, and then set it.
 
 **Upgrading from a build without revisits.** Stop its copies before any revisit is uploaded, since
 they would take each for a capture that can't be replayed. A 304 that was uploaded without
-`revisit_of` stays unusable. To make it a revisit, remove it and upload it again.
+`revisit_of` stays unusable. To make it a revisit, send its record with `revisit_of`, in an upload
+that has `"replace": true`.
 
 ## Routes
 Each takes a bearer token, apart from `GET /healthz`. An admin may use them all. A list has `items`,
@@ -53,10 +54,10 @@ and a `next` to pass as `after` for more. An error has `error`, and may have `co
 
 | Route | Who | What it does |
 |-|-|-|
-| `POST /captures` | operator | Saves all of `{captures}` or none. Sending a record again is harmless |
+| `POST /captures` | operator | Saves all of `{captures}` or none. Sending a record again is harmless. With `"replace": true`, it also corrects held captures |
 | `GET /captures?address=`, `GET /captures/:id` | any account | Lists an address's captures, or shows one with its references |
 | `PUT /captures/:id/access` | curator | Sets `{access}` |
-| `DELETE /captures/:id` | operator | Removes a capture, as to correct its record. If it's uploaded again, it gets the stricter of its own access and the one that a curator last set |
+| `DELETE /captures/:id` | operator | Removes a capture. If it's uploaded again, it gets the stricter of its own access and the one that a curator last set |
 | `GET /revisits/orphaned` | any account | Lists the revisits whose originals aren't held, by address and then time |
 | `GET /report?page=&at=` | any account | Judges a page |
 | `GET /collections`, `GET /collections/:id/pages` | any account | Lists collections, or one's pages |
@@ -78,6 +79,19 @@ status is 304 or that of whole content. The capture that it names is its origina
 later. A revisit can be replayed if its original is held, is whole content and isn't a revisit. It's
 judged at its own time, with the original's references, for a reader who may open both. An original
 above the caller's clearance counts as not held.
+
+**To correct a record,** upload the right one with `"replace": true` beside `captures`. Without that, a
+record that contradicts the held capture of its address and moment gets 409, `contradicts`.
+
+    api /captures --json '{"replace": true, "captures": [
+      {"address": "http://news.example/site.css", "captured_at": "2020-01-08T09:00:00Z", "status": 200,
+       "access": "public"}]}'
+
+The capture keeps its id, and is never absent from a report. Anything but its address and moment can
+change, so it may become a revisit or stop being one. The upload may also have records that are new
+or already held, and its reply counts each record as `added`, `replaced` or `already_held`. A corrected
+capture gets the stricter of its record's access and the one that a curator last set. A record still
+gets 409 if it contradicts a capture above the operator's clearance, or another record in its upload.
 
 **Both reports** take `at` (a date or an RFC 3339 time), `window_seconds` (by default 30 days) and
 `reader` (a level of access, by default `public`). Percent-encode an address that has `&`, `+`, `%`
@@ -108,8 +122,7 @@ These are limits too:
 - A page of orphaned revisits checks each revisit until it's full. Finding none among a million took 3 s.
 - Older captures keep their sequential ids, and a gap between two can show that a capture is hidden.
   Older redirects aren't checked again: one whose location couldn't be read may be held as unusable,
-  so that its page is judged by another capture. Sending its record again doesn't correct it, so
-  remove it first.
+  so that its page is judged by another capture. To correct it, send its record with `replace`.
 - Operators are trusted with what an upload tells them about captures above their clearance: whether
   one is held at an address and moment, and whether a record matches it.
 - A host has to be sent as punycode. `'` and `%27` in a query differ, as do two spellings of an IPv6
@@ -146,8 +159,11 @@ These are proved, for whatever captures the database returns:
   revisits, it can be replayed exactly if it's whole content. A redirect that can be replayed requires
   one other address. A revisit that's accepted names the earlier capture that it was sent with, has a
   status that a revisit may have, and has no references or location (src/records.stet).
-- The stricter of two levels is open to just the readers who may open both (src/level.stet). That an
-  upload gets it after a curator's closing is only tested.
+- The stricter of two levels is open to just the readers who may open both (src/level.stet). The row
+  that's built from a record and a curator's setting has the stricter of their levels
+  (src/captures.stet). Finding that setting, and saving that row, are only tested.
+- An upload without `replace` never runs the step that corrects captures (src/captures.stet). That
+  its other statements leave held captures alone is only tested.
 - An accepted record loses nothing that it leads to. Whole content keeps each reference that needs a
   capture, and a redirect keeps its location, unless that's its own address or isn't on the web
   (src/records.stet).
@@ -166,8 +182,12 @@ request succeeds, or how long it takes. The rest is only tested:
   worlds, with and without a hidden upload, apart from `POST /captures`, which has to refuse a record
   that contradicts one. Timing isn't compared, and nor are older captures' ids.
 - Roles, and that a revoked token stops a request that was begun with it (src/access.stet).
-- That a closing outlasts its capture's removal. Drawn uploads, settings and removals are compared
-  with a plain model, uploads race with a closing, and older builds' closings are recognized.
+- That a closing outlasts its capture's removal or correction. Drawn uploads, corrections, settings
+  and removals are compared with a plain model, uploads and corrections race with a closing, and older
+  builds' closings are recognized.
+- That a correction keeps the capture's id, keeps to the operator's clearance, and is seen whole or
+  not at all. One drawn archive is corrected into another and compared with the plain model, and
+  corrections race with reports and with each other.
 - Spelling addresses, resolving references, and telling which need no capture or aren't on the web
   (src/address.stet). Drawn texts with backslashes and line breaks are read as their plain twins are.
 - That a report is only refused as too large if it passes a limit.
