@@ -54,7 +54,7 @@ and a `next` to pass as `after` for more. An error has `error`, and may have `co
 
 | Route | Who | What it does |
 |-|-|-|
-| `POST /captures` | operator | Saves all of `{captures}` or none. Sending a record again is harmless. With `"replace": true`, it also corrects held captures |
+| `POST /captures` | operator | Saves all of `{captures}` or none. A record that's already held changes nothing. With `"replace": true`, it also corrects held captures |
 | `GET /captures?address=`, `GET /captures/:id` | any account | Lists an address's captures, or shows one with its references |
 | `PUT /captures/:id/access` | curator | Sets `{access}` |
 | `DELETE /captures/:id` | operator | Removes a capture. If it's uploaded again, it gets the stricter of its own access and the one that a curator last set |
@@ -92,6 +92,7 @@ change, so it may become a revisit or stop being one. The upload may also have r
 or already held, and its reply counts each record as `added`, `replaced` or `already_held`. A corrected
 capture gets the stricter of its record's access and the one that a curator last set. A record still
 gets 409 if it contradicts a capture above the operator's clearance, or another record in its upload.
+The last correction to arrive wins, so sending an older one again undoes a newer one.
 
 **Both reports** take `at` (a date or an RFC 3339 time), `window_seconds` (by default 30 days) and
 `reader` (a level of access, by default `public`). Percent-encode an address that has `&`, `+`, `%`
@@ -132,48 +133,53 @@ These are limits too:
 - An address has one capture for each moment. A crawler tells two apart by a fraction of a second.
 
 ## What's proved, and what's tested
-These are proved, for whatever captures the database returns:
+A report is made in two stages. First, a few captures are fetched for each address: the nearest usable
+one on each side of the date, or else one that shows why none is usable. Then the page is judged from
+those. **The judging is proved. That the right captures are fetched, with the times, access and
+references that were saved, is only tested.**
+
+Proved of reports, given the captures that were fetched:
 - A page is judged on the time, the window and the reader that were asked for, and a date alone means
-  midnight UTC. Terms that can be read are refused exactly when their reader is above the caller's
-  clearance, and captures are only fetched through the caller's own view of them (src/reports.stet).
-- Before a page is judged, the database has been asked about every address that it leads to, and
-  each has been given just the rows that came back for it. A usable capture is only passed over for
-  one that's nearer, or as near and no later (src/archive.stet).
-- Of an address's captures, it chooses the usable one nearest the requested time, and the earlier in
-  a tie. It keeps that capture's own references, and never shows one that's closed to the reader.
-  The address's `state` is the one that's true of those captures (src/capture.stet, src/extract.stet).
-- A report only uses a revisit, or counts it toward a complete page, if it came back with an original
-  that's open to the reader (src/capture.stet, src/verdict.stet). Finding that original, and deciding
-  whether the revisit can be replayed from it, are only tested.
-- A page's report lists exactly the addresses that the page leads to, once each. The walk ends,
-  however references loop (src/walk.stet).
+  midnight UTC. You may ask for any reader up to your clearance, and none above it (src/reports.stet).
+- Every address that a page leads to is looked up before it's judged, and always through the caller's
+  own view of the archive (src/archive.stet, src/reports.stet). What that view hides is only tested.
+- The usable capture nearest the requested time is chosen, and the earlier one in a tie. Its references
+  are the ones followed. No capture that's closed to the reader is shown, and each address gets the
+  `state` that fits its captures (src/archive.stet, src/capture.stet, src/extract.stet).
+- A revisit is only used if it was fetched with an original that's open to the reader
+  (src/capture.stet, src/verdict.stet). Finding that original, and deciding whether the revisit can be
+  replayed from it, are only tested.
+- A page's report lists exactly the addresses that the page leads to, once each, however references
+  loop (src/walk.stet).
 - Each resource but the page has the `referrer` and `kind` of a real reference to it, which is a
   required one if the resource is required. Following referrers leads back to the page (src/verdict.stet).
 - A page is called complete exactly when all that it requires is usable, within the window and not a
-  redirect loop. `missing` has exactly the rest, and the spread runs from the earliest listed
-  capture to the latest (src/verdict.stet).
+  redirect loop. `missing` lists just the required addresses that fall short. The spread runs from the
+  earliest listed capture to the latest (src/verdict.stet).
 - Each absent file is ranked once, with the number of pages that require it. The worst come first,
   and ties go by address. A collection's totals are exact, and `limit` only cuts the end off that
   list (src/ranking.stet, src/reports.stet).
-- A record that's accepted is read with its own time, status and access. Apart from redirects and
-  revisits, it can be replayed exactly if it's whole content. A redirect that can be replayed requires
-  one other address. A revisit that's accepted names the earlier capture that it was sent with, has a
-  status that a revisit may have, and has no references or location (src/records.stet).
-- The stricter of two levels is open to just the readers who may open both (src/level.stet). The row
-  that's built from a record and a curator's setting has the stricter of their levels
-  (src/captures.stet). Finding that setting, and saving that row, are only tested.
-- An upload without `replace` never runs the step that corrects captures (src/captures.stet). That
-  its other statements leave held captures alone is only tested.
-- An accepted record loses nothing that it leads to. Whole content keeps each reference that needs a
-  capture, and a redirect keeps its location, unless that's its own address or isn't on the web
-  (src/records.stet).
 
-The proofs stop at the SQL, and at the report that a handler is about to send. They don't say that a
-request succeeds, or how long it takes. The rest is only tested:
-- That the statements return the right captures and a collection's pages, and that each report is
-  sent as it was worked out. Whole reports on drawn archives are compared with a plain model that
-  looks at every capture, at each clearance and for each reader. Other tests have up to 2,001
-  addresses in one layer, which takes three batches (src/main.tests).
+Proved of uploads, up to the point where they're saved:
+- An accepted record keeps its own time, status and access. Unless it's a redirect or a revisit, it can
+  be replayed exactly if it's whole content, which is any 2xx but 206 (src/records.stet).
+- Whole content keeps each reference that needs a capture. A redirect requires its location, unless
+  that's its own address or isn't on the web (src/records.stet).
+- An accepted revisit names the earlier capture that it was sent with. Its status is 304 or that of
+  whole content, and it has no references or location (src/records.stet).
+- Combining a record with a curator's setting gives the stricter of their two levels, which lets in
+  only the readers whom both let in (src/level.stet, src/captures.stet). That an upload or a correction
+  finds that setting and applies it is only tested.
+- An upload without `replace` never runs the step that corrects captures (src/captures.stet). That
+  its other steps leave held captures alone is only tested.
+
+The proofs don't say that a request succeeds, or how long it takes. These are only tested:
+- That every record of an upload is saved as it was read, and that the reply's counts are right.
+- That the right captures and a collection's pages are fetched, and that each report is sent as it
+  was worked out. Fetching is both the SQL and the code that turns its rows into captures. Whole reports
+  on drawn (randomly generated) archives are compared with a plain model that looks at every capture,
+  at each clearance and for each reader. Other tests look up as many as 2,001 addresses at once, which
+  takes three batches (src/main.tests).
 - That each revisit gets the right original, and the right ones are listed as orphaned
   (src/revisits.stet). Drawn archives are tried with and without revisits, and uploaded in shuffled
   orders. A revisit and a report race with the correction of a closed original.
