@@ -53,3 +53,52 @@ hurt a user. The worst come first.
 
 Three limits that the owner has already settled behave as README.md says: a 204 is content, a redirect
 that comes back is a `redirect_loop`, and `'` differs from `%27`.
+
+## 2027-01-08, at 42c873b: no bug found
+
+### What was tried
+This looked where the review above didn't, over HTTP and on Postgres.
+- Upgrading the databases of three older builds (e72cfbc, 4bac1e6 and 44d481e), with two new servers
+  starting at once. They held 5,000 random records in all, and a curator had set the access of half.
+  Every capture and report read as before. Each closing that README.md says is recognized outlasted a
+  correction or a removal. Each record was still already held, apart from 26 of the first build's
+  that got 400, as NOTES.md says a redirect does if its location still can't be read.
+- Two servers on one database, with up to 16 callers sending overlapping uploads, or filling one
+  collection past its limit. A revocation, a paging cursor and an `Idempotency-Key` held on the other
+  server, so a curator's retried opening didn't undo a later closing.
+- Cutting the database's connections again and again during 200 uploads and reports. Some got 503, but
+  no acknowledged upload was lost, and none was seen in part.
+- 5,500 random relative references, against a separate model of how a browser resolves them. Also
+  Unicode spaces in addresses, odd names, huge ids and limits, and paging by the microsecond from the
+  year 0 to 9999.
+- A million captures, which were two years of weekly crawls of 10,000 pages, all closed to the reader.
+  Their report took under 1 s. Also replies of up to 267 MB, single references of 8 MB, 16 large
+  uploads at once, and 16 large reports at once. None timed out or ran out of memory.
+
+Not tried: restarting Postgres itself, a pooler, restoring a backup, and upgrading a large database
+from before closings were remembered.
+
+### For the owner to decide
+Each was seen, and the rules allow each. The worst come first.
+1. **An upgrade can leave closings that a correction undoes.** On 4bac1e6, a curator sets a `staff`
+   capture to `staff`. Or they close a public one through an old copy that's still running after the
+   upgrade, and get 204. Either way, a public record with `replace` then makes the page complete for
+   the public. README.md warns of both, but nothing in the service does. Should an old copy be
+   refused, and should every older capture that isn't public count as closed by a curator?
+2. **An older redirect's location can be dropped in silence.** An older build holds a 301 with no
+   location, and a 200 from the day before. Sending the 301 with the location `/one` gets 409, but with
+   `\one` it's already held, and the page stays complete from the day before. One upload with both
+   `\one` and `\two` gets `already_held` 2. NOTES.md's rule on older redirects allows that, but its rule
+   on two records that contradict each other doesn't. Which comes first?
+3. **A correction undoes a curator's opening.** Upload a capture as `staff`, and have a curator open it
+   to `public`. Correct only its status, with `replace`. The page goes from complete to `closed`, and the
+   curator isn't told. Should an opening last if the record's own access hasn't changed?
+4. **Brackets aren't alone in having two spellings.** A page refers to `logo@2x.png`, which is held as
+   `logo%402x.png`. It's `not_captured`. `a(1).png` and `a%281%29.png` differ too. NOTES.md says that
+   "needless escapes" make no difference, but not which those are.
+5. **Optional files can cost a page its verdict.** A page's only reference is optional, and leads to over
+   20,000 addresses. Its own report gets 422, while a collection of just that page calls it complete.
+6. **A reference to a file's own fragment strands its revisits at other addresses.** `i.svg` refers only
+   to `#grad`, which loads nothing. `i.svg?v=2` is a revisit of it, and is `failed`.
+7. **A curator can close a capture beyond their own reach.** One with `reading_room` clearance sets a
+   capture to `staff`. A retry without an `Idempotency-Key` gets 404, and so does undoing it.
