@@ -1535,6 +1535,52 @@ test "whatever fails, a correction is saved with all of its upload or not at all
   })
 }
 
+// ## Revisits that leave their originals
+
+fn old_news() -> Record { in_full(news_page, "2018-01-10") }
+
+fn news_revisit() -> Record { revisit(news_page, "2020-01-10", "2018-01-10") }
+
+test "a revisit that's corrected into a full record keeps its original's closing, as its own" {
+  with_server(() => {
+    (olu, cy) = (add_account("olu", "operator", "public"), add_account("cy", "curator"))
+    _ = upload([old_news(), news_revisit()])
+    expect set_access(id_of(news_page, "2018-01-10"), :staff, cy) == 204
+    expect replacing([news_record()], olu).body == counts(replaced: 1)
+    shown = detail(news_page, "2020-01-10")
+    expect shown.text_at("access") == "staff" and not shown.contains("revisit_of")
+    expect news_summary(news_page, cy) == "/d/p:closed"
+    expect replacing([news_record()], olu).body == counts(already_held: 1)
+
+    expect set_access(id_of(news_page, "2018-01-10"), :public, cy) == 204
+    expect news_summary(news_page, cy) == "/d/p:outside_window@2018-01-10"
+    expect set_access(id_of(news_page, "2020-01-10"), :public, cy) == 204
+    expect news_report().json_at("complete") == "true"
+  })
+}
+
+test "a removed revisit keeps the closing of its removed original" {
+  with_server(() => {
+    _ = upload([old_news(), news_revisit()])
+    expect set_access(id_of(news_page, "2018-01-10"), :reading_room) == 204
+    for id in ids_of(news_page) { expect remove(id) == 204 }
+    expect upload([news_record()]).int_at("added") == 1
+    expect detail(news_page, "2020-01-10").text_at("access") == "reading_room"
+    expect news_summary(news_page) == "/d/p:closed"
+    expect news_summary(news_page, reader: :reading_room) == "/d/p:present@2020-01-10"
+  })
+}
+
+test "a removed revisit keeps nothing of an access that no curator set" {
+  with_server(() => {
+    _ = upload([Record { ..old_news(), access: :staff }, news_revisit()])
+    for id in ids_of(news_page) { expect remove(id) == 204 }
+    expect upload([news_record()]).int_at("added") == 1
+    expect detail(news_page, "2020-01-10").text_at("access") == "public"
+    expect news_report().json_at("complete") == "true"
+  })
+}
+
 // ## Wide layers
 // Addresses are looked up 1,000 at a time. One that was left out would read as `not_captured`, so
 // here every address has a capture.
