@@ -1581,6 +1581,120 @@ test "a removed revisit keeps nothing of an access that no curator set" {
   })
 }
 
+// Any of these may be a revisit of an earlier one. The first shares its moment with the second, and
+// its address with the rest.
+table Spot | name_on_site: Str | day: Int {
+  p_first  | "p"               | 1
+  q_first  | "q"               | 1
+  p_second | "p"               | 2
+  p_third  | "p"               | 3
+}
+
+data Said { access: Level, status: Int, original: Spot? }
+
+fn Spot.record(self, said: Said) -> Record {
+  revisit_of = said.original.map(it => Named {
+    address: on_site(it.name_on_site),
+    captured_at: january(it.day),
+  })
+
+  Record { ..record(@name_on_site, @day, access: said.access), status: said.status, revisit_of }
+}
+
+fn Spot.draw(self, edit rng: random.Rng) -> Said {
+  earlier = Spot.all.filter(it => it.day < @day)
+  Said {
+    access: if rng.below(3) == 0 { Level.all[rng.below(3)] } else { :public },
+    status: [200, 203][rng.below(2)],
+    original: earlier.get(rng.below(earlier.size + 1)),
+  }
+}
+
+fn Spot.listed(self) -> Shown? {
+  items = json.decode<List<Shown>>(captures_of(@name_on_site).json_at("items"))
+  items.first_where(it => it.captured_at == january(@day))
+}
+
+// The record that's held at a spot, its access, and what counts as set there by a curator.
+data Kept { said: Said? = none, access: Level? = none, setting: Level = :public }
+
+fn higher(one: Level, other: Level) -> Level { Level.all[max(Int(one), Int(other))] }
+
+// A spot's setting once it names this original, or none.
+fn setting_after(kept: [Kept], spot: Spot, named: Spot?) -> Level {
+  own = kept[Int(spot)]
+  left = own.said?.original else return own.setting
+  if named == left { own.setting } else { higher(own.setting, kept[Int(left)].setting) }
+}
+
+test "however revisits come and go, each capture has the settings of the originals that it left" {
+  set_time_limit(120s)
+  var rng = random.new(u64(each(0..16)))
+  with_server(() => {
+    operators = Level.all.map(level => add_account(level.name, "operator", level.name))
+    var kept = Spot.all.map(_ => Kept {}), ids = Spot.all.map(_ => 0)
+    for _ in 0..60 {
+      (at, clearance, were) = (rng.below(4), min(rng.below(4), 2), copy kept)
+      is_hidden = were.map(it => it.access is some(level) and Int(level) > clearance)
+      match rng.below(6) {
+        0 | 1 => if were[at].said is not none {
+          level = Level.all[rng.below(3)]
+          expect set_access(ids[at], level) == 204
+          kept[at] = Kept { ..were[at], access: level, setting: level }
+        }
+        2 => if were[at].said is none or is_hidden[at] {
+          expect remove(ids[at], operators[clearance]) == 404
+        } else {
+          expect remove(ids[at], operators[clearance]) == 204
+          kept[at] = Kept { setting: setting_after(were, Spot.all[at], none) }
+        }
+        else => {
+          sent = Spot.all.filter(_ => rng.below(2) == 0).map(spot => (spot, spot.draw(edit rng)))
+          changed = sent.filter(((spot, said)) => were[Int(spot)].said != said)
+          is_allowed = changed.all(((spot, _)) => not is_hidden[Int(spot)])
+          reply = replacing(sent.map(((spot, said)) => spot.record(said)), operators[clearance])
+          expect reply.status() == if is_allowed { 200 } else { 409 }
+          if is_allowed {
+            for (spot, said) in changed {
+              setting = setting_after(were, spot, said.original)
+              kept[Int(spot)] = Kept { said, access: higher(said.access, setting), setting }
+            }
+          }
+        }
+      }
+
+      for index, spot in Spot.all {
+        listed = spot.listed()
+        expect listed?.access == kept[index].access
+        if listed is some(it) { ids[index] = it.id }
+      }
+    }
+  })
+}
+
+test "a revisit that a curator has seen closed stays closed, whatever an operator had begun" {
+  set_time_limit(120s)
+  (is_removed, is_original_late) = (each(false, true), each(false, true))
+  with_server(() => {
+    _ = upload([news_revisit()])
+    id = id_of(news_page, "2020-01-10")
+    if not is_original_late { _ = upload([old_news()]) }
+    seen_closed = simulate(only: [], () => tasks.map_index(2, i => {
+      if i == 0 {
+        if is_removed { expect remove(id) == 204 }
+        expect replacing([news_record()]).status() == 200
+        return false
+      }
+
+      if is_original_late { _ = upload([old_news()]) }
+      expect set_access(id_of(news_page, "2018-01-10"), :staff) == 204
+      listing(news_page).contains("revisit_of")
+    }))
+
+    if seen_closed[1] { expect news_summary(news_page) == "/d/p:closed" }
+  })
+}
+
 // ## Wide layers
 // Addresses are looked up 1,000 at a time. One that was left out would read as `not_captured`, so
 // here every address has a capture.

@@ -109,6 +109,27 @@ def closings_during_uploads():
     assert [it["access"] for it in ok(f"/captures?address={site}last")["items"]] == ["staff"] * 20
 
 
+def closings_during_corrections():
+    """An original is closed while a long upload is on its way to making its revisit a full record."""
+    with ThreadPoolExecutor(1) as pool:
+        for turn in range(40):
+            site = f"http://leaving.example/{turn}/"
+            page, is_original_late = f"{site}last", turn % 2
+            original = [record(page, second=-1)]
+            upload([revisit(page, 0, -1)] + ([] if is_original_late else original))
+            sending = pool.submit(replace, [record(f"{site}{n}") for n in range(999)] + [record(page)])
+            time.sleep(turn / 2000)
+            if is_original_late:
+                upload(original, port=PORTS[1])
+            listing = f"/captures?address={page}"
+            path = f"/captures/{ok(listing, port=PORTS[1])['items'][0]['id']}/access"
+            assert call(path, {"access": "staff"}, PORTS[1], "PUT")[0] == 204
+            seen_closed = "revisit_of" in ok(listing, port=PORTS[1])["items"][1]
+            assert sending.result() == 1
+            if seen_closed:
+                assert ok(listing)["items"][1]["access"] == "staff", turn
+
+
 def racing_corrections():
     """Each correction points all of a page's frames at one file, while reports are being made."""
     site = "http://correct.example/"
@@ -301,6 +322,7 @@ if __name__ == "__main__":
     run(
         racing_uploads,
         closings_during_uploads,
+        closings_during_corrections,
         racing_corrections,
         largest_correction,
         largest_upload,
