@@ -14,11 +14,12 @@
 6. An absent file counts once for each page that requires it, and the worst come first.
 7. An upload is saved whole or not at all, and sending it again changes nothing.
 8. Once my token is revoked or replaced, I can't get a new one, or finish sending a request with it.
-9. Once I've closed a capture, nothing that an operator removes or uploads opens it again.
+9. Once I've closed a capture, nothing that an operator removes or uploads opens it, or its revisits.
 10. Two ways of writing one address count once.
 11. A revisit never makes a page complete unless its original is there, and open to my reader. Once
     I've closed a capture, no revisit of it gets around that.
 12. I learn nothing from a revisit about an original above my clearance, not even whether it's held.
+    Operators are trusted with what removing or correcting a revisit tells them.
 13. The order in which revisits and originals are uploaded changes no verdict.
 14. Unless I ask for `replace`, my upload changes no capture that's held.
 15. While a capture is being corrected, a report finds it as it was or as it becomes, and never absent.
@@ -77,6 +78,10 @@
   changes it. A record that corrects the capture, or is uploaded after its removal, is saved with the
   stricter of that access and its own. It then counts as already held if it's sent as it was, with its
   own access. After a removal it counts as added, and gets a new id, even with `replace`.
+- When a revisit is removed, or is corrected so that it names another original or none, the access that
+  a curator last set on its original counts from then on as set on it too, unless its own setting is
+  stricter. That holds even if the original was removed, or is above the operator's clearance. If one
+  upload corrects both, it's the original's setting from before the upload that counts.
 - A removed capture leaves no trace in reports or listings, and its id gets 404. One whose access no
   curator set is forgotten. A record at another moment is another capture, and inherits nothing.
 - An address that begins more than 20 redirects in a row counts as a `redirect_loop`, as in a browser.

@@ -48,6 +48,10 @@ they would take each for a capture that can't be replayed. A 304 that was upload
 `revisit_of` stays unusable. To make it a revisit, send its record with `revisit_of`, in an upload
 that has `"replace": true`.
 
+**Upgrading from a build that let a revisit lose its original's closing.** Stop its copies first. A
+revisit that was removed or corrected under that build inherits nothing, so a curator should look over
+the later captures of what they've closed.
+
 ## Routes
 Each takes a bearer token, apart from `GET /healthz`. An admin may use them all. A list has `items`,
 and a `next` to pass as `after` for more. An error has `error`, and may have `code` and `field`.
@@ -93,6 +97,10 @@ or already held, and its reply counts each record as `added`, `replaced` or `alr
 capture gets the stricter of its record's access and the one that a curator last set. A record still
 gets 409 if it contradicts a capture above the operator's clearance, or another record in its upload.
 The last correction to arrive wins, so sending an older one again undoes a newer one.
+
+A revisit that's removed, or is corrected so that it stops naming its original, takes the access that a
+curator last set on that original as its own setting, unless that's already stricter. Opening the
+original then no longer opens it.
 
 **Both reports** take `at` (a date or an RFC 3339 time), `window_seconds` (by default 30 days) and
 `reader` (a level of access, by default `public`). Percent-encode an address that has `&`, `+`, `%`
@@ -191,6 +199,8 @@ The proofs don't say that a request succeeds, or how long it takes. These are on
 - That a closing outlasts its capture's removal or correction. Drawn uploads, corrections, settings
   and removals are compared with a plain model, uploads and corrections race with a closing, and older
   builds' closings are recognized.
+- That a revisit keeps the closing of an original that it leaves. That has a plain model too, and
+  closings race with removals and corrections.
 - That a correction keeps the capture's id, keeps to the operator's clearance, and is seen whole or
   not at all. One drawn archive is corrected into another and compared with the plain model, and
   corrections race with reports and with each other.

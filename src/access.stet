@@ -147,6 +147,11 @@ pub fn Member.captures(self) -> sql.Rows<Captures> { @cleared_captures().read_on
 // An operator may upload at any level, and a record has to agree with what's there at any level.
 pub fn Operator.captures_to_upload(self) -> sql.Writable<Captures, sql.Everyone> { Captures.rows() }
 
+// A revisit keeps its original's closing, whatever the operator's clearance.
+pub fn Operator.captures_to_inherit_from(self) -> sql.Writable<Captures, sql.Everyone> {
+  Captures.rows()
+}
+
 pub fn Operator.captures_to_correct(self) -> sql.Writable<Captures, sql.Everyone> {
   @member.cleared_captures()
 }

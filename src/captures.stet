@@ -98,14 +98,21 @@ fn replace_removed(operator: Operator, edit tx: Tx, rows: [Numbered]) -> Int {
   insert_new(operator, edit tx, closed)
 }
 
-data Contradicted is Row { index: Int, id: Int, closed_to: Level }
+data Contradicted is Row {
+  index: Int,
+  id: Int,
+  closed_to: Level,
+  original_address: Address?,
+  original_at: Moment?,
+}
 
 // Corrects the captures that these sorted records contradict, and returns how many it changed. Only
 // the first record of an address and time is used, so a later one that differs is left unheld.
 fn correct_held(operator: Operator, edit tx: Tx, rows: [Numbered]) -> Int {
   table = operator.captures_to_correct()
   contradicted = tx.execute_all<Contradicted>("""
-    select sent.position - 1 as index, capture.id, capture.closed_to
+    select sent.position - 1 as index, capture.id, capture.closed_to,
+      capture.original_address, capture.original_at
     from (
       select distinct on (address, captured_at) * from unnest(
         {rows.map(it => it.capture.address)}::text[],
@@ -118,14 +125,24 @@ fn correct_held(operator: Operator, edit tx: Tx, rows: [Numbered]) -> Int {
     where capture.digest <> sent.digest
     order by sent.position for update of capture
     """)
-  corrections = contradicted.map(it => kept_closed(it.id, rows[it.index].capture, it.closed_to))
+  leaving = contradicted.filter(it => {
+    sent = rows[it.index].capture
+    it.original_address != sent.original_address or it.original_at != sent.original_at
+  })
+
+  inherited = revisits.settings_of_originals(operator, edit tx, leaving.map(it => it.id))
+  corrections = contradicted.map(it => {
+    closed_to = level.stricter(it.closed_to, inherited.get(it.id) else :public)
+    kept_closed(it.id, rows[it.index].capture, closed_to)
+  })
 
   // Those rows are locked, so each of these updates one, and none is added.
   tx.insert_all(table, corrections, on_conflict: """
     (address, captured_at) do update set
       status = excluded.status, is_replayable = excluded.is_replayable, access = excluded.access,
       refers_to = excluded.refers_to, original_address = excluded.original_address,
-      original_at = excluded.original_at, digest = excluded.digest, may_lack_location = false
+      original_at = excluded.original_at, digest = excluded.digest, may_lack_location = false,
+      closed_to = excluded.closed_to
     """)
 }
 
@@ -213,10 +230,19 @@ fn set_access(curator: Curator, edit tx: Tx, id: Int, new: NewAccess) {
     """)
 }
 
-// A capture that a curator has closed leaves a row that remembers it, for `replace_removed`.
+data Setting is Row { id: Int, closed_to: Level }
+
+// A capture that a curator has closed, itself or through its original, leaves a row that remembers
+// it, for `replace_removed`.
 fn remove_capture(operator: Operator, edit tx: Tx, id: Int) {
   table = operator.captures_to_remove()
-  if tx.execute_and_count("delete from {table} where id = {id} and closed_to = 'public'") == 0 {
-    tx.must_change("update {table} set is_removed = true, refers_to = '[]' where id = {id}")
-  }
+  own = error.found(tx.find_for_update<Setting>(table, id))
+  inherited = revisits.settings_of_originals(operator, edit tx, [id])
+  closed_to = level.stricter(own.closed_to, inherited.get(id) else :public)
+  if closed_to == :public { return tx.must_change("delete from {table} where id = {id}") }
+  tx.must_change("""
+    update {table}
+    set is_removed = true, refers_to = '[]', access = {closed_to}, closed_to = {closed_to}
+    where id = {id}
+    """)
 }
