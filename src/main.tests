@@ -1695,6 +1695,42 @@ test "a revisit that a curator has seen closed stays closed, whatever an operato
   })
 }
 
+// ## Retries
+
+fn keyed(client: TestClient, key: Str) -> TestClient { client.with_header("idempotency-key", key) }
+
+fn is_key_reused(reply: Reply) -> Bool {
+  reply.status() == 409 and reply.text_at("code") == "key_reused"
+}
+
+test "a late retry doesn't undo a newer correction, unless it has no key" {
+  with_server(() => {
+    olu = add_account("olu", "operator")
+    _ = upload([Record { ..news_record(), status: 404 }], olu)
+    expect replacing([news_record()], keyed(olu, "k1")).body == counts(replaced: 1)
+    expect replacing([news_record(["b.png"])], keyed(olu, "k2")).body == counts(replaced: 1)
+    expect replacing([news_record()], keyed(olu, "k1")).body == counts(replaced: 1)
+    expect missing_from(news_report()) == ["http://news.example/d/b.png"]
+    expect is_key_reused(replacing([Record { ..news_record(), status: 500 }], keyed(olu, "k1")))
+
+    expect replacing([news_record()], olu).body == counts(replaced: 1)
+    expect news_report().json_at("complete") == "true"
+  })
+}
+
+test "a retry doesn't bring back a removed capture, and each operator has their own keys" {
+  with_server(() => {
+    (olu, pat) = (add_account("olu", "operator"), add_account("pat", "operator"))
+    first = upload([news_record()], keyed(olu, "k3"))
+    expect first.int_at("added") == 1 and remove(id_of(news_page, "2020-01-10")) == 204
+    expect upload([news_record()], keyed(olu, "k3")).body == first.body
+    expect news_summary(news_page) == "/d/p:not_captured"
+
+    expect upload([news_record()], keyed(pat, "k3")).int_at("added") == 1
+    expect news_report().json_at("complete") == "true"
+  })
+}
+
 // ## Wide layers
 // Addresses are looked up 1,000 at a time. One that was left out would read as `not_captured`, so
 // here every address has a capture.
