@@ -1731,6 +1731,99 @@ test "a retry doesn't bring back a removed capture, and each operator has their 
   })
 }
 
+// All that a member can see of the captures of p and q.
+fn held_at_slots() -> List<Text> { [captures_of("p").body, captures_of("q").body] }
+
+data SavedUpload { request: Text, reply: Text }
+
+test "whatever has happened since, a saved upload's key repeats its reply or refuses, and saves nothing" {
+  set_time_limit(120s)
+  var rng = random.new(u64(each(0..8)))
+  with_server(() => {
+    var saved = Map<Text, SavedUpload>()
+    for turn in 0..60 {
+      if rng.below(4) == 0 and Slot.all[rng.below(3)].listed() is some(it) {
+        expect remove(it.id) == 204
+      }
+
+      // This may be empty, already held or refused.
+      (key, level) = ("k{rng.below(1 + turn / 2)}", Level.all[rng.below(3)])
+      records = Slot.all
+        .filter(_ => rng.below(2) == 0)
+        .map(it => record(it.name_on_site, it.day, access: level))
+      request = json.object().put("captures", records).put("replace", rng.below(2) == 0).finish()
+      before = held_at_slots()
+      reply = keyed(admin(), key).post("/captures", request)
+      first = saved.get(key) else {
+        expect not is_key_reused(reply)
+        if reply.status() == 200 { saved[key] = SavedUpload { request, reply: reply.body } }
+        continue
+      }
+
+      expect if request == first.request { reply.body == first.reply } else { is_key_reused(reply) }
+      expect keyed(admin(), key).post("/captures", first.request).body == first.reply
+      expect held_at_slots() == before
+    }
+  })
+}
+
+test "a key that's been used is refused by every other change, apart from a new token" {
+  with_server(() => {
+    _ = upload([record("p", 1)])
+    (id, news, used) = (first_id("p"), add_collection("News", ["p"]), keyed(admin(), "k"))
+    expect set_access(id, :public, used) == 204
+    for (method, path) in [
+      ("POST", Text("/captures")),
+      ("PUT", "/captures/{id}/access"),
+      ("DELETE", "/captures/{id}"),
+      ("POST", "/collections"),
+      ("DELETE", "/collections/{news}"),
+      ("POST", "/collections/{news}/pages"),
+      ("DELETE", "/collections/{news}/pages"),
+      ("POST", "/accounts"),
+      ("DELETE", "/accounts/1/token"),
+    ] {
+      expect is_key_reused(used.call(method, path, `{ }`))
+    }
+  })
+}
+
+test "an upload's key outlasts a restart, and lasts for a day" {
+  with_server(() => {
+    olu = keyed(add_account("olu", "operator"), "k")
+    _ = upload([record("p", 1)], olu)
+    expect remove(first_id("p")) == 204
+    scenarios.kill()
+    wait(23h + 59m)
+    scenarios.start([])
+    expect upload([record("p", 1)], olu).int_at("added") == 1 and ids_of(on_site("p")).is_empty()
+    wait(2m)
+    expect upload([record("p", 1)], olu).int_at("added") == 1 and ids_of(on_site("p")).size == 1
+  })
+}
+
+test "retries that race all get the one reply" {
+  set_time_limit(120s)
+  with_server(() => {
+    _ = upload([record("p", 1)])
+    records = [record("p", 1, ["a"]), record("q", 1)]
+    replies =
+      simulate(only: [], () => tasks.map_index(3, _ => replacing(records, keyed(admin(), "k"))))
+    for reply in replies { expect reply.body == counts(added: 1, replaced: 1) }
+  })
+}
+
+test "whatever fails, an upload and its key are saved together" {
+  set_time_limit(120s)
+  with_server(() => {
+    _ = upload([record("p", 1)])
+    (records, client) = ([record("p", 1, ["a"]), record("p", 2)], keyed(admin(), "k"))
+    _ = simulate(() => replacing(records, client))
+    expect replacing(records, client).body == counts(added: 1, replaced: 1)
+    expect upload(records).int_at("already_held") == 2
+  })
+}
+
 // ## Wide layers
 // Addresses are looked up 1,000 at a time. One that was left out would read as `not_captured`, so
 // here every address has a capture.
