@@ -12,7 +12,8 @@
 4. I learn nothing from a report about a capture that's above my clearance.
 5. The spread runs from the earliest capture that was chosen to the latest.
 6. An absent file counts once for each page that requires it, and the worst come first.
-7. An upload is saved whole or not at all, and sending it again changes nothing.
+7. An upload is saved whole or not at all, and a record that's already held changes nothing. A retry
+   of my saved upload changes nothing while its key lasts.
 8. Once my token is revoked or replaced, I can't get a new one, or finish sending a request with it.
 9. Once I've closed a capture, nothing that an operator removes or uploads opens it, or its revisits.
 10. Two ways of writing one address count once.

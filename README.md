@@ -96,11 +96,17 @@ change, so it may become a revisit or stop being one. The upload may also have r
 or already held, and its reply counts each record as `added`, `replaced` or `already_held`. A corrected
 capture gets the stricter of its record's access and the one that a curator last set. A record still
 gets 409 if it contradicts a capture above the operator's clearance, or another record in its upload.
-The last correction to arrive wins, so sending an older one again undoes a newer one.
+The last correction to arrive wins, so without a key, sending an older one again undoes a newer one.
 
 A revisit that's removed, or is corrected so that it stops naming its original, takes the access that a
 curator last set on that original as its own setting, unless that's already stricter. Opening the
 original then no longer opens it.
+
+**To retry an upload safely,** send it with an `Idempotency-Key` header. Once it's saved, a repeat of the
+same bytes under that key gets the first reply and changes nothing, and another well-formed request under
+it gets 409, `key_reused`. A key belongs to its account, and lasts for 24 hours. A request that's refused
+doesn't use its key up. A repeat waits up to 10 s for a first try that's still running, and then
+gets 503. Every other change takes a key too, apart from replacing a token.
 
 **Both reports** take `at` (a date or an RFC 3339 time), `window_seconds` (by default 30 days) and
 `reader` (a level of access, by default `public`). Percent-encode an address that has `&`, `+`, `%`
@@ -209,6 +215,7 @@ The proofs don't say that a request succeeds, or how long it takes. These are on
 - That a report is only refused as too large if it passes a limit.
 - That an upload is saved whole and once, through races, crashes and lost replies. Digests are
   compared with fixed values, and a row as the first build saved it is still recognized.
+- That a retry under its key changes nothing, whatever has happened since, for a day.
 - The largest inputs, and two real servers that race (test/largest.py). The heaviest report is in
   slow/heaviest.py, which is run by hand.
 

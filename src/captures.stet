@@ -17,7 +17,7 @@ import ./revisits { Resolved }
 
 pub fn add_routes(edit router: http.Router<Bearer>) {
   router.with(http.Options { max_body: 8 << 20, cpu: 5s }, large => {
-    large.write("POST /captures", upload)
+    large.change_after("POST /captures", prepare, upload)
   })
 
   router.query("GET /captures", list_captures)
@@ -30,11 +30,16 @@ pub fn add_routes(edit router: http.Router<Bearer>) {
 data Numbered is Row { id: Int, capture: NewCapture, closed_to: Level = :public }
 data Uploaded is Json { added: Int, replaced: Int?, already_held: Int }
 
-// This needs no idempotency key, since a record that's sent again is recognized.
-fn upload(operator: Operator, request: http.Request, sent: Upload) -> Uploaded {
-  // Of an upload's writes, only `correct_held` changes a capture that's held.
-  claim never uses db.Db.write except [insert_new, replace_removed, correct_held]
-  claim if not sent.replace { correct_held never called }
+data Prepared {
+  replace: Bool,
+  rows: List<NewCapture>,
+  older_digests: List<List<u8>?>,
+  sorted: List<Numbered>,
+}
+
+// This can take a while, so it's done before the transaction begins.
+fn prepare(_: Operator, take _key: http.CallKey, request: http.Request, sent: Upload) -> Prepared {
+  claim if succeeds { result.replace == sent.replace }
 
   rows = request.compute(() => sent.rows())
   drawn = ids.draw(rows.size)
@@ -46,18 +51,25 @@ fn upload(operator: Operator, request: http.Request, sent: Upload) -> Uploaded {
   // Two uploads that overlap take their keys in the same order, so they can't deadlock.
   var sorted = List.filled_by(rows.size, at => Numbered { id: drawn[at], capture: rows[at] })
   sorted.sort_by(it => (Str(it.capture.address), it.capture.captured_at))
-  (added, replaced) = db.transaction(tx => {
-    var count = insert_new(operator, edit tx, sorted)
-    if count == rows.size or first_unheld(operator, edit tx, rows, older_digests) is none {
-      return (count, 0)
-    }
+  Prepared { replace: sent.replace, rows, older_digests, sorted }
+}
 
-    count += replace_removed(operator, edit tx, sorted)
-    corrected = if sent.replace { correct_held(operator, edit tx, sorted) } else { 0 }
-    index = first_unheld(operator, edit tx, rows, older_digests) else return (count, corrected)
-    refusal = error.conflict("differs from another record of that address and time", "contradicts")
-    fail error.with_field(refusal, "captures[{index}]")
-  })
+fn upload(operator: Operator, edit tx: Tx, sent: Prepared) -> Uploaded {
+  // Of an upload's writes, only `correct_held` changes a capture that's held.
+  claim never uses db.Db.write except [insert_new, replace_removed, correct_held]
+  claim if not sent.replace { correct_held never called }
+
+  rows = sent.rows
+  var added = insert_new(operator, edit tx, sent.sorted), replaced = 0
+  if added < rows.size and first_unheld(operator, edit tx, rows, sent.older_digests) is not none {
+    added += replace_removed(operator, edit tx, sent.sorted)
+    if sent.replace { replaced = correct_held(operator, edit tx, sent.sorted) }
+    if first_unheld(operator, edit tx, rows, sent.older_digests) is some(index) {
+      refusal =
+        error.conflict("differs from another record of that address and time", "contradicts")
+      fail error.with_field(refusal, "captures[{index}]")
+    }
+  }
 
   Uploaded {
     added,

@@ -1772,18 +1772,18 @@ test "a key that's been used is refused by every other change, apart from a new 
     _ = upload([record("p", 1)])
     (id, news, used) = (first_id("p"), add_collection("News", ["p"]), keyed(admin(), "k"))
     expect set_access(id, :public, used) == 204
-    for (method, path) in [
-      ("POST", Text("/captures")),
-      ("PUT", "/captures/{id}/access"),
-      ("DELETE", "/captures/{id}"),
-      ("POST", "/collections"),
-      ("DELETE", "/collections/{news}"),
-      ("POST", "/collections/{news}/pages"),
-      ("DELETE", "/collections/{news}/pages"),
-      ("POST", "/accounts"),
-      ("DELETE", "/accounts/1/token"),
+    for reply in [
+      upload([], used),
+      used.put("/captures/{id}/access", `{"access":"staff"}`),
+      used.delete("/captures/{id}"),
+      used.post("/collections", `{"name":"Floods"}`),
+      used.delete("/collections/{news}"),
+      add_pages(news, ["q"], used),
+      used.delete("/collections/{news}/pages?address={on_site("p")}"),
+      used.post("/accounts", `{"name":"bo","role":"admin","clearance":"staff"}`),
+      used.delete("/accounts/1/token"),
     ] {
-      expect is_key_reused(used.call(method, path, `{ }`))
+      expect is_key_reused(reply)
     }
   })
 }
@@ -1819,6 +1819,7 @@ test "whatever fails, an upload and its key are saved together" {
     _ = upload([record("p", 1)])
     (records, client) = ([record("p", 1, ["a"]), record("p", 2)], keyed(admin(), "k"))
     _ = simulate(() => replacing(records, client))
+    wait(30s)  // A request that lost its database counts as still running, until its hold lapses.
     expect replacing(records, client).body == counts(added: 1, replaced: 1)
     expect upload(records).int_at("already_held") == 2
   })
