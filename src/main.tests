@@ -1825,6 +1825,53 @@ test "whatever fails, an upload and its key are saved together" {
   })
 }
 
+// ## Parameters
+
+fn is_bad(reply: Reply, field: Str) -> Bool {
+  reply.status() == 400 and reply.text_at("field") == field
+}
+
+test "a misspelled parameter, or the rest of an address that wasn't escaped, is refused" {
+  with_server(() => {
+    _ = upload([record("a?id=1", 10), record("a?id=1&p=2", 10)])
+    path = "/collections/{add_collection("News", ["a?id=1", "a?id=1&p=2"])}"
+    expect is_bad(report("a?id=1", "at=2020-01-10&window=3600"), "window")
+    expect is_bad(admin().get("{path}/report?at=2020-01-10&window=3600"), "window")
+
+    unescaped = on_site("a?id=1&p=2")
+    expect is_bad(admin().get("/report?page={unescaped}&at=2020-01-10"), "p")
+    expect is_bad(admin().get("/captures?address={unescaped}"), "p")
+    expect is_bad(admin().delete("{path}/pages?address={unescaped}"), "p")
+    expect admin().get("{path}/pages").int_at("items.size") == 2
+
+    body = json.object().put("captures", [news_record()]).finish()
+    expect is_bad(admin().post("/captures?replace=true", body), "replace")
+    expect ids_of(news_page).is_empty()
+    expect anonymous().post("/captures?replace=true", body).status() == 401
+    expect anonymous().get("/healthz?x=1").status() == 200
+  })
+}
+
+test "each list takes `after` and `limit`" {
+  with_server(() => {
+    _ = add_account("ann", "curator")
+    _ = add_collection("Floods", [])
+    _ = upload([sheet_revisit(), revisit(sheet, "2020-01-10", "2018-01-10")])
+    pages = "/collections/{add_collection("News", ["a", "b"])}/pages?"
+    for path in [
+      pages,
+      "/accounts?",
+      "/collections?",
+      "/revisits/orphaned?",
+      "/captures?address={sheet}&",
+    ] {
+      first = admin().get("{path}limit=1")
+      second = admin().get("{path}limit=1&after={first.text_at("next")}")
+      expect second.json_at("items.0") == admin().get(path).json_at("items.1")
+    }
+  })
+}
+
 // ## Wide layers
 // Addresses are looked up 1,000 at a time. One that was left out would read as `not_captured`, so
 // here every address has a capture.
