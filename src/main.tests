@@ -1872,6 +1872,123 @@ test "each list takes `after` and `limit`" {
   })
 }
 
+// A request that would succeed, and the query names that its route takes.
+data Sample { method: Text, target: Text, body: Text = "", takes: List<Text> = [] }
+
+fn Sample.send(self, extra: Str, client: TestClient = admin()) -> Reply {
+  client.call(@method, "{@target}{if @target.has('?') { "&" } else { "?" }}{extra}", @body)
+}
+
+// There's one for each route but /healthz. They can be sent in this order.
+fn set_up_samples() -> List<Sample> {
+  _ = upload([record("p", 1)])
+  (page, held, news) =
+    (on_site("p"), "/captures/{first_id("p")}", "/collections/{add_collection("News", ["p"])}")
+  paging: List<Text> = ["after", "limit"]
+  terms: List<Text> = ["at", "window_seconds", "reader"]
+  [
+    Sample { method: "GET", target: "/report?page={page}&at=2020-01-01", takes: terms + ["page"] },
+    Sample { method: "GET", target: "{news}/report?at=2020-01-01", takes: terms + ["limit"] },
+    Sample { method: "GET", target: "/captures?address={page}", takes: paging + ["address"] },
+    Sample { method: "GET", target: "/revisits/orphaned", takes: paging },
+    Sample { method: "GET", target: "/collections", takes: paging },
+    Sample { method: "GET", target: "{news}/pages", takes: paging },
+    Sample { method: "GET", target: "/accounts", takes: paging },
+    Sample { method: "GET", target: held },
+    Sample {
+      method: "POST",
+      target: "/captures",
+      body: json.object().put("captures", [record("p", 2)]).finish(),
+    },
+    Sample { method: "PUT", target: "{held}/access", body: `{"access":"staff"}` },
+    Sample { method: "DELETE", target: held },
+    Sample { method: "POST", target: "/collections", body: `{"name":"Floods"}` },
+    Sample { method: "POST", target: "{news}/pages", body: `{"pages":["http://b.example/"]}` },
+    Sample { method: "DELETE", target: "{news}/pages?address={page}", takes: ["address"] },
+    Sample { method: "DELETE", target: news },
+    Sample {
+      method: "POST",
+      target: "/accounts",
+      body: `{"name":"bo","role":"admin","clearance":"staff"}`,
+    },
+    Sample { method: "POST", target: "/accounts/1/token" },
+    Sample { method: "DELETE", target: "/accounts/1/token" },
+  ]
+}
+
+// Each name that any route takes, with a good value, and some that none does.
+const parameters: List<(Text, Text)> = [
+  ("page", "http://a.example/"),
+  ("address", "http://a.example/"),
+  ("at", "2020-01-01"),
+  ("window_seconds", "1"),
+  ("reader", "public"),
+  ("limit", "1"),
+  ("after", ""),
+  ("id", "1"),
+  ("Limit", "1"),
+  ("limit[]", "1"),
+  ("é a.b", "%zz"),
+  ("", "1"),
+]
+
+test "each route reads a parameter, or refuses the first that it doesn't take and changes nothing" {
+  with_server(() => {
+    samples = set_up_samples()
+    reads = samples.filter(it => it.method == "GET")
+    before = reads.map(it => it.send("").body)
+    for sample in samples {
+      for (name, value) in parameters {
+        if sample.takes.has(name) {
+          refused = sample.send("{name}=!")
+          expect refused.status() == 400 and refused.text_at("error").starts_with(name)
+        } else {
+          expect is_bad(sample.send("{name.percent_encode()}={value}&another"), name)
+        }
+      }
+
+      expect is_bad(sample.send("no_value"), "no_value")
+    }
+
+    expect reads.map(it => it.send("").body) == before
+    for it in reads {
+      expect Sample { ..copy it, method: "HEAD" }.send("").status() == 200
+    }
+
+    for sample in samples {
+      rest = parameters.filter(
+        ((name, _)) => sample.takes.has(name) and not sample.target.contains("{name}=")
+      )
+      expect sample.send(
+        rest.map(((name, value)) => "{name.replace("_", "%5F")}={value}").join("&")
+      ).status() < 300
+    }
+  })
+}
+
+test "401 and 403 come before an unknown parameter, and other refusals come after" {
+  with_server(() => {
+    (olu, cy) = (add_account("olu", "operator", "public"), add_account("cy", "curator", "public"))
+    for sample in set_up_samples() {
+      expect sample.send("x=1", anonymous()).status() == 401
+      if sample.takes.has("reader") {
+        expect sample.send("x=1&reader=staff", cy).text_at("code") == "above_clearance"
+      }
+
+      for client in [olu, cy] {
+        status = sample.send("x=1", client).status()
+        expect status == if sample.send("", client).status() == 403 { 403 } else { 400 }
+      }
+    }
+
+    expect is_bad(admin().get("/report?pge={on_site("p")}&at=2020-01-01&reader=staff"), "pge")
+    expect is_bad(admin().get("/captures/1?x=1"), "x")
+    for path in ["/captures", "/collections"] {
+      expect is_bad(admin().post("{path}?x=1", `{ }`), "x")
+    }
+  })
+}
+
 // ## Wide layers
 // Addresses are looked up 1,000 at a time. One that was left out would read as `not_captured`, so
 // here every address has a capture.
