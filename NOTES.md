@@ -24,6 +24,7 @@
 13. The order in which revisits and originals are uploaded changes no verdict.
 14. Unless I ask for `replace`, my upload changes no capture that's held.
 15. While a capture is being corrected, a report finds it as it was or as it becomes, and never absent.
+16. No parameter that I send is ignored.
 
 ## Other rules
 - Each capture has a level of access: `public`, `reading_room` or `staff`. A report is for a reader at
@@ -95,6 +96,7 @@
   if it has any, and otherwise `not_captured`.
 - A file affects a page if the page requires it and it isn't `present`, for whatever reason. That
   includes the page itself. Files that affect equally many pages are listed by address.
+- A query's value with no name, as in `?=1`, gets 400 with no `field`. A spare `&` is passed over.
 - Collections are shared: any member can read one, and any curator can change it.
 - `ADMIN_TOKEN` always signs in as the first account, and only changing the setting revokes it. An
   account's role and clearance are fixed, so to change them, revoke its token and add another.

@@ -55,6 +55,8 @@ the later captures of what they've closed.
 ## Routes
 Each takes a bearer token, apart from `GET /healthz`. An admin may use them all. A list has `items`,
 and a `next` to pass as `after` for more. An error has `error`, and may have `code` and `field`.
+On every route but `/healthz`, a query name that the route doesn't take gets 400, with the first such
+name as `field`, and changes nothing. A 401 or a 403 comes first.
 
 | Route | Who | What it does |
 |-|-|-|
@@ -201,6 +203,7 @@ The proofs don't say that a request succeeds, or how long it takes. These are on
   archive changes no byte of a report, a listing or a refusal. Every route is also tried in two
   worlds, with and without a hidden upload, apart from `POST /captures`, which has to refuse a record
   that contradicts one. Timing isn't compared, and nor are older captures' ids.
+- That each route reads a parameter or refuses it (src/parameters.stet).
 - Roles, and that a revoked token stops a request that was begun with it (src/access.stet).
 - That a closing outlasts its capture's removal or correction. Drawn uploads, corrections, settings
   and removals are compared with a plain model, uploads and corrections race with a closing, and older

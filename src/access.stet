@@ -12,6 +12,7 @@ import server/row
 import server/tables
 import server/verbs
 import ./level { Level, may_open }
+import ./parameters
 
 // ## Callers
 
@@ -52,12 +53,16 @@ pub fn sign_in(request: http.SignInRequest, admin_token: keys.Key) -> auth.SignI
   )
 }
 
+pub data Asking { request: http.Request }
+
 // Anyone with an account.
 pub check Member { role: Role, pub readonly clearance: Level }
 
 pub Member is verbs.Caller<Bearer> {
   checks = ["member"]
-  fn admit(take by: SignedIn<Bearer>, _given: (), edit tx: Tx) -> Member { member(by, edit tx) }
+  fn admit(take by: SignedIn<Bearer>, given: Asking, edit tx: Tx) -> Member {
+    let_in(by, given.request, edit tx)
+  }
 }
 
 // An operator or an admin.
@@ -65,8 +70,8 @@ pub check Operator { pub readonly member: Member }
 
 pub Operator is verbs.Caller<Bearer> {
   checks = ["member", "operator"]
-  fn admit(take by: SignedIn<Bearer>, _given: (), edit tx: Tx) -> Operator {
-    Operator { member: member_in_role(by, edit tx, :operator) }
+  fn admit(take by: SignedIn<Bearer>, given: Asking, edit tx: Tx) -> Operator {
+    Operator { member: let_in(by, given.request, edit tx, :operator) }
   }
 }
 
@@ -75,8 +80,8 @@ pub check Curator { pub readonly member: Member }
 
 pub Curator is verbs.Caller<Bearer> {
   checks = ["member", "curator"]
-  fn admit(take by: SignedIn<Bearer>, _given: (), edit tx: Tx) -> Curator {
-    Curator { member: member_in_role(by, edit tx, :curator) }
+  fn admit(take by: SignedIn<Bearer>, given: Asking, edit tx: Tx) -> Curator {
+    Curator { member: let_in(by, given.request, edit tx, :curator) }
   }
 }
 
@@ -84,8 +89,8 @@ pub check Admin { staff: Staff<Bearer> }
 
 pub Admin is verbs.Caller<Bearer> {
   checks = ["member", "admin"]
-  fn admit(take by: Staff<Bearer>, _given: (), edit tx: Tx) -> Admin {
-    _ = member_in_role(http.caller_of_staff(by), edit tx, :admin)
+  fn admit(take by: Staff<Bearer>, given: Asking, edit tx: Tx) -> Admin {
+    _ = let_in(http.caller_of_staff(by), given.request, edit tx, :admin)
     Admin { staff: by }
   }
 }
@@ -104,10 +109,35 @@ fn member(caller: SignedIn<Bearer>, edit tx: Tx) -> Member {
   Member { role: found.role, clearance: found.clearance }
 }
 
-fn member_in_role(caller: SignedIn<Bearer>, edit tx: Tx, role: Role) -> Member {
+// Every route's caller comes through here. An admin has every role.
+fn let_in(
+  caller: SignedIn<Bearer>,
+  request: http.Request,
+  edit tx: Tx,
+  needed: Role? = none,
+) -> Member {
   found = member(caller, edit tx)
-  if found.role != role and found.role != :admin { fail error.forbidden() }
+  if needed is some(role) and found.role != role and found.role != :admin { fail error.forbidden() }
+  found.refuse_unknown(parameters.of(request))
   found
+}
+
+fn Member.refuse_unknown(self, sent: parameters.Parameters) {
+  unknown = sent.unknown.first() else return
+
+  // A 403 comes first, even the one that a report's handler would give.
+  reader = sent.taken.first_where(it => it.name == "reader")
+  if reader is some(it) and Level.from_name(it.value) is some(level) { @require_clearance(level) }
+  fail error.with_field(error.bad_request("isn't a parameter of this route"), unknown.name)
+}
+
+// Fails unless this member may ask on behalf of the reader.
+pub fn Member.require_clearance(self, reader: Level) {
+  claim succeeds == (Int(reader) <= Int(@clearance))
+
+  if not may_open(@clearance, reader) {
+    fail error.forbidden("That reader is above your clearance.", code: "above_clearance")
+  }
 }
 
 // ## Tables

@@ -1929,7 +1929,6 @@ const parameters: List<(Text, Text)> = [
   ("Limit", "1"),
   ("limit[]", "1"),
   ("é a.b", "%zz"),
-  ("", "1"),
 ]
 
 test "each route reads a parameter, or refuses the first that it doesn't take and changes nothing" {
@@ -1948,6 +1947,8 @@ test "each route reads a parameter, or refuses the first that it doesn't take an
       }
 
       expect is_bad(sample.send("no_value"), "no_value")
+      nameless = sample.send("=1&another")
+      expect nameless.status() == 400 and not nameless.contains("field")
     }
 
     expect reads.map(it => it.send("").body) == before

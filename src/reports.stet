@@ -42,10 +42,7 @@ fn Asked.terms(self, member: Member) -> Terms {
   claim succeeds == (Int(@reader) <= Int(member.clearance) and @micros() is not none)
   claim if succeeds { @means(result) }
 
-  if not level.may_open(member.clearance, @reader) {
-    fail error.forbidden("That reader is above your clearance.", code: "above_clearance")
-  }
-
+  member.require_clearance(@reader)
   moment = time.parse(@at) else time.Date.parse(@at)?.start_of_day()
   at = error.check_field("at", moment, "must be a date, or a time such as 2020-01-31T12:00:00Z")
   Terms { at, window: Duration.from_seconds(@window_seconds), reader: @reader }
