@@ -911,6 +911,30 @@ test "a redirect that was saved when its location couldn't be read is still alre
   })
 }
 
+// ## Colons
+
+test "a colon in a file name, or the capture's own scheme, leaves a reference relative" {
+  with_server(() => {
+    page =
+      news_record(["12:30.jpg", "cam_12:30.jpg", "Shot at 12:30.png", "HTTP:a.png", "http:/a.png"])
+    expect upload([page]).status() == 200
+    paths = ["/a.png", "/d/12:30.jpg", "/d/Shot%20at%2012:30.png", "/d/a.png", "/d/cam_12:30.jpg"]
+    expect missing_from(news_report()).sorted() == paths.map(path => "http://news.example{path}")
+  })
+}
+
+test "a reference with another scheme is refused, and a location may have a colon" {
+  with_server(() => {
+    for reference in ["cam12:30.jpg", "https:a.png"] {
+      expect is_bad(upload([news_record([reference])]), "captures[0].references[0].address")
+    }
+
+    expect upload([Record { ..news_record(), status: 301, location: "12:30.html" }]).status() == 200
+    expect news_summary(news_page) == "/d/p:present@2020-01-10 /d/12:30.html:not_captured"
+    expect missing_from(news_report()) == ["http://news.example/d/12:30.html"]
+  })
+}
+
 // ## Revisits
 
 const front_page: Str = "http://news.example/"
