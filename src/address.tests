@@ -118,4 +118,54 @@ test "a backslash is a slash in a path, and is escaped after one" (
 // What follows the backslash looks like a host, but a browser doesn't ask it.
 expect spelled(`http://a.example\@b.example/`) == "http://a.example/@b.example/"
 
+table NamePiece | text: Str | fits_scheme: Bool {
+  letter        | "a"       | true
+  capital       | "Z"       | true
+  digit         | "1"       | true
+  plus          | "+"       | true
+  minus         | "-"       | true
+  dot           | "."       | true
+  underscore    | "_"       | false
+  space         | "a b"     | false
+  accent        | "é"       | false
+  escape        | "%61"     | false
+  folder        | "a/"      | false
+}
+
+test "a reference with a colon is beside its page, unless what's before that could be a scheme" (
+  name: List<NamePiece>,
+  pieces: List<Piece>,
+) {
+  reference = name.map(it => it.text).join("") + ":" + pieces.map(it => it.text).join("")
+  has_scheme = name is [:letter | :capital, ..] and name.all(it => it.fits_scheme)
+  expect leaves_the_web(reference) == has_scheme
+  expect resolved(reference)
+    == if has_scheme { none } else { spelled("http://a.example/news/{reference}") }
+}
+
+test "a capture's own scheme is dropped unless two slashes follow, and no other is" (
+  pieces: List<Piece>,
+) {
+  for (own, sent, other) in [("http", "hTTp", "https"), ("https", "HTTPS", "http")] {
+    page = Address("{own}://a.example/news/today?p=1")
+    for (start, whole) in [
+      ("a", "/news/a"),
+      (" a", "/news/%20a"),
+      ("data:", "/news/data:"),
+      ("http://", "/news/http://"),
+      ("../a", "/a"),
+      (`\a`, "/a"),
+      ("?", "/news/today?"),
+      ("#", "/news/today?p=1#"),
+    ] {
+      rest = pieces.map(it => it.text).join("")
+      expect page.resolve("{sent}:{start}{rest}") == Address.parse("{own}://a.example{whole}{rest}")
+      expect page.resolve("{other}:{start}{rest}") is none
+    }
+
+    expect page.resolve("{sent}:") == page
+    expect page.resolve("{sent}://b.example") == Address("{own}://b.example/")
+  }
+}
+
 test "no reference panics" (reference: Text) { _ = resolved(reference) }

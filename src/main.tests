@@ -935,6 +935,21 @@ test "a reference with another scheme is refused, and a location may have a colo
   })
 }
 
+test "a redirect that was saved when its colon couldn't be read is still already held" {
+  test_db.run(main, database.Migrations.steps[..5], inserts: [saved_without_location], () => {
+    for location in ["12:30.html", "http:home", "HTTP:/home"] {
+      expect upload([moved(1, location)]).body == `{"added":0,"already_held":1}`
+    }
+
+    // Every build could read these.
+    for location in ["./12:30.html", "?12:30", "http://a.example/home"] {
+      expect contradicts(upload([moved(1, location)]))
+    }
+
+    expect replacing([moved(1, "12:30.html")]).body == counts(replaced: 1)
+  })
+}
+
 // ## Revisits
 
 const front_page: Str = "http://news.example/"
