@@ -59,11 +59,14 @@
 - Wherever an address is taken, tabs, line feeds and carriage returns are dropped before anything else
   is decided, and a backslash before the first `?` or `#` is a slash. `%5C` stays as it is, and a
   backslash in a query becomes `%5C`.
+- A reference or a location has a scheme only if what precedes its first colon is an ASCII letter and
+  then only letters, digits, `+`, `-` or `.`. Otherwise it's relative. If its scheme is the capture's
+  own, ignoring capitals, and two slashes don't follow, the rest is relative, even if that has a colon.
 - A redirect (301, 302, 303, 307 or 308) requires its `location`. It isn't usable if that's missing,
   is its own address, or has a scheme other than `http` and `https`. Any other location that can't be
   read gets the upload refused. Only a capture of whole content has its `references` read.
 - A redirect that an older build saved as unusable isn't checked again. A record of it whose location
-  has a backslash or a line break, which that build couldn't read, counts as already held and changes
+  that build couldn't read, for a backslash, a line break or a colon, counts as already held and changes
   nothing, unless it's sent with `replace`, which corrects the capture. One whose location still can't
   be read is refused.
 - `data:`, `about:`, `blob:` and `javascript:` references need no capture, and are left out. Any

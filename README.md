@@ -77,7 +77,8 @@ name as `field`, and changes nothing. A 401 or a 403 comes first.
 `staff`), and its `references` or a redirect's `location`. A reference has an `address`, which may be
 relative, a `kind` (`stylesheet`, `frame`, `image`, `script`, `font`, `media` or by default `other`)
 and `required` (by default true). In any address, as in a browser, tabs and line breaks are dropped,
-and a backslash before the first `?` or `#` is a slash.
+and a backslash before the first `?` or `#` is a slash. `cam_12:30.jpg` is relative, and so is
+`http:a.png` in a capture of an `http` address.
 
 **A revisit** is a record that says that a file was unchanged. In place of references or a location
 it has `revisit_of`, with an earlier `captured_at` and a whole `address` (by default its own). Its
@@ -142,6 +143,9 @@ These are limits too:
   so that its page is judged by another capture. To correct it, send its record with `replace`.
 - Operators are trusted with what an upload tells them about captures above their clearance: whether
   one is held at an address and moment, and whether a record matches it.
+- A file name that begins like a scheme, as `cam12:30.jpg` does, is read as one. That's an ASCII letter,
+  then only letters, digits, `+`, `-` or `.`, and a colon. As a reference it gets 400, and as a location
+  it counts as off the web. Send `./cam12:30.jpg`.
 - A host has to be sent as punycode. `'` and `%27` in a query differ, as do two spellings of an IPv6
   host, so a file that's held under one is `not_captured` under the other.
 - A 204 counts as content, since it's the whole answer that a beacon gives. A nearest capture that
@@ -214,7 +218,8 @@ The proofs don't say that a request succeeds, or how long it takes. These are on
   not at all. One drawn archive is corrected into another and compared with the plain model, and
   corrections race with reports and with each other.
 - Spelling addresses, resolving references, and telling which need no capture or aren't on the web
-  (src/address.stet). Drawn texts with backslashes and line breaks are read as their plain twins are.
+  (src/address.stet). Drawn texts with backslashes, line breaks and colons are read as their plain twins
+  are.
 - That a report is only refused as too large if it passes a limit.
 - That an upload is saved whole and once, through races, crashes and lost replies. Digests are
   compared with fixed values, and a row as the first build saved it is still recognized.

@@ -35,8 +35,22 @@ pub fn Address.parse(text: Str) -> Address? {
 
 // Reads a reference that was found at this address, and so may be relative to it.
 pub fn Address.resolve(self, reference: Str) -> Address? {
-  Address.parse(try url.resolve(Str(self), tidy(reference)))
+  plain = tidy(reference)
+  relative = @relative_part(plain) else return Address.parse(plain)
+
+  // This keeps a colon in a file's name from being taken for the end of a scheme.
+  folder = if relative.get(0) is none | some('/' | '?' | '#') { "" } else { "./" }
+  Address.parse(try url.resolve(Str(self), "{folder}{relative}"))
 }
+
+// A reference is relative if it has no scheme, or has this address's own without two slashes.
+fn Address.relative_part(self, plain: Str) -> Str? {
+  scheme = scheme_of(plain) else return plain
+  rest = plain[scheme.size + 1..]
+  if scheme == @scheme() and not rest.starts_with("//") { rest } else { none }
+}
+
+fn Address.scheme(self) -> Str { Str(self).cut(':').0 }
 
 // The refusal of a request whose field isn't an address.
 pub fn invalid(field: Str) -> error.Error {
@@ -56,8 +70,13 @@ pub fn leaves_the_web(reference: Str) -> Bool {
   scheme_of(reference) is some(scheme) and scheme is not "http" | "https"
 }
 
-// Whether this has a line break, a tab or a backslash that a browser would mend.
-pub fn is_loosely_written(reference: Str) -> Bool { tidy(reference) != reference.trim() }
+// Whether this has a line break, a tab or a backslash that a browser would mend, or has a colon in
+// its first segment without being a whole address.
+pub fn is_loosely_written(reference: Str) -> Bool {
+  plain = tidy(reference)
+  first_segment = plain[..plain.find_in(segment_ends) else plain.size]
+  plain != reference.trim() or (first_segment.has(':') and Address.parse(plain) is none)
+}
 
 // RFC 3986, 3.1. A relative reference has none, even if there's a colon in it.
 fn scheme_of(reference: Str) -> Text? {
@@ -73,6 +92,7 @@ fn scheme_of(reference: Str) -> Text? {
 
 const loose_bytes = ascii_set("\t\n\r\\")
 const path_ends = ascii_set("?#")
+const segment_ends = ascii_set("/?#")
 
 // What a browser does to a text before it decides anything about it: tabs and line breaks are
 // dropped, the ends are trimmed, and a backslash before the query or the fragment is a slash.

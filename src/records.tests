@@ -62,8 +62,14 @@ test "a reference that can't be read is refused by name, and not dropped" {
 }
 
 test "what's refused as a reference is refused as a location" {
-  text =
-    each("http://bücher.example/", `\\\new`, "ne\0w", "http:/new", "12:30.html", "x".repeat(2_048))
+  text = each(
+    "http://bücher.example/",
+    `\\\new`,
+    "ne\0w",
+    "https:/new",
+    "https:30.html",
+    "x".repeat(2_048),
+  )
   expect record(200, [sent(text)]).row("") fails error.Error { status: 400, .. }
   expect record(301, [], text).row("") fails error.Error { status: 400, .. }
 }
