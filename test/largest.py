@@ -17,7 +17,7 @@ def call(path, body=None, port=PORTS[0], method=None):
     request = urllib.request.Request(
         f"http://127.0.0.1:{port}{path}",
         method=method,
-        data=None if body is None else json.dumps(body).encode(),
+        data=body if body is None or isinstance(body, bytes) else json.dumps(body).encode(),
         headers={"authorization": f"Bearer {TOKEN}", "content-type": "application/json"},
     )
     try:
@@ -176,6 +176,23 @@ def largest_upload():
     assert call("/captures", {"captures": [swelling] * 30})[0] == 413
 
 
+def compact(value):
+    return json.dumps(value, separators=(",", ":"), ensure_ascii=False).encode()
+
+
+def saved_in_time(records):
+    body = compact({"captures": records})
+    began = time.monotonic()
+    assert ok("/captures", body)["added"] == len(records)
+    seconds = time.monotonic() - began
+    assert seconds < 10, (seconds, str(records[0])[:60])
+
+
+def repeated_references():
+    for folder in ("%C3%A9" * 330, "x"):
+        saved_in_time([record(f"http://news.example/{folder}/{n}", "a" * 10_000) for n in range(50)])
+
+
 def largest_page():
     site, padding = "http://wide.example/", "x" * 2000
     frames = [f"{site}{n}{padding}" for n in range(7)]
@@ -326,6 +343,7 @@ if __name__ == "__main__":
         racing_corrections,
         largest_correction,
         largest_upload,
+        repeated_references,
         largest_page,
         wordy_page,
         much_captured_page,
