@@ -1,3 +1,5 @@
+import random
+
 fn spelled(text: Str) -> Text? { Text(try Address.parse(text)) }
 
 fn resolved(reference: Str) -> Text? {
@@ -166,6 +168,35 @@ test "a capture's own scheme is dropped unless two slashes follow, and no other 
     expect page.resolve("{sent}:") == page
     expect page.resolve("{sent}://b.example") == Address("{own}://b.example/")
   }
+}
+
+// The slow, plain way to resolve a reference that has no colon: join the texts, and read the
+// result.
+fn Address.resolve_plainly(self, reference: Str) -> Address? {
+  Address.parse(try url.resolve(Str(self), reference.trim()))
+}
+
+const path_pieces: List<Text> = [
+  "/", "/", "../", "./", "a/", ".", "%2e", "%2F", "a", "é", " ", "%", "[", "?", "#",
+]
+
+fn draw_path(edit rng: random.Rng) -> Text {
+  List.filled_by(rng.below(8), _ => path_pieces[rng.below(path_pieces.size)]).join("")
+}
+
+test "a reference resolves as it does the plain way, from any address" {
+  var rng = random.new(u64(each(0..20)))
+  for _ in 0..500 {
+    origin = ["http://a.example", "https://[::1]:8080"][rng.below(2)]
+    page = Address.parse("{origin}/{draw_path(edit rng)}") else continue
+    reference = draw_path(edit rng)
+    expect page.resolve(reference) == page.resolve_plainly(reference)
+  }
+}
+
+test "a reference may resolve to an address as long as the limit" {
+  page = Address("http://a/{"x".repeat(2_037)}/p")
+  expect page.resolve("a/../b")?.size() == 2_048 and page.resolve(each("ab", "?")) is none
 }
 
 test "no reference panics" (reference: Text) { _ = resolved(reference) }
