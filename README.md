@@ -132,7 +132,7 @@ follows references 1,000 deep, to 20,000 addresses and 64 MiB of the chosen capt
 a page, or 250,000 and 256 MiB for a collection. Past that it gets 422, and after 30 s it gets 504.
 On four cores, a collection of 10,000 pages took 2 s with 124 references on each page, and 4 s when
 each led to the same 490,000 references. Passing over 100,000 unusable revisits took 0.13 s. The
-heaviest report needs 2 GB of memory.
+heaviest report needs 2 GB of memory. The costliest uploads that were tried took under 2 s.
 
 These are limits too:
 - A revisit of another address can only be replayed if its original has no references, since relative
@@ -219,13 +219,13 @@ The proofs don't say that a request succeeds, or how long it takes. These are on
   corrections race with reports and with each other.
 - Spelling addresses, resolving references, and telling which need no capture or aren't on the web
   (src/address.stet). Drawn texts with backslashes, line breaks and colons are read as their plain twins
-  are.
+  are, and resolving is compared with a slow, plain way.
 - That a report is only refused as too large if it passes a limit.
 - That an upload is saved whole and once, through races, crashes and lost replies. Digests are
   compared with fixed values, and a row as the first build saved it is still recognized.
 - That a retry under its key changes nothing, whatever has happened since, for a day.
-- The largest inputs, and two real servers that race (test/largest.py). The heaviest report is in
-  slow/heaviest.py, which is run by hand.
+- The largest inputs, and two real servers that race (test/largest.py). That the costliest uploads are
+  saved within 10 s (test/costly.py). The heaviest report is in slow/heaviest.py, which is run by hand.
 
 Checked at run time: the database refuses two captures of one address at one moment, and an access
 that's more open than the curator's setting in its row. It won't delete a closed capture's row until

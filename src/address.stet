@@ -28,19 +28,46 @@ pub fn Address.parse(text: Str) -> Address? {
   var spelled = "{scheme}://{try parts.normalized_host()}"
   if parts.port is some(port) and port != default_port { spelled.add(":{port}") }
   spelled.add(if parts.path == "" { "/" } else { url.remove_dot_segments(respell(parts.path)) })
-  if parts.query is some(query) { spelled.add("?{respell(query)}") }
+  with_query(spelled, parts.query)
+}
+
+fn with_query(take spelled: Text, query: Str?) -> Address? {
+  if query is some(text) { spelled.add("?{respell(text)}") }
   if spelled.size > max_size { return none }
   Address(spelled)
 }
 
-// Reads a reference that was found at this address, and so may be relative to it.
+// Reads a reference that was found at this address, and so may be relative to it. An upload can
+// have half a million, so only the reference is parsed and spelled, and this address is just
+// copied.
 pub fn Address.resolve(self, reference: Str) -> Address? {
   plain = tidy(reference)
   relative = @relative_part(plain) else return Address.parse(plain)
+  if relative.starts_with("//") { return Address.parse("{@scheme()}:{relative}") }
 
   // This keeps a colon in a file's name from being taken for the end of a scheme.
   folder = if relative.get(0) is none | some('/' | '?' | '#') { "" } else { "./" }
-  Address.parse(try url.resolve(Str(self), "{folder}{relative}"))
+  parts = try url.parse(try url.repair("{folder}{relative}"))
+  if parts.path == "" and parts.query is none { return self }
+  with_query(@follow(respell(parts.path)), parts.query)
+}
+
+// Where a path that's already spelled leads from this address, with no query (RFC 3986, 5.2).
+fn Address.follow(self, path: Str) -> Text {
+  (own, _) = Str(self).cut('?')
+  if path == "" { return own }
+  host = @scheme().size + "://".size
+  root = host + own[host..].find_or_end('/')
+  if path.starts_with("/") { return own[..root] + url.remove_dot_segments(path) }
+
+  // The path can leave at most one folder for each `..`, so the others are kept as they are.
+  (folders, _) = own[root..].cut_last('/')
+  var kept = folders
+  for segment in path.split('/') {
+    if segment == ".." { kept = kept.cut_last('/').0 }
+  }
+
+  own[..root + kept.size] + url.remove_dot_segments("{folders[kept.size..]}/{path}")
 }
 
 // A reference is relative if it has no scheme, or has this address's own without two slashes.
