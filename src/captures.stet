@@ -242,15 +242,19 @@ fn set_access(curator: Curator, edit tx: Tx, id: Int, new: NewAccess) {
     """)
 }
 
-data Setting is Row { id: Int, closed_to: Level }
+data Leaving is Row { id: Int, closed_to: Level, original_at: Moment? }
 
 // A capture that a curator has closed, itself or through its original, leaves a row that remembers
 // it, for `replace_removed`.
 fn remove_capture(operator: Operator, edit tx: Tx, id: Int) {
   table = operator.captures_to_remove()
-  own = error.found(tx.find_for_update<Setting>(table, id))
-  inherited = revisits.settings_of_originals(operator, edit tx, [id])
-  closed_to = level.stricter(own.closed_to, inherited.get(id) else :public)
+  own = error.found(tx.find_for_update<Leaving>(table, id))
+  var closed_to = own.closed_to
+  if own.original_at is not none {
+    inherited = revisits.settings_of_originals(operator, edit tx, [id])
+    closed_to = level.stricter(closed_to, inherited.get(id) else :public)
+  }
+
   if closed_to == :public { return tx.must_change("delete from {table} where id = {id}") }
   tx.must_change("""
     update {table}
