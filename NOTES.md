@@ -1,8 +1,7 @@
 # Notes
 
 ## Open questions about the spec
-- May an operator correct a capture that's above their clearance? For now they may not, and get 409 as
-  they would without `replace`. They can't remove it either, and a correction could open it.
+None.
 
 ## What must always hold
 1. I'm shown the usable capture nearest the time that I asked for, and the earlier one in a tie.
@@ -55,7 +54,8 @@
 - Two addresses are the same if they differ only in the case of the scheme or host, a dot after the
   host, a default port, a user name, dot segments, needless escapes or the fragment. `http` and
   `https` differ, and so do `www.`, the order of a query, `'` and `%27` in a query, and two spellings
-  of an IPv6 host. A host has to be ASCII (punycode).
+  of an IPv6 host. A host has to be ASCII (punycode). Only escapes of letters, digits and `-._~` are
+  needless, so `@` and `%40` differ.
 - Wherever an address is taken, tabs, line feeds and carriage returns are dropped before anything else
   is decided, and a backslash before the first `?` or `#` is a slash. `%5C` stays as it is, and a
   backslash in a query becomes `%5C`.
@@ -68,7 +68,7 @@
 - A redirect that an older build saved as unusable isn't checked again. A record of it whose location
   that build couldn't read, for a backslash, a line break or a colon, counts as already held and changes
   nothing, unless it's sent with `replace`, which corrects the capture. One whose location still can't
-  be read is refused.
+  be read is refused. This rule comes before the one on two records that contradict each other.
 - `data:`, `about:`, `blob:` and `javascript:` references need no capture, and are left out. Any
   other that isn't a web address gets the upload refused, since dropping it could hide a gap.
 - An address has one capture for each moment. A record that says something else about that moment,
@@ -80,7 +80,7 @@
 - Once a curator has changed a capture's access, its latest record still counts as already held, and
   doesn't change it back, even with `replace`.
 - The access that a curator last set outlives the capture's removal, and only a curator's next setting
-  changes it. A record that corrects the capture, or is uploaded after its removal, is saved with the
+  loosens it. A record that corrects the capture, or is uploaded after its removal, is saved with the
   stricter of that access and its own. It then counts as already held if it's sent as it was, with its
   own access. After a removal it counts as added, and gets a new id, even with `replace`.
 - When a revisit is removed, or is corrected so that it names another original or none, the access that

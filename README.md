@@ -136,7 +136,7 @@ heaviest report needs 2 GB of memory. The costliest uploads that were tried took
 
 These are limits too:
 - A revisit of another address can only be replayed if its original has no references, since relative
-  ones would lead elsewhere. Send such a file in full.
+  ones would lead elsewhere. A reference to a file's own fragment counts. Send such a file in full.
 - A page of orphaned revisits checks each revisit until it's full. Finding none among a million took 3 s.
 - Older captures keep their sequential ids, and a gap between two can show that a capture is hidden.
   Older redirects aren't checked again: one whose location couldn't be read may be held as unusable,
@@ -150,6 +150,13 @@ These are limits too:
   host, so a file that's held under one is `not_captured` under the other.
 - A 204 counts as content, since it's the whole answer that a beacon gives. A nearest capture that
   redirects and comes back, as to set a cookie, is a `redirect_loop`.
+- A redirect off the web is passed over, so its page is judged by another capture.
+- An operator may not correct a capture above their clearance.
+- A correction may undo a curator's opening, since a record's own access counts if it's the stricter.
+- Making an original into a revisit strands its own revisits, which then can't be replayed.
+- Clearance doesn't confine an admin, who can issue any account's token. A curator may close a capture
+  beyond their own reach, and then can't undo that.
+- Optional files count toward a page's limits, and a very tangled collection may get 504.
 - An address has one capture for each moment. A crawler tells two apart by a fraction of a second.
 
 ## What's proved, and what's tested
@@ -191,7 +198,8 @@ Proved of uploads, up to the point where they're saved:
   only the readers whom both let in (src/level.stet, src/captures.stet). That an upload or a correction
   finds that setting and applies it is only tested.
 - An upload without `replace` never runs the step that corrects captures (src/captures.stet). That
-  its other steps leave held captures alone is only tested.
+  its other steps leave held captures alone, and that the route saves the upload that it checked, are
+  only tested.
 
 The proofs don't say that a request succeeds, or how long it takes. These are only tested:
 - That every record of an upload is saved as it was read, and that the reply's counts are right.
