@@ -109,7 +109,10 @@ test "a request that was begun before its token was revoked or replaced is refus
 }
 
 // ## Uploads
-// Every address is on one site, and every time is a day of January 2020.
+// Every address is a name on one site, and every time is midnight UTC on a date.
+
+// The date of a record or a report, unless its test gives another.
+const usual_date: Str = "2020-01-10"
 
 data Link is Json { address: Text, kind: Text = "other", required: Bool = true }
 data Named is Json { address: Text? = none, captured_at: Text }
@@ -126,11 +129,13 @@ data Record is Json {
 
 fn on_site(name: Str) -> Text { "http://a.example/{name}" }
 
-fn january(day: Int) -> Text { "2020-01-{day.zero_pad(2)}T00:00:00.000Z" }
+fn january(day: Int) -> Text { "2020-01-{day.zero_pad(2)}" }
 
-fn record(name: Str, day: Int, needs: [Str] = [], access: Level = :public) -> Record {
+fn midnight(date: Str) -> Text { "{date}T00:00:00.000Z" }
+
+fn record(name: Str, needs: [Str] = [], access: Level = :public, date: Str = usual_date) -> Record {
   references = needs.map(need => Link { address: need })
-  Record { address: on_site(name), captured_at: january(day), access, references }
+  Record { address: on_site(name), captured_at: midnight(date), access, references }
 }
 
 fn upload(records: [Record], client: TestClient = admin()) -> Reply {
@@ -145,9 +150,9 @@ test "operators upload, and each member lists the captures within their clearanc
   with_server(() => {
     (olu, cy) = (add_account("olu", "operator"), add_account("cy", "curator", "reading_room"))
     records = [
-      record("p", 3, access: :reading_room),
-      record("p", 2, access: :staff),
-      record("p", 1),
+      record("p", access: :reading_room, date: "2020-01-12"),
+      record("p", access: :staff, date: "2020-01-11"),
+      record("p"),
     ]
     expect upload(records, cy).status() == 403
     expect upload(records, olu).body == `{"added":3,"already_held":0}`
@@ -155,25 +160,26 @@ test "operators upload, and each member lists the captures within their clearanc
 
     expect captures_of("p", olu).int_at("items.size") == 3
     listed = captures_of("./p#top", cy)
-    expect listed.int_at("items.size") == 2 and listed.text_at("items.1.captured_at") == january(3)
+    expect listed.int_at("items.size") == 2
+      and listed.text_at("items.1.captured_at") == midnight("2020-01-12")
   })
 }
 
 test "a record that's sent again changes nothing, and one that differs stops its whole upload" {
   with_server(() => {
-    _ = upload([record("p", 1, ["a"])])
-    again = upload([record("p", 1, ["./a"]), record("q", 1), record("q", 1)])
+    _ = upload([record("p", ["a"])])
+    again = upload([record("p", ["./a"]), record("q"), record("q")])
     expect again.body == `{"added":1,"already_held":2}`
 
-    for other in [record("p", 1, ["b"]), record("p", 1, ["a"], :staff), record("r", 1, ["a"])] {
-      refused = upload([record("r", 1), other])
+    for other in [record("p", ["b"]), record("p", ["a"], :staff), record("r", ["a"])] {
+      refused = upload([record("r"), other])
       expect refused.status() == 409 and refused.text_at("field") == "captures[1]"
       expect captures_of("r").int_at("items.size") == 0
     }
   })
 }
 
-// This is the row that the first build saved for `record("p", 1, ["a"])`. Don't update it.
+// This is the row that the first build saved for a record of p that needs a. Don't update it.
 const saved_by_first_build: Sql = """
   insert into capture (address, captured_at, status, is_replayable, access, refers_to, digest)
   values ('http://a.example/p', '2020-01-01T00:00:00Z', 200, true, 'public',
@@ -184,16 +190,16 @@ const saved_by_first_build: Sql = """
 
 test "a record that the first build saved is still recognized, and still followed" {
   test_db.run(main, database.Migrations.steps[..5], inserts: [saved_by_first_build], () => {
-    expect upload([record("p", 1, ["a"])]).body == `{"added":0,"already_held":1}`
-    expect upload([record("p", 1, ["b"])]).status() == 409
-    expect summary(report("p", "at=2020-01-01")) == "p:present@01 a:not_captured"
+    expect upload([record("p", ["a"], date: "2020-01-01")]).body == `{"added":0,"already_held":1}`
+    expect upload([record("p", ["b"], date: "2020-01-01")]).status() == 409
+    expect summary(report("p", "at=2020-01-01")) == "p:present@2020-01-01 a:not_captured"
   })
 }
 
 test "an upload that draws an id which is taken saves nothing, and is told to try again" {
   one_id: Sql = "create unique index as_if_every_id_were_the_same on capture ((1))"
   test_db.run(main, database.Migrations.steps, inserts: [one_id], () => {
-    expect upload([record("p", 1), record("p", 2)]).status() == 503
+    expect upload([record("p"), record("p", date: "2020-01-11")]).status() == 503
     expect captures_of("p").int_at("items.size") == 0
   })
 }
@@ -201,13 +207,13 @@ test "an upload that draws an id which is taken saves nothing, and is told to tr
 test "a bad record stops its whole upload" {
   with_server(() => {
     for bad in [
-      Record { ..record("q", 1), address: "q" },
-      Record { ..record("q", 1), status: 600 },
-      Record { ..record("q", 1), captured_at: "yesterday" },
-      Record { ..record("q", 1), references: [Link { address: "a", kind: "redirect" }] },
-      record("q", 1, ["a\0"]),
+      Record { ..record("q"), address: "q" },
+      Record { ..record("q"), status: 600 },
+      Record { ..record("q"), captured_at: "yesterday" },
+      Record { ..record("q"), references: [Link { address: "a", kind: "redirect" }] },
+      record("q", ["a\0"]),
     ] {
-      refused = upload([record("p", 1), bad])
+      refused = upload([record("p"), bad])
       expect refused.status() == 400 and refused.text_at("field").starts_with("captures[1].")
     }
 
@@ -219,10 +225,10 @@ test "a bad record stops its whole upload" {
 
 test "of uploads that race, those that agree add each record once, and one that differs is refused" {
   with_server(() => {
-    same = [[record("a", 1), record("b", 1)], [record("b", 1), record("a", 1)]]
+    same = [[record("a"), record("b")], [record("b"), record("a")]]
     expect tasks.map_index(4, i => upload(same[i % 2]).int_at("added")).sum() == 2
 
-    rivals = ["x", "y"].map(name => [record(name, 1), record("p", 1, [name])])
+    rivals = ["x", "y"].map(name => [record(name), record("p", [name])])
     statuses = tasks.map_index(2, i => upload(rivals[i]).status())
     expect statuses.sorted() == [200, 409]
     expect captures_of("x").int_at("items.size") + captures_of("y").int_at("items.size") == 1
@@ -232,7 +238,7 @@ test "of uploads that race, those that agree add each record once, and one that 
 test "whatever fails, an upload is saved whole or not at all, and can be sent again" {
   set_time_limit(120s)
   with_server(() => {
-    records = [record("p", 1, ["a"]), record("p", 2)]
+    records = [record("p", ["a"]), record("p", date: "2020-01-11")]
     first = simulate(() => upload(records))
     again = upload(records)
     expect again.int_at("added") == 0
@@ -250,12 +256,12 @@ fn set_access(id: Int, access: Level, client: TestClient = admin()) -> Int {
 test "a curator closes a capture, and uploading it again doesn't open it" {
   with_server(() => {
     (olu, cy) = (add_account("olu", "operator", "public"), add_account("cy", "curator", "public"))
-    _ = upload([record("p", 1, ["a"])], olu)
+    _ = upload([record("p", ["a"])], olu)
     id = captures_of("p").int_at("items.0.id")
     expect cy.get("/captures/{id}").text_at("references.0.address") == on_site("a")
     expect set_access(id, :staff, olu) == 403 and set_access(id, :staff, cy) == 204
 
-    expect upload([record("p", 1, ["a"])], olu).int_at("already_held") == 1
+    expect upload([record("p", ["a"])], olu).int_at("already_held") == 1
     expect admin().get("/captures/{id}").text_at("access") == "staff"
 
     // It's now above both of their clearances.
@@ -267,11 +273,11 @@ test "a curator closes a capture, and uploading it again doesn't open it" {
 test "an operator corrects a record by removing it first" {
   with_server(() => {
     (olu, cy) = (add_account("olu", "operator"), add_account("cy", "curator"))
-    _ = upload([record("p", 1, ["a"])], olu)
+    _ = upload([record("p", ["a"])], olu)
     id = captures_of("p").int_at("items.0.id")
     expect cy.delete("/captures/{id}").status() == 403
     expect olu.delete("/captures/{id}").status() == 204
-    expect upload([record("p", 1, ["b"])], olu).int_at("added") == 1
+    expect upload([record("p", ["b"])], olu).int_at("added") == 1
   })
 }
 
@@ -284,23 +290,23 @@ fn remove(id: Int, client: TestClient = admin()) -> Int { client.delete("/captur
 // Removes the only capture of p, uploads it at this level, and returns the access that it then has.
 fn correct(access: Level) -> Text {
   expect remove(first_id("p")) == 204
-  expect upload([record("p", 10, access: access)]).body == `{"added":1,"already_held":0}`
+  expect upload([record("p", access: access)]).body == `{"added":1,"already_held":0}`
   first_access("p")
 }
 
 test "a closing outlasts corrections and a restart, until a curator opens the capture" {
   with_server(() => {
     (olu, cy) = (add_account("olu", "operator"), add_account("cy", "curator"))
-    _ = upload([record("p", 10)], olu)
+    _ = upload([record("p")], olu)
     id = first_id("p")
     expect set_access(id, :staff, cy) == 204 and remove(id, olu) == 204
     expect admin().get("/captures/{id}").status() == 404
-    expect summary(report("p", "at=2020-01-10")) == "p:not_captured"
+    expect summary(report("p")) == "p:not_captured"
     expect captures_of("p").int_at("items.size") == 0
 
-    corrected = [record("p", 10, ["a.css"])]
+    corrected = [record("p", ["a.css"])]
     expect upload(corrected, olu).body == `{"added":1,"already_held":0}`
-    expect summary(report("p", "at=2020-01-10")) == "p:closed" and first_access("p") == "staff"
+    expect summary(report("p")) == "p:closed" and first_access("p") == "staff"
     expect upload(corrected, olu).body == `{"added":0,"already_held":1}`
 
     scenarios.kill()
@@ -313,7 +319,7 @@ test "a closing outlasts corrections and a restart, until a curator opens the ca
 
 test "a stricter record doesn't change what a curator set" {
   with_server(() => {
-    _ = upload([record("p", 10)])
+    _ = upload([record("p")])
     expect set_access(first_id("p"), :reading_room) == 204
     expect correct(:staff) == "staff"
     expect correct(:public) == "reading_room"
@@ -322,9 +328,9 @@ test "a stricter record doesn't change what a curator set" {
 
 test "an access that no curator set is forgotten with its capture" {
   with_server(() => {
-    _ = upload([record("p", 10, access: :staff)])
+    _ = upload([record("p", access: :staff)])
     expect correct(:public) == "public"
-    expect report("p", "at=2020-01-10").json_at("complete") == "true"
+    expect report("p").json_at("complete") == "true"
   })
 }
 
@@ -340,7 +346,7 @@ data Known { uploaded_as: Level? = none, access: Level? = none, curator_set: Lev
 
 // Uploads these slots at one level, each twice in the same request.
 fn upload_slots(edit known: [Known], slots: [Slot], level: Level) {
-  records = slots.map(slot => record(slot.name_on_site, slot.day, access: level))
+  records = slots.map(slot => record(slot.name_on_site, access: level, date: january(slot.day)))
   reply = upload(records + records)
   if slots.any(slot => (known[Int(slot)].uploaded_as else level) != level) {
     expect reply.status() == 409
@@ -364,7 +370,7 @@ fn replace_slots(
   clearance: Level,
   operator: TestClient,
 ) {
-  records = slots.map(slot => record(slot.name_on_site, slot.day, access: level))
+  records = slots.map(slot => record(slot.name_on_site, access: level, date: january(slot.day)))
   reply = replacing(records + records, operator)
   changed = slots.filter(slot => known[Int(slot)].uploaded_as != level)
   if changed.any(slot => known[Int(slot)].access is some(held) and Int(held) > Int(clearance)) {
@@ -385,7 +391,7 @@ data Shown is Json { id: Int, captured_at: Text, access: Level }
 
 fn Slot.listed(self) -> Shown? {
   items = json.decode<List<Shown>>(captures_of(@name_on_site).json_at("items"))
-  items.first_where(it => it.captured_at == january(@day))
+  items.first_where(it => it.captured_at == midnight(january(@day)))
 }
 
 test "whatever is uploaded, corrected, set and removed, a capture has a plain model's access" {
@@ -434,7 +440,7 @@ test "whatever is uploaded, corrected, set and removed, a capture has a plain mo
 test "however uploads race with a closing and a removal, the capture stays closed" {
   set_time_limit(120s)
   with_server(() => {
-    records = [record("p", 1)]
+    records = [record("p")]
     _ = upload(records)
     id = first_id("p")
     added = simulate(only: [], () => tasks.map_index(3, i => {
@@ -472,14 +478,14 @@ test "an access that a curator changed in an older build is remembered, and no o
     links = [Link { address: "a" }, Link { address: "Z", kind: "image", required: false }]
     uploaded_as: List<Level> = [:public, :staff, :staff, :public, :staff]
     records = List.filled_by(5, at => Record {
-      ..record("p", at + 1, access: uploaded_as[at]),
+      ..record("p", access: uploaded_as[at], date: january(at + 1)),
       references: if at < 3 { copy links } else { [] },
     })
 
     expect upload(records).body == `{"added":0,"already_held":5}`
 
     for id in 1..=5 { expect remove(id) == 204 }
-    expect upload(List.filled_by(5, at => record("p", at + 1))).int_at("added") == 5
+    expect upload(List.filled_by(5, at => record("p", date: january(at + 1)))).int_at("added") == 5
     listed = json.decode<List<Shown>>(captures_of("p").json_at("items"))
     expect listed.map(it => it.access) == [:staff, :reading_room, :public, :staff, :public]
   })
@@ -498,7 +504,7 @@ fn is_refused(statement: sql.Statement) -> Bool {
 
 test "the database won't open a closed capture, or delete its row" {
   with_server(() => {
-    _ = upload([record("p", 1)])
+    _ = upload([record("p")])
     expect set_access(first_id("p"), :reading_room) == 204
     table = access.every_capture_to_change()
     expect not is_refused("update {table} set access = 'staff' where id > 0")
@@ -511,18 +517,18 @@ test "the database won't open a closed capture, or delete its row" {
 
 const two_days: Str = "window_seconds=172800"
 
-fn report(name: Str, terms: Str, client: TestClient = admin()) -> Reply {
+fn report(name: Str, terms: Str = "at={usual_date}", client: TestClient = admin()) -> Reply {
   client.get("/report?page={on_site(name).percent_encode()}&{terms}")
 }
 
-// Each resource, as "name:state", with the day of its capture if it has one.
+// Each resource, as "name:state", with the date of its capture if it has one.
 fn summary(reply: Reply) -> Text {
   List
     .filled_by(reply.int_at("resources.size"), index => {
       resource = json.parse(reply.json_at("resources.{index}"))
       name = resource.at("address").text().trim_prefix(on_site(""))
-      day = resource.at("capture").at("captured_at").opt_text().map(at => "@{at[8..10]}")
-      "{name}:{resource.at("state").text()}{day else ""}"
+      date = resource.at("capture").at("captured_at").opt_text().map(at => "@{at[..10]}")
+      "{name}:{resource.at("state").text()}{date else ""}"
     })
     .join(" ")
 }
@@ -530,29 +536,33 @@ fn summary(reply: Reply) -> Text {
 test "a report follows the nearest capture of each address, through that capture's references" {
   with_server(() => {
     _ = upload([
-      record("page", 1, ["old.css"]),
-      record("page", 10, ["a.css", "frame", "gone.png"]),
-      record("a.css", 8, ["font", "page"]),
-      record("a.css", 12, ["other-font"]),
-      record("font", 20, ["a.css"]),
-      Record { ..record("frame", 10), status: 302, location: "inner" },
-      Record { ..record("inner", 10), status: 500 },
-      record("inner", 11, ["lost.png"]),
-      Record { ..record("gone.png", 10), status: 404 },
+      record("page", ["old.css"], date: "2020-01-01"),
+      record("page", ["a.css", "frame", "gone.png"]),
+      record("a.css", ["font", "page"], date: "2020-01-08"),
+      record("a.css", ["other-font"], date: "2020-01-12"),
+      record("font", ["a.css"], date: "2020-01-20"),
+      Record { ..record("frame"), status: 302, location: "inner" },
+      Record { ..record("inner"), status: 500 },
+      record("inner", ["lost.png"], date: "2020-01-11"),
+      Record { ..record("gone.png"), status: 404 },
     ])
 
     reply = report("page", "at=2020-01-10&{two_days}")
     expect summary(reply)
-      == "page:present@10 a.css:present@08 frame:present@10 gone.png:failed "
-        + "font:outside_window@20 inner:present@11 lost.png:not_captured"
+      == "page:present@2020-01-10 a.css:present@2020-01-08 frame:present@2020-01-10 gone.png:failed "
+        + "font:outside_window@2020-01-20 inner:present@2020-01-11 lost.png:not_captured"
     expect reply.json_at("complete") == "false" and reply.int_at("missing.size") == 3
-    expect reply.text_at("spread.earliest") == january(8)
+    expect reply.text_at("spread.earliest") == midnight("2020-01-08")
     expect reply.int_at("spread.seconds") == 12 * 86_400
 
     // A microsecond breaks the tie.
     expect report("a.css", "at=2020-01-10T00:00:00.000001Z").contains("other-font")
 
-    _ = upload([record("gone.png", 9), record("font", 12), record("lost.png", 10)])
+    _ = upload([
+      record("gone.png", date: "2020-01-09"),
+      record("font", date: "2020-01-12"),
+      record("lost.png"),
+    ])
     expect report("page", "at=2020-01-10&{two_days}").json_at("complete") == "true"
     expect report("page", "at=2020-01-10&window_seconds=172799").json_at("complete") == "false"
   })
@@ -560,38 +570,43 @@ test "a report follows the nearest capture of each address, through that capture
 
 test "a redirect whose location can't be read is refused, and not passed over for an older page" {
   with_server(() => {
-    moved = Record { ..record("page", 2), status: 301, location: "http://bücher.example/" }
-    refused = upload([record("page", 1), moved])
-    expect report("page", "at=2020-01-02").json_at("complete") == "false"
+    moved = Record {
+      ..record("page", date: "2020-01-11"),
+      status: 301,
+      location: "http://bücher.example/",
+    }
+
+    refused = upload([record("page"), moved])
+    expect report("page", "at=2020-01-11").json_at("complete") == "false"
     expect refused.status() == 400 and refused.text_at("field") == "captures[1].location"
   })
 }
 
 test "a page is only complete for a reader who can open all of it" {
   with_server(() => {
-    _ = upload([record("page", 1, ["photo"]), record("photo", 1, ["caption"], :reading_room)])
-    _ = upload([record("caption", 1)])
-    expect report("page", "at=2020-01-01&reader=reading_room").json_at("complete") == "true"
-    expect summary(report("page", "at=2020-01-01")) == "page:present@01 photo:closed"
+    _ = upload([record("page", ["photo"]), record("photo", ["caption"], :reading_room)])
+    _ = upload([record("caption")])
+    expect report("page", "at=2020-01-10&reader=reading_room").json_at("complete") == "true"
+    expect summary(report("page")) == "page:present@2020-01-10 photo:closed"
 
     expect set_access(captures_of("photo").int_at("items.0.id"), :public) == 204
-    expect report("page", "at=2020-01-01").json_at("complete") == "true"
+    expect report("page").json_at("complete") == "true"
   })
 }
 
 test "captures above a member's clearance make no difference to their report" {
   with_server(() => {
     cy = add_account("cy", "curator", "reading_room")
-    _ = upload([record("page", 1, ["a", "b"])])
-    before = report("page", "at=2020-01-02&reader=reading_room", cy)
+    _ = upload([record("page", ["a", "b"])])
+    before = report("page", "at=2020-01-11&reader=reading_room", cy)
     _ = upload([
-      record("page", 2, ["secret"], :staff),
-      record("a", 2, access: :staff),
-      Record { ..record("b", 2, access: :staff), status: 404 },
+      record("page", ["secret"], :staff, date: "2020-01-11"),
+      record("a", access: :staff, date: "2020-01-11"),
+      Record { ..record("b", access: :staff, date: "2020-01-11"), status: 404 },
     ])
 
-    expect report("page", "at=2020-01-02&reader=reading_room", cy).body == before.body
-    expect report("page", "at=2020-01-02&reader=staff", cy).status() == 403
+    expect report("page", "at=2020-01-11&reader=reading_room", cy).body == before.body
+    expect report("page", "at=2020-01-11&reader=staff", cy).status() == 403
   })
 }
 
@@ -602,24 +617,24 @@ test "no route tells a member that captures above their clearance were uploaded"
     cy = add_account("cy", "curator", "reading_room")
     olu = add_account("olu", "operator", "public")
     id = add_collection("News", ["page", "a"])
-    _ = upload([record("page", 1, ["a", "b", "c", "d", "e"])])
+    _ = upload([record("page", ["a", "b", "c", "d", "e"])])
     _ = upload([
-      revisit(on_site("page"), "2020-01-03", "2020-01-02"),
-      revisit(on_site("d"), "2020-01-03", "2020-01-02", on_site("a")),
-      revisit(on_site("e"), "2020-01-03", "2020-01-02", on_site("b")),
+      revisit(on_site("page"), "2020-01-12", "2020-01-11"),
+      revisit(on_site("d"), "2020-01-12", "2020-01-11", on_site("a")),
+      revisit(on_site("e"), "2020-01-12", "2020-01-11", on_site("b")),
     ])
     _ = worlds.secretly(owner: admin(), outsiders: [cy, olu, anonymous()], () => upload([
-      record("page", 2, ["secret"], :staff),
-      record("a", 2, access: :staff),
-      Record { ..record("b", 2, access: :staff), status: 404 },
+      record("page", ["secret"], :staff, date: "2020-01-11"),
+      record("a", access: :staff, date: "2020-01-11"),
+      Record { ..record("b", access: :staff, date: "2020-01-11"), status: 404 },
     ]))
 
-    _ = upload([record("c", 3)])
+    _ = upload([record("c", date: "2020-01-12")])
     worlds.also_get([
-      "/report?page={on_site("page")}&at=2020-01-02",
-      "/report?page={on_site("page")}&at=2020-01-02&reader=reading_room",
-      "/report?page={on_site("page")}&at=2020-01-02&reader=staff",
-      "/collections/{id}/report?at=2020-01-02",
+      "/report?page={on_site("page")}&at=2020-01-11",
+      "/report?page={on_site("page")}&at=2020-01-11&reader=reading_room",
+      "/report?page={on_site("page")}&at=2020-01-11&reader=staff",
+      "/collections/{id}/report?at=2020-01-11",
       "/captures?address={on_site("page")}&limit=1",
     ])
   })
@@ -628,7 +643,7 @@ test "no route tells a member that captures above their clearance were uploaded"
 test "terms have defaults, and bad ones are refused" {
   with_server(() => {
     reply = report("page", "at=2020-01-01T01:00:00%2B01:00")
-    expect reply.text_at("at") == january(1) and reply.text_at("reader") == "public"
+    expect reply.text_at("at") == midnight("2020-01-01") and reply.text_at("reader") == "public"
     expect reply.int_at("window_seconds") == 30 * 86_400
 
     for terms in [
@@ -645,7 +660,7 @@ test "the first and last dates that can be written are handled" {
   with_server(() => {
     for captured_at in ["0000-01-01T00:00:00.000Z", "9999-12-31T23:59:59.999999Z"] {
       for _ in 0..2 {
-        expect upload([Record { ..record("page", 1), captured_at }]).status() == 200
+        expect upload([Record { ..record("page"), captured_at }]).status() == 200
       }
 
       reply = report("page", "at={captured_at}&window_seconds=0")
@@ -656,10 +671,7 @@ test "the first and last dates that can be written are handled" {
 
 test "an upload with a time just before the year 0 gets the same answer when it's sent again" {
   with_server(() => {
-    records = [
-      record("p", 1),
-      Record { ..record("q", 1), captured_at: "0000-01-01T00:00:00+01:00" },
-    ]
+    records = [record("p"), Record { ..record("q"), captured_at: "0000-01-01T00:00:00+01:00" }]
     expect upload(records).status() == upload(records).status()
   })
 }
@@ -670,7 +682,7 @@ test "a time can be uploaded, and sent again, exactly if a report can be asked f
     for clock in ["00:00:00", "23:59:59.9999999", "23:59:60"] {
       for zone in ["Z", "+00:01", "-00:01", "+23:59", "-23:59"] {
         captured_at = "{day}T{clock}{zone}"
-        records = [Record { ..record(captured_at, 1), captured_at }]
+        records = [Record { ..record(captured_at), captured_at }]
         first = upload(records)
         reply = report(captured_at, "at={captured_at.percent_encode()}&window_seconds=0")
         if reply.status() == 200 {
@@ -693,15 +705,16 @@ test "a date alone is midnight UTC, even the first and the last" {
 
 test "a report sees all of an upload or none of it" {
   with_server(() => {
-    _ = upload([record("page", 1, ["a"]), record("a", 1, ["b"]), record("b", 1)])
+    _ = upload([record("page", ["a"]), record("a", ["b"]), record("b")])
     _ = simulate(only: [], () => tasks.map_index(2, i => {
       if i == 0 {
-        return upload([record("page", 2, ["a"]), record("b", 2)]).status()
+        return upload([record("page", ["a"], date: "2020-01-11"), record("b", date: "2020-01-11")])
+          .status()
       }
 
-      reply = report("page", "at=2020-01-02")
-      expect summary(reply) is "page:present@01 a:present@01 b:present@01"
-        | "page:present@02 a:present@01 b:present@02"
+      reply = report("page", "at=2020-01-11")
+      expect summary(reply) is "page:present@2020-01-10 a:present@2020-01-10 b:present@2020-01-10"
+        | "page:present@2020-01-11 a:present@2020-01-10 b:present@2020-01-11"
       reply.status()
     }))
   })
@@ -711,13 +724,13 @@ test "what's past a limit is refused, and never judged in part" {
   with_server(() => {
     // Page 0 needs page 1, and so on down to 1,001.
     for half in 0..2 {
-      _ = upload(List.filled_by(501, n => record("{half * 501 + n}", 1, [
+      _ = upload(List.filled_by(501, n => record("{half * 501 + n}", [
         "{min(half * 501 + n + 1, 1_001)}",
       ])))
     }
 
-    expect report("1", "at=2020-01-01").json_at("complete") == "true"
-    refused = report("0", "at=2020-01-01")
+    expect report("1").json_at("complete") == "true"
+    refused = report("0")
     expect refused.status() == 422 and refused.text_at("code") == "too_large"
   })
 }
@@ -779,13 +792,13 @@ fn absent_files(reply: Reply) -> Text {
 test "a collection's report ranks what's absent, as the archive now stands" {
   with_server(() => {
     _ = upload([
-      record("one", 1, ["style", "font", "logo"]),
-      record("two", 1, ["style"]),
-      Record { ..record("three", 1), references: [Link { address: "logo", required: false }] },
-      record("style", 1, ["font"]),
-      record("logo", 1, access: :staff),
+      record("one", ["style", "font", "logo"]),
+      record("two", ["style"]),
+      Record { ..record("three"), references: [Link { address: "logo", required: false }] },
+      record("style", ["font"]),
+      record("logo", access: :staff),
     ])
-    path = "/collections/{add_collection("News", ["one", "two", "three"])}/report?at=2020-01-01"
+    path = "/collections/{add_collection("News", ["one", "two", "three"])}/report?at=2020-01-10"
     reply = admin().get(path)
     expect absent_files(reply) == "font:not_captured:2 logo:closed:1"
     expect reply.int_at("pages") == 3 and reply.int_at("complete_pages") == 1
@@ -797,10 +810,10 @@ test "a collection's report ranks what's absent, as the archive now stands" {
     first = admin().get("{path}&limit=1")
     expect absent_files(first) == "font:not_captured:2" and first.int_at("absent_files") == 2
 
-    _ = upload([record("font", 2)])
+    _ = upload([record("font", date: "2020-01-11")])
     expect admin().get(path).json_at("incomplete") == `["http://a.example/one"]`
     expect admin().get("{path}&reader=staff").int_at("complete_pages") == 3
-    expect admin().get("/collections/99/report?at=2020-01-01").status() == 404
+    expect admin().get("/collections/99/report?at=2020-01-10").status() == 404
   })
 }
 
@@ -808,9 +821,7 @@ test "a collection's report ranks what's absent, as the archive now stands" {
 
 const news_page: Str = "http://news.example/d/p"
 
-fn news_record(needs: [Str] = []) -> Record {
-  Record { ..record("", 10, needs), address: news_page }
-}
+fn news_record(needs: [Str] = []) -> Record { Record { ..record("", needs), address: news_page } }
 
 fn news_report(page: Str = news_page) -> Reply {
   admin().get("/report?page={page.percent_encode()}&at=2020-01-10")
@@ -883,7 +894,7 @@ const saved_without_location: Sql = """
   """
 
 fn moved(day: Int, location: Text?) -> Record {
-  Record { ..record("p", day), status: 301, location }
+  Record { ..record("p", date: january(day)), status: 301, location }
 }
 
 test "a redirect that was saved when its location couldn't be read is still already held" {
@@ -955,8 +966,6 @@ test "a redirect that was saved when its colon couldn't be read is still already
 const front_page: Str = "http://news.example/"
 const sheet: Str = "http://news.example/site.css"
 const logo: Str = "http://news.example/logo.png"
-
-fn midnight(date: Str) -> Text { "{date}T00:00:00.000Z" }
 
 fn in_full(address: Str, date: Str, needs: [Str] = []) -> Record {
   Record {
@@ -1429,8 +1438,8 @@ test "a bad `replace`, a bad record or a curator corrects nothing" {
 test "a reply has `replaced` exactly if `replace` is true" {
   with_server(() => {
     expect replacing([]).body == counts()
-    expect replacing([record("p", 1)]).body == counts(added: 1)
-    expect upload_with("false", [record("p", 1)]).body == `{"added":0,"already_held":1}`
+    expect replacing([record("p")]).body == counts(added: 1)
+    expect upload_with("false", [record("p")]).body == `{"added":0,"already_held":1}`
   })
 }
 
@@ -1468,25 +1477,25 @@ test "a correction doesn't open a closed capture or its revisit, and the closing
 test "an operator can correct a capture to any level, but not one that's above their clearance" {
   with_server(() => {
     olu = add_account("olu", "operator", "reading_room")
-    _ = upload([record("p", 1), record("q", 1)], olu)
-    hidden = record("p", 1, access: :staff)
+    _ = upload([record("p"), record("q")], olu)
+    hidden = record("p", access: :staff)
     expect replacing([hidden], olu).body == counts(replaced: 1)
     expect replacing([hidden], olu).body == counts(already_held: 1)
 
-    expect contradicts(replacing([record("q", 1, ["a"]), record("r", 1), record("p", 1)], olu), 2)
-    expect replacing([record("p", 1)], olu).body == upload([record("p", 1)], olu).body
+    expect contradicts(replacing([record("q", ["a"]), record("r"), record("p")], olu), 2)
+    expect replacing([record("p")], olu).body == upload([record("p")], olu).body
     expect first_access("p") == "staff" and captures_of("r").int_at("items.size") == 0
-    expect summary(report("q", "at=2020-01-01")) == "q:present@01"
+    expect summary(report("q")) == "q:present@2020-01-10"
   })
 }
 
 test "records of one capture in one upload have to agree, even with `replace`" {
   with_server(() => {
-    (held, one, other) = (record("p", 1), record("p", 1, ["a"]), record("p", 1, ["b"]))
+    (held, one, other) = (record("p"), record("p", ["a"]), record("p", ["b"]))
     expect contradicts(replacing([one, other]), 1) and upload([held]).int_at("added") == 1
     for pair in [[one, other], [held, one], [one, held]] {
       expect contradicts(replacing(pair), 1)
-      expect summary(report("p", "at=2020-01-01")) == "p:present@01"
+      expect summary(report("p")) == "p:present@2020-01-10"
     }
 
     expect replacing([one, one]).body == counts(replaced: 1, already_held: 1)
@@ -1496,7 +1505,7 @@ test "records of one capture in one upload have to agree, even with `replace`" {
 test "a redirect that was saved without its location can be corrected, and is then like any other" {
   test_db.run(main, database.Migrations.steps[..5], inserts: [saved_without_location], () => {
     expect replacing([moved(1, `..\home`)]).body == counts(replaced: 1) and first_id("p") == 1
-    expect summary(report("p", "at=2020-01-01")) == "p:present@01 home:not_captured"
+    expect summary(report("p", "at=2020-01-01")) == "p:present@2020-01-01 home:not_captured"
 
     expect replacing([moved(1, none)]).body == counts(replaced: 1)
     expect contradicts(upload([moved(1, `..\home`)]))
@@ -1506,17 +1515,17 @@ test "a redirect that was saved without its location can be corrected, and is th
 test "a report finds captures as they were or as they become, and never absent" {
   set_time_limit(120s)
   with_server(() => {
-    _ = upload([record("page", 1, ["a"]), record("a", 1, ["old"])])
-    corrections = [record("page", 1, ["a", "b"]), record("a", 1, ["new"])]
+    _ = upload([record("page", ["a"]), record("a", ["old"])])
+    corrections = [record("page", ["a", "b"]), record("a", ["new"])]
     _ = simulate(only: [], () => tasks.map_index(2, i => {
       if i == 0 {
         expect replacing(corrections).body == counts(replaced: 2)
       } else {
         for _ in 0..2 {
           expect summary(
-            report("page", "at=2020-01-01")
-          ) is "page:present@01 a:present@01 old:not_captured"
-            | "page:present@01 a:present@01 b:not_captured new:not_captured"
+            report("page")
+          ) is "page:present@2020-01-10 a:present@2020-01-10 old:not_captured"
+            | "page:present@2020-01-10 a:present@2020-01-10 b:not_captured new:not_captured"
         }
       }
     }))
@@ -1527,10 +1536,10 @@ test "of corrections that race, those that agree count once, and rivals aren't m
   set_time_limit(120s)
   needs: List<Str> = ["x", each("x", "y")]
   with_server(() => {
-    _ = upload([record("p", 1), record("q", 1)])
+    _ = upload([record("p"), record("q")])
     rivals = [
-      [record("p", 1, [needs[0]]), record("q", 1, [needs[0]])],
-      [record("q", 1, [needs[1]]), record("p", 1, [needs[1]])],
+      [record("p", [needs[0]]), record("q", [needs[0]])],
+      [record("q", [needs[1]]), record("p", [needs[1]])],
     ]
     replaced =
       simulate(only: [], () => tasks.map_index(2, i => replacing(rivals[i]).int_at("replaced")))
@@ -1547,8 +1556,8 @@ test "however a correction races with a closing and a removal, the capture stays
   set_time_limit(120s)
   (is_closed, is_removed) = each((true, false), (true, true), (false, true))
   with_server(() => {
-    _ = upload([record("p", 1)])
-    (id, corrected) = (first_id("p"), [record("p", 1, ["a"])])
+    _ = upload([record("p")])
+    (id, corrected) = (first_id("p"), [record("p", ["a"])])
     added = simulate(only: [], () => tasks.map_index(2, i => {
       if i == 0 { return replacing(corrected).int_at("added") }
       if is_closed { expect set_access(id, :staff) == 204 }
@@ -1564,8 +1573,8 @@ test "however a correction races with a closing and a removal, the capture stays
 test "whatever fails, a correction is saved with all of its upload or not at all" {
   set_time_limit(120s)
   with_server(() => {
-    _ = upload([record("p", 1)])
-    (id, records) = (first_id("p"), [record("p", 1, ["a"]), record("p", 2)])
+    _ = upload([record("p")])
+    (id, records) = (first_id("p"), [record("p", ["a"]), record("p", date: "2020-01-11")])
     first = simulate(() => replacing(records))
     again = replacing(records)
     expect again.body == counts(already_held: 2)
@@ -1634,10 +1643,14 @@ data Said { access: Level, status: Int, original: Spot? }
 fn Spot.record(self, said: Said) -> Record {
   revisit_of = said.original.map(it => Named {
     address: on_site(it.name_on_site),
-    captured_at: january(it.day),
+    captured_at: midnight(january(it.day)),
   })
 
-  Record { ..record(@name_on_site, @day, access: said.access), status: said.status, revisit_of }
+  Record {
+    ..record(@name_on_site, access: said.access, date: january(@day)),
+    status: said.status,
+    revisit_of,
+  }
 }
 
 fn Spot.draw(self, edit rng: random.Rng) -> Said {
@@ -1651,7 +1664,7 @@ fn Spot.draw(self, edit rng: random.Rng) -> Said {
 
 fn Spot.listed(self) -> Shown? {
   items = json.decode<List<Shown>>(captures_of(@name_on_site).json_at("items"))
-  items.first_where(it => it.captured_at == january(@day))
+  items.first_where(it => it.captured_at == midnight(january(@day)))
 }
 
 // The record that's held at a spot, its access, and what counts as set there by a curator.
@@ -1789,7 +1802,7 @@ test "whatever has happened since, a saved upload's key repeats its reply or ref
       (key, level) = ("k{rng.below(1 + turn / 2)}", Level.all[rng.below(3)])
       records = Slot.all
         .filter(_ => rng.below(2) == 0)
-        .map(it => record(it.name_on_site, it.day, access: level))
+        .map(it => record(it.name_on_site, access: level, date: january(it.day)))
       request = json.object().put("captures", records).put("replace", rng.below(2) == 0).finish()
       before = held_at_slots()
       reply = keyed(admin(), key).post("/captures", request)
@@ -1808,7 +1821,7 @@ test "whatever has happened since, a saved upload's key repeats its reply or ref
 
 test "a key that's been used is refused by every other change, apart from a new token" {
   with_server(() => {
-    _ = upload([record("p", 1)])
+    _ = upload([record("p")])
     (id, news, used) = (first_id("p"), add_collection("News", ["p"]), keyed(admin(), "k"))
     expect set_access(id, :public, used) == 204
     for reply in [
@@ -1830,22 +1843,22 @@ test "a key that's been used is refused by every other change, apart from a new 
 test "an upload's key outlasts a restart, and lasts for a day" {
   with_server(() => {
     olu = keyed(add_account("olu", "operator"), "k")
-    _ = upload([record("p", 1)], olu)
+    _ = upload([record("p")], olu)
     expect remove(first_id("p")) == 204
     scenarios.kill()
     wait(23h + 59m)
     scenarios.start([])
-    expect upload([record("p", 1)], olu).int_at("added") == 1 and ids_of(on_site("p")).is_empty()
+    expect upload([record("p")], olu).int_at("added") == 1 and ids_of(on_site("p")).is_empty()
     wait(2m)
-    expect upload([record("p", 1)], olu).int_at("added") == 1 and ids_of(on_site("p")).size == 1
+    expect upload([record("p")], olu).int_at("added") == 1 and ids_of(on_site("p")).size == 1
   })
 }
 
 test "retries that race all get the one reply" {
   set_time_limit(120s)
   with_server(() => {
-    _ = upload([record("p", 1)])
-    records = [record("p", 1, ["a"]), record("q", 1)]
+    _ = upload([record("p")])
+    records = [record("p", ["a"]), record("q")]
     replies =
       simulate(only: [], () => tasks.map_index(3, _ => replacing(records, keyed(admin(), "k"))))
     for reply in replies { expect reply.body == counts(added: 1, replaced: 1) }
@@ -1855,8 +1868,8 @@ test "retries that race all get the one reply" {
 test "whatever fails, an upload and its key are saved together" {
   set_time_limit(120s)
   with_server(() => {
-    _ = upload([record("p", 1)])
-    (records, client) = ([record("p", 1, ["a"]), record("p", 2)], keyed(admin(), "k"))
+    _ = upload([record("p")])
+    (records, client) = ([record("p", ["a"]), record("p", date: "2020-01-11")], keyed(admin(), "k"))
     _ = simulate(() => replacing(records, client))
     wait(30s)  // A request that lost its database counts as still running, until its hold lapses.
     expect replacing(records, client).body == counts(added: 1, replaced: 1)
@@ -1872,7 +1885,7 @@ fn is_bad(reply: Reply, field: Str) -> Bool {
 
 test "a misspelled parameter, or the rest of an address that wasn't escaped, is refused" {
   with_server(() => {
-    _ = upload([record("a?id=1", 10), record("a?id=1&p=2", 10)])
+    _ = upload([record("a?id=1"), record("a?id=1&p=2")])
     path = "/collections/{add_collection("News", ["a?id=1", "a?id=1&p=2"])}"
     expect is_bad(report("a?id=1", "at=2020-01-10&window=3600"), "window")
     expect is_bad(admin().get("{path}/report?at=2020-01-10&window=3600"), "window")
@@ -1920,14 +1933,14 @@ fn Sample.send(self, extra: Str, client: TestClient = admin()) -> Reply {
 
 // There's one for each route but /healthz. They can be sent in this order.
 fn set_up_samples() -> List<Sample> {
-  _ = upload([record("p", 1)])
+  _ = upload([record("p")])
   (page, held, news) =
     (on_site("p"), "/captures/{first_id("p")}", "/collections/{add_collection("News", ["p"])}")
   paging: List<Text> = ["after", "limit"]
   terms: List<Text> = ["at", "window_seconds", "reader"]
   [
-    Sample { method: "GET", target: "/report?page={page}&at=2020-01-01", takes: terms + ["page"] },
-    Sample { method: "GET", target: "{news}/report?at=2020-01-01", takes: terms + ["limit"] },
+    Sample { method: "GET", target: "/report?page={page}&at=2020-01-10", takes: terms + ["page"] },
+    Sample { method: "GET", target: "{news}/report?at=2020-01-10", takes: terms + ["limit"] },
     Sample { method: "GET", target: "/captures?address={page}", takes: paging + ["address"] },
     Sample { method: "GET", target: "/revisits/orphaned", takes: paging },
     Sample { method: "GET", target: "/collections", takes: paging },
@@ -1937,7 +1950,7 @@ fn set_up_samples() -> List<Sample> {
     Sample {
       method: "POST",
       target: "/captures",
-      body: json.object().put("captures", [record("p", 2)]).finish(),
+      body: json.object().put("captures", [record("p", date: "2020-01-11")]).finish(),
     },
     Sample { method: "PUT", target: "{held}/access", body: `{"access":"staff"}` },
     Sample { method: "DELETE", target: held },
@@ -2036,11 +2049,11 @@ test "401 and 403 come before an unknown parameter, and other refusals come afte
 // Each of these frames needs a file of its own, which is present, failed or closed by turns.
 fn upload_frames(frames: [Str]) {
   files = List.filled_by(frames.size, n => Record {
-    ..record("{frames[n]}-file", 1, access: if n % 3 == 2 { :staff } else { :public }),
+    ..record("{frames[n]}-file", access: if n % 3 == 2 { :staff } else { :public }),
     status: if n % 3 == 1 { 404 } else { 200 },
   })
 
-  records = frames.map(frame => record(frame, 1, ["{frame}-file"])) + files
+  records = frames.map(frame => record(frame, ["{frame}-file"])) + files
   for batch in records.chunks(1_000) { expect upload(batch).int_at("added") == batch.size }
 }
 
@@ -2058,12 +2071,12 @@ test "a layer of more addresses than one statement takes is looked up to its las
     List.filled_by(width, n => "{on_site("{n}-file")} {["present", "failed", "closed"][n % 3]}")
   with_server(() => {
     upload_frames(frames)
-    _ = upload([record("page", 1, frames)])
+    _ = upload([record("page", frames)])
     present = (frames + ["page"]).map(name => "{on_site(name)} present")
-    expect states_in(report("page", "at=2020-01-01"), "resources") == (present + files).sorted()
+    expect states_in(report("page"), "resources") == (present + files).sorted()
 
     id = add_collection("Frames", frames)
-    reply = admin().get("/collections/{id}/report?at=2020-01-01&limit={width}")
+    reply = admin().get("/collections/{id}/report?at=2020-01-10&limit={width}")
     expect states_in(reply, "absent") == files.filter(it => not it.ends_with("present")).sorted()
     expect reply.int_at("complete_pages") == width.ceil_div(3)
   })
@@ -2079,7 +2092,7 @@ type Answer = content(Links) | redirect(File) | error | revisit(file: File, day:
 data Crawl { file: File, day: Int, access: Level, answer: Answer }
 
 fn Crawl.record(self) -> Record {
-  plain = record(@file.name, @day, access: @access)
+  plain = record(@file.name, access: @access, date: january(@day))
   match @answer {
     :content(links) => Record {
       ..plain,
@@ -2090,7 +2103,7 @@ fn Crawl.record(self) -> Record {
     :revisit(file, day) => Record {
       ..plain,
       status: if @day % 2 == 0 { 200 } else { 304 },
-      revisit_of: Named { address: on_site(file.name), captured_at: january(day) },
+      revisit_of: Named { address: on_site(file.name), captured_at: midnight(january(day)) },
     }
   }
 }
@@ -2200,7 +2213,7 @@ fn Model.check_page(self, page: File, client: TestClient) {
   reply = report(page.name, @terms(), client)
   files = @reached(page, false)
   expected = files.map(file => {
-    day = @chosen(file).map(it => "@{it.day.zero_pad(2)}")
+    day = @chosen(file).map(it => "@{january(it.day)}")
     "{file.name}:{@state(file)}{day else ""}"
   })
 
@@ -2217,7 +2230,7 @@ fn Model.check_page(self, page: File, client: TestClient) {
 
   days = files.filter_map(file => @chosen(file)?.day)
   if days.min() is some(first) and days.max() is some(last) {
-    expect reply.text_at("spread.earliest") == january(first)
+    expect reply.text_at("spread.earliest") == midnight(january(first))
     expect reply.int_at("spread.seconds") == (last - first) * 86_400
   } else {
     expect not reply.contains("spread")
@@ -2255,7 +2268,7 @@ fn Model.check_listings(self, client: TestClient) {
   }
 
   orphaned = @crawls.filter(it => @is_orphaned(it))
-  expect orphans(client) == orphaned.map(it => "{on_site(it.file.name)}@{january(it.day)[..10]}")
+  expect orphans(client) == orphaned.map(it => "{on_site(it.file.name)}@{january(it.day)}")
 }
 
 fn random_answer(edit rng: random.Rng) -> Answer {
@@ -2366,7 +2379,7 @@ fn Crawl.reference_bytes(self) -> Int {
 }
 
 fn Model.fits(self, page: File, limits: archive.Limits) -> Bool {
-  at = time.parse(january(@day)) else panic("it's a day of January")
+  at = time.parse(midnight(january(@day))) else panic("it's a day of January")
   terms = capture.Terms { at, window: 0s, reader: @reader }
   with db.Pool = db.new_pool(), db.Db = test_db.of_scene() {
     db.snapshot(tx => {
@@ -2448,9 +2461,15 @@ fn remove_captures(name: Str, access: Str) {
 fn set_up_staff(name: Str) -> Customer {
   operator = add_account("{name} operator", "operator", "public")
   curator = add_account("{name} curator", "curator", "public")
-  _ = upload([record(name, 1, ["logo"]), record(name, 2, ["closed-{name}"], :staff)], operator)
-  _ = upload([1, 2, 3, 4, 5].map(day => record("{name}-spare", day)), operator)
-  _ = replacing([record("{name}-spare", 5, ["logo"])], operator)
+  _ = upload(
+    [
+      record(name, ["logo"], date: "2020-01-01"),
+      record(name, ["closed-{name}"], :staff, date: "2020-01-02"),
+    ],
+    operator,
+  )
+  _ = upload([1, 2, 3, 4, 5].map(day => record("{name}-spare", date: january(day))), operator)
+  _ = replacing([record("{name}-spare", ["logo"], date: "2020-01-05")], operator)
   spares = captures_of("{name}-spare", operator)
   _ = operator.delete("/captures/{spares.int_at("items.0.id")}")
   _ = set_access(spares.int_at("items.1.id"), :reading_room, curator)
