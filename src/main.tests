@@ -129,6 +129,8 @@ data Record is Json {
 
 fn on_site(name: Str) -> Text { "http://a.example/{name}" }
 
+fn name_of(address: Str) -> Text { address.trim_prefix(on_site("")) }
+
 fn january(day: Int) -> Text { "2020-01-{day.zero_pad(2)}" }
 
 fn midnight(date: Str) -> Text { "{date}T00:00:00.000Z" }
@@ -142,7 +144,7 @@ fn upload(records: [Record], client: TestClient = admin()) -> Reply {
   client.post("/captures", json.object().put("captures", records).finish())
 }
 
-fn captures_of(name: Str, client: TestClient = admin()) -> Reply {
+fn listing(name: Str, client: TestClient = admin()) -> Reply {
   client.get("/captures?address={on_site(name).percent_encode()}")
 }
 
@@ -158,8 +160,8 @@ test "operators upload, and each member lists the captures within their clearanc
     expect upload(records, olu).body == `{"added":3,"already_held":0}`
     expect upload([], olu).body == `{"added":0,"already_held":0}`
 
-    expect captures_of("p", olu).int_at("items.size") == 3
-    listed = captures_of("./p#top", cy)
+    expect listing("p", olu).int_at("items.size") == 3
+    listed = listing("./p#top", cy)
     expect listed.int_at("items.size") == 2
       and listed.text_at("items.1.captured_at") == midnight("2020-01-12")
   })
@@ -174,7 +176,7 @@ test "a record that's sent again changes nothing, and one that differs stops its
     for other in [record("p", ["b"]), record("p", ["a"], :staff), record("r", ["a"])] {
       refused = upload([record("r"), other])
       expect refused.status() == 409 and refused.text_at("field") == "captures[1]"
-      expect captures_of("r").int_at("items.size") == 0
+      expect listing("r").int_at("items.size") == 0
     }
   })
 }
@@ -200,7 +202,7 @@ test "an upload that draws an id which is taken saves nothing, and is told to tr
   one_id: Sql = "create unique index as_if_every_id_were_the_same on capture ((1))"
   test_db.run(main, database.Migrations.steps, inserts: [one_id], () => {
     expect upload([record("p"), record("p", date: "2020-01-11")]).status() == 503
-    expect captures_of("p").int_at("items.size") == 0
+    expect listing("p").int_at("items.size") == 0
   })
 }
 
@@ -219,7 +221,7 @@ test "a bad record stops its whole upload" {
 
     no_access = `{"address":"http://a.example/p","captured_at":"2020-01-01T00:00:00Z","status":200}`
     expect admin().post("/captures", "\{\"captures\":[{no_access}]}").status() == 400
-    expect captures_of("p").int_at("items.size") == 0
+    expect listing("p").int_at("items.size") == 0
   })
 }
 
@@ -231,7 +233,7 @@ test "of uploads that race, those that agree add each record once, and one that 
     rivals = ["x", "y"].map(name => [record(name), record("p", [name])])
     statuses = tasks.map_index(2, i => upload(rivals[i]).status())
     expect statuses.sorted() == [200, 409]
-    expect captures_of("x").int_at("items.size") + captures_of("y").int_at("items.size") == 1
+    expect listing("x").int_at("items.size") + listing("y").int_at("items.size") == 1
   })
 }
 
@@ -243,7 +245,7 @@ test "whatever fails, an upload is saved whole or not at all, and can be sent ag
     again = upload(records)
     expect again.int_at("added") == 0
       or (again.int_at("added") == 2 and first.end is not :status(200))
-    expect captures_of("p").int_at("items.size") == 2
+    expect listing("p").int_at("items.size") == 2
   })
 }
 
@@ -257,7 +259,7 @@ test "a curator closes a capture, and uploading it again doesn't open it" {
   with_server(() => {
     (olu, cy) = (add_account("olu", "operator", "public"), add_account("cy", "curator", "public"))
     _ = upload([record("p", ["a"])], olu)
-    id = captures_of("p").int_at("items.0.id")
+    id = listing("p").int_at("items.0.id")
     expect cy.get("/captures/{id}").text_at("references.0.address") == on_site("a")
     expect set_access(id, :staff, olu) == 403 and set_access(id, :staff, cy) == 204
 
@@ -274,16 +276,16 @@ test "an operator corrects a record by removing it first" {
   with_server(() => {
     (olu, cy) = (add_account("olu", "operator"), add_account("cy", "curator"))
     _ = upload([record("p", ["a"])], olu)
-    id = captures_of("p").int_at("items.0.id")
+    id = listing("p").int_at("items.0.id")
     expect cy.delete("/captures/{id}").status() == 403
     expect olu.delete("/captures/{id}").status() == 204
     expect upload([record("p", ["b"])], olu).int_at("added") == 1
   })
 }
 
-fn first_id(name: Str) -> Int { captures_of(name).int_at("items.0.id") }
+fn first_id(name: Str) -> Int { listing(name).int_at("items.0.id") }
 
-fn first_access(name: Str) -> Text { captures_of(name).text_at("items.0.access") }
+fn first_access(name: Str) -> Text { listing(name).text_at("items.0.access") }
 
 fn remove(id: Int, client: TestClient = admin()) -> Int { client.delete("/captures/{id}").status() }
 
@@ -302,7 +304,7 @@ test "a closing outlasts corrections and a restart, until a curator opens the ca
     expect set_access(id, :staff, cy) == 204 and remove(id, olu) == 204
     expect admin().get("/captures/{id}").status() == 404
     expect summary(report("p")) == "p:not_captured"
-    expect captures_of("p").int_at("items.size") == 0
+    expect listing("p").int_at("items.size") == 0
 
     corrected = [record("p", ["a.css"])]
     expect upload(corrected, olu).body == `{"added":1,"already_held":0}`
@@ -390,7 +392,7 @@ fn replace_slots(
 data Shown is Json { id: Int, captured_at: Text, access: Level }
 
 fn Slot.listed(self) -> Shown? {
-  items = json.decode<List<Shown>>(captures_of(@name_on_site).json_at("items"))
+  items = json.decode<List<Shown>>(listing(@name_on_site).json_at("items"))
   items.first_where(it => it.captured_at == midnight(january(@day)))
 }
 
@@ -486,7 +488,7 @@ test "an access that a curator changed in an older build is remembered, and no o
 
     for id in 1..=5 { expect remove(id) == 204 }
     expect upload(List.filled_by(5, at => record("p", date: january(at + 1)))).int_at("added") == 5
-    listed = json.decode<List<Shown>>(captures_of("p").json_at("items"))
+    listed = json.decode<List<Shown>>(listing("p").json_at("items"))
     expect listed.map(it => it.access) == [:staff, :reading_room, :public, :staff, :public]
   })
 }
@@ -526,7 +528,7 @@ fn summary(reply: Reply) -> Text {
   List
     .filled_by(reply.int_at("resources.size"), index => {
       resource = json.parse(reply.json_at("resources.{index}"))
-      name = resource.at("address").text().trim_prefix(on_site(""))
+      name = name_of(resource.at("address").text())
       date = resource.at("capture").at("captured_at").opt_text().map(at => "@{at[..10]}")
       "{name}:{resource.at("state").text()}{date else ""}"
     })
@@ -589,7 +591,7 @@ test "a page is only complete for a reader who can open all of it" {
     expect report("page", "at=2020-01-10&reader=reading_room").json_at("complete") == "true"
     expect summary(report("page")) == "page:present@2020-01-10 photo:closed"
 
-    expect set_access(captures_of("photo").int_at("items.0.id"), :public) == 204
+    expect set_access(listing("photo").int_at("items.0.id"), :public) == 204
     expect report("page").json_at("complete") == "true"
   })
 }
@@ -619,9 +621,9 @@ test "no route tells a member that captures above their clearance were uploaded"
     id = add_collection("News", ["page", "a"])
     _ = upload([record("page", ["a", "b", "c", "d", "e"])])
     _ = upload([
-      revisit(on_site("page"), "2020-01-12", "2020-01-11"),
-      revisit(on_site("d"), "2020-01-12", "2020-01-11", on_site("a")),
-      revisit(on_site("e"), "2020-01-12", "2020-01-11", on_site("b")),
+      revisit("page", "2020-01-12", "2020-01-11"),
+      revisit("d", "2020-01-12", "2020-01-11", "a"),
+      revisit("e", "2020-01-12", "2020-01-11", "b"),
     ])
     _ = worlds.secretly(owner: admin(), outsiders: [cy, olu, anonymous()], () => upload([
       record("page", ["secret"], :staff, date: "2020-01-11"),
@@ -782,7 +784,7 @@ test "when two curators add a page at once, only one gets a collection's last pl
 
 fn absent_files(reply: Reply) -> Text {
   files = List.filled_by(reply.int_at("absent.size"), index => {
-    name = reply.text_at("absent.{index}.address")[on_site("").size..]
+    name = name_of(reply.text_at("absent.{index}.address"))
     "{name}:{reply.text_at("absent.{index}.state")}:{reply.int_at("absent.{index}.pages_affected")}"
   })
 
@@ -819,70 +821,64 @@ test "a collection's report ranks what's absent, as the archive now stands" {
 
 // ## Backslashes and line breaks
 
-const news_page: Str = "http://news.example/d/p"
-
-fn news_record(needs: [Str] = []) -> Record { Record { ..record("", needs), address: news_page } }
-
-fn news_report(page: Str = news_page) -> Reply {
-  admin().get("/report?page={page.percent_encode()}&at=2020-01-10")
-}
-
 fn missing_from(reply: Reply) -> List<Text> { json.decode<List<Text>>(reply.json_at("missing")) }
 
 test "a file that's written with backslashes or line breaks is the same file" {
   with_server(() => {
-    image = Record { ..news_record(), address: "http://news.example/d/img/a.png" }
-    page = news_record(["img/a.png", `img\a.png`, `\d\img\a.png`, "img/\n\ta.png"])
+    image = record("d/img/a.png")
+    page = record("d/p", ["img/a.png", `img\a.png`, `\d\img\a.png`, "img/\n\ta.png"])
     expect upload([image, page]).status() == 200
 
-    reply = news_report()
+    reply = report("d/p")
     expect reply.json_at("complete") == "true" and reply.int_at("resources.size") == 2
-    expect news_report(`http://news.example\d\p`).body == reply.body
+    expect admin().get("/report?page={`http://a.example\d\p`.percent_encode()}&at=2020-01-10").body
+      == reply.body
   })
 }
 
 test "backslashes can begin a host, but aren't slashes when they're escaped or in a query" {
   with_server(() => {
-    page = news_record([`\\cdn.example\x.js`, "a%5Cb.png", `q?p=x\y`, "da\nta:,x"])
+    page = record("d/p", [`\\cdn.example\x.js`, "a%5Cb.png", `q?p=x\y`, "da\nta:,x"])
     expect upload([page]).status() == 200
-    expect missing_from(news_report()).sorted() == [
+    expect missing_from(report("d/p")).sorted() == [
+      "http://a.example/d/a%5Cb.png",
+      "http://a.example/d/q?p=x%5Cy",
       "http://cdn.example/x.js",
-      "http://news.example/d/a%5Cb.png",
-      "http://news.example/d/q?p=x%5Cy",
     ]
   })
 }
 
 test "a redirect requires a location that's written with a backslash" {
   with_server(() => {
-    expect upload([Record { ..news_record(), status: 301, location: `..\home` }]).status() == 200
-    expect missing_from(news_report()) == ["http://news.example/home"]
+    expect upload([Record { ..record("d/p"), status: 301, location: `..\home` }]).status() == 200
+    expect missing_from(report("d/p")) == ["http://a.example/home"]
   })
 }
 
 test "a reference that still can't be read is still refused" {
   with_server(() => {
     for reference in [`file:///C:\a.gif`, "http://bücher.example/a"] {
-      refused = upload([news_record([reference])])
+      refused = upload([record("d/p", [reference])])
       expect refused.status() == 400
         and refused.text_at("field") == "captures[0].references[0].address"
-      expect summary(news_report()) == "{news_page}:not_captured"
+      expect summary(report("d/p")) == "d/p:not_captured"
     }
   })
 }
 
 test "every route that takes an address reads it in the same way" {
-  loose = each(`http:\\news.example\d\p`, "ht\ttp://news.\r\nexample/d/\np")
+  loose = each(`http:\\a.example\d\p`, "ht\ttp://a.\r\nexample/d/\np")
   with_server(() => {
-    expect upload([Record { ..news_record(), address: loose }]).status() == 200
-    expect upload([news_record()]).int_at("already_held") == 1
-    expect news_report(loose).body == news_report().body
-    expect admin().get("/captures?address={loose.percent_encode()}").int_at("items.size") == 1
+    expect upload([Record { ..record("d/p"), address: loose }]).status() == 200
+    expect upload([record("d/p")]).int_at("already_held") == 1
+    escaped = loose.percent_encode()
+    expect admin().get("/report?page={escaped}&at=2020-01-10").body == report("d/p").body
+    expect admin().get("/captures?address={escaped}").int_at("items.size") == 1
 
     pages = "/collections/{add_collection("News", [])}/pages"
-    both = json.object().put("pages", [loose, news_page]).finish()
+    both = json.object().put("pages", [loose, on_site("d/p")]).finish()
     expect admin().post(pages, both).body == `{"added":1,"pages":1}`
-    expect admin().delete("{pages}?address={loose.percent_encode()}").status() == 204
+    expect admin().delete("{pages}?address={escaped}").status() == 204
   })
 }
 
@@ -926,23 +922,24 @@ test "a redirect that was saved when its location couldn't be read is still alre
 
 test "a colon in a file name, or the capture's own scheme, leaves a reference relative" {
   with_server(() => {
-    page =
-      news_record(["12:30.jpg", "cam_12:30.jpg", "Shot at 12:30.png", "HTTP:a.png", "http:/a.png"])
+    page = record("d/p", [
+      "12:30.jpg", "cam_12:30.jpg", "Shot at 12:30.png", "HTTP:a.png", "http:/a.png",
+    ])
     expect upload([page]).status() == 200
     paths = ["/a.png", "/d/12:30.jpg", "/d/Shot%20at%2012:30.png", "/d/a.png", "/d/cam_12:30.jpg"]
-    expect missing_from(news_report()).sorted() == paths.map(path => "http://news.example{path}")
+    expect missing_from(report("d/p")).sorted() == paths.map(path => "http://a.example{path}")
   })
 }
 
 test "a reference with another scheme is refused, and a location may have a colon" {
   with_server(() => {
     for reference in ["cam12:30.jpg", "https:a.png"] {
-      expect is_bad(upload([news_record([reference])]), "captures[0].references[0].address")
+      expect is_bad(upload([record("d/p", [reference])]), "captures[0].references[0].address")
     }
 
-    expect upload([Record { ..news_record(), status: 301, location: "12:30.html" }]).status() == 200
-    expect news_summary(news_page) == "/d/p:present@2020-01-10 /d/12:30.html:not_captured"
-    expect missing_from(news_report()) == ["http://news.example/d/12:30.html"]
+    expect upload([Record { ..record("d/p"), status: 301, location: "12:30.html" }]).status() == 200
+    expect summary(report("d/p")) == "d/p:present@2020-01-10 d/12:30.html:not_captured"
+    expect missing_from(report("d/p")) == ["http://a.example/d/12:30.html"]
   })
 }
 
@@ -963,31 +960,20 @@ test "a redirect that was saved when its colon couldn't be read is still already
 
 // ## Revisits
 
-const front_page: Str = "http://news.example/"
-const sheet: Str = "http://news.example/site.css"
-const logo: Str = "http://news.example/logo.png"
-
-fn in_full(address: Str, date: Str, needs: [Str] = []) -> Record {
-  Record {
-    address,
-    captured_at: midnight(date),
-    references: needs.map(need => Link { address: need }),
-  }
+fn revisit(name: Str, date: Str, of_date: Str, of_name: Str? = none) -> Record {
+  revisit_of = Named { address: of_name.map(it => on_site(it)), captured_at: midnight(of_date) }
+  Record { ..record(name, date: date), status: 304, revisit_of }
 }
 
-fn revisit(address: Str, date: Str, of_date: Str, of_address: Text? = none) -> Record {
-  revisit_of = Named { address: of_address, captured_at: midnight(of_date) }
-  Record { address, captured_at: midnight(date), status: 304, revisit_of }
+// The same revisit, with its original's address written just like this.
+fn with_original_at(sent: Record, address: Str) -> Record {
+  Record { ..sent, revisit_of: sent.revisit_of.map(it => Named { ..it, address }) }
 }
 
-fn sheet_revisit() -> Record { revisit(sheet, "2020-01-09", "2018-01-10") }
+fn sheet_revisit() -> Record { revisit("site.css", "2020-01-09", "2018-01-10") }
 
 const names_old_sheet: Str =
-  `{"address":"http://news.example/site.css","captured_at":"2018-01-10T00:00:00.000Z"}`
-
-fn listing(address: Str, client: TestClient = admin()) -> Reply {
-  client.get("/captures?address={address.percent_encode()}")
-}
+  `{"address":"http://a.example/site.css","captured_at":"2018-01-10T00:00:00.000Z"}`
 
 test "a revisit that says what a revisit can't is refused by name, and stops its whole upload" {
   with_server(() => {
@@ -997,30 +983,31 @@ test "a revisit that says what a revisit can't is refused by name, and stops its
       (Record { ..sheet_revisit(), status: 404 }, "status"),
       (Record { ..sheet_revisit(), references: [Link { address: "a.png" }] }, "references"),
       (Record { ..sheet_revisit(), references: [Link { address: "data:,x" }] }, "references"),
-      (Record { ..sheet_revisit(), location: logo }, "location"),
+      (Record { ..sheet_revisit(), location: on_site("logo.png") }, "location"),
       (Record { ..sheet_revisit(), location: "" }, "location"),
-      (revisit(sheet, "2020-01-09", "2020-01-09"), "revisit_of.captured_at"),
-      (revisit(sheet, "2020-01-09", "2020-01-10", logo), "revisit_of.captured_at"),
-      (revisit(sheet, "2020-01-09", "-000001-12-31"), "revisit_of.captured_at"),
-      (revisit(sheet, "2020-01-09", "2018-01-10", "site.css"), "revisit_of.address"),
-      (revisit(sheet, "2020-01-09", "2018-01-10", ""), "revisit_of.address"),
+      (revisit("site.css", "2020-01-09", "2020-01-09"), "revisit_of.captured_at"),
+      (revisit("site.css", "2020-01-09", "2020-01-10", "logo.png"), "revisit_of.captured_at"),
+      (revisit("site.css", "2020-01-09", "-000001-12-31"), "revisit_of.captured_at"),
+      (with_original_at(sheet_revisit(), "site.css"), "revisit_of.address"),
+      (with_original_at(sheet_revisit(), ""), "revisit_of.address"),
     ] {
-      refused = upload([bad, in_full(logo, "2020-01-10")])
+      refused = upload([bad, record("logo.png")])
       expect refused.status() == 400 and refused.text_at("field") == "captures[0].{field}"
     }
 
-    expect listing(sheet).int_at("items.size") == 0 and listing(logo).int_at("items.size") == 0
+    expect listing("site.css").int_at("items.size") == 0
+      and listing("logo.png").int_at("items.size") == 0
   })
 }
 
 test "a revisit is already held however its original is written, and contradicts another or none" {
   with_server(() => {
     shortest =
-      `{"captures":[{"address":"http://news.example/site.css","captured_at":"2020-01-09T00:00:00Z",`
+      `{"captures":[{"address":"http://a.example/site.css","captured_at":"2020-01-09T00:00:00Z",`
         + `"status":304,"access":"public","revisit_of":{"captured_at":"2018-01-10T00:00:00Z"}}]}`
     expect admin().post("/captures", shortest).int_at("added") == 1
     respelled = Named {
-      address: "http://NEWS.example/site.css#x",
+      address: "http://A.example/site.css#x",
       captured_at: "2018-01-10T01:00:00+01:00",
     }
 
@@ -1028,54 +1015,54 @@ test "a revisit is already held however its original is written, and contradicts
       expect upload([same]).body == `{"added":0,"already_held":1}`
     }
 
-    plain_304 = Record { ..in_full(logo, "2020-01-09"), status: 304 }
+    plain_304 = Record { ..record("logo.png", date: "2020-01-09"), status: 304 }
     expect upload([plain_304]).int_at("added") == 1
     for other in [
-      revisit(sheet, "2020-01-09", "2018-01-11"),
-      revisit(sheet, "2020-01-09", "2018-01-10", logo),
+      revisit("site.css", "2020-01-09", "2018-01-11"),
+      revisit("site.css", "2020-01-09", "2018-01-10", "logo.png"),
       Record { ..sheet_revisit(), revisit_of: none },
-      revisit(logo, "2020-01-09", "2018-01-10"),
+      revisit("logo.png", "2020-01-09", "2018-01-10"),
     ] {
       refused = upload([other])
       expect refused.status() == 409 and refused.text_at("code") == "contradicts"
     }
 
-    expect listing(sheet).json_at("items.0.revisit_of") == names_old_sheet
-    expect not listing(logo).contains("revisit_of")
+    expect listing("site.css").json_at("items.0.revisit_of") == names_old_sheet
+    expect not listing("logo.png").contains("revisit_of")
   })
 }
 
-fn id_of(address: Str, date: Str) -> Int {
-  items = json.decode<List<Shown>>(listing(address).json_at("items"))
+fn id_of(name: Str, date: Str) -> Int {
+  items = json.decode<List<Shown>>(listing(name).json_at("items"))
   items.first_where(it => it.captured_at == midnight(date))?.id else panic("it isn't listed")
 }
 
-fn detail(address: Str, date: Str, client: TestClient = admin()) -> Reply {
-  client.get("/captures/{id_of(address, date)}")
+fn detail(name: Str, date: Str, client: TestClient = admin()) -> Reply {
+  client.get("/captures/{id_of(name, date)}")
 }
 
 test "a revisit is shown as itself, with the references of an original within the clearance" {
   with_server(() => {
     outside = add_account("outside", "curator", "public")
     _ = upload([sheet_revisit()])
-    alone = detail(sheet, "2020-01-09")
+    alone = detail("site.css", "2020-01-09")
     expect alone.json_at("is_replayable") == "false" and alone.json_at("references") == "[]"
     expect alone.json_at("revisit_of") == names_old_sheet
 
-    _ = upload([Record { ..in_full(sheet, "2018-01-10", ["logo.png"]), access: :staff }])
-    expect detail(sheet, "2020-01-09").text_at("references.0.address") == logo
-    expect listing(sheet).json_at("items.1")
+    _ = upload([Record { ..record("site.css", ["logo.png"], date: "2018-01-10"), access: :staff }])
+    expect detail("site.css", "2020-01-09").text_at("references.0.address") == on_site("logo.png")
+    expect listing("site.css").json_at("items.1")
       == "\{\"id\":{alone.int_at("id")},"
         + `"captured_at":"2020-01-09T00:00:00.000Z","status":304,"is_replayable":true,`
         + `"access":"public","revisit_of":`
         + "{names_old_sheet}}"
-    expect detail(sheet, "2020-01-09", outside).body == alone.body
-    expect listing(sheet, outside).json_at("items.0.is_replayable") == "false"
+    expect detail("site.css", "2020-01-09", outside).body == alone.body
+    expect listing("site.css", outside).json_at("items.0.is_replayable") == "false"
   })
 }
 
 test "a revisit can be replayed from whole content, and from elsewhere if that has no references" {
-  plain = in_full(sheet, "2018-01-10")
+  plain = record("site.css", date: "2018-01-10")
   (original, can_be_replayed) = each(
     (copy plain, true),
     (Record { ..copy plain, status: 204 }, true),
@@ -1083,141 +1070,136 @@ test "a revisit can be replayed from whole content, and from elsewhere if that h
     (Record { ..copy plain, status: 199 }, false),
     (Record { ..copy plain, status: 206 }, false),
     (Record { ..copy plain, status: 304 }, false),
-    (Record { ..copy plain, status: 301, location: logo }, false),
-    (Record { ..revisit(sheet, "2018-01-10", "2017-01-10"), status: 200 }, false),
-    (in_full(logo, "2018-01-10", ["data:,x"]), true),
-    (in_full(logo, "2018-01-10", [front_page]), false),
+    (Record { ..copy plain, status: 301, location: on_site("logo.png") }, false),
+    (Record { ..revisit("site.css", "2018-01-10", "2017-01-10"), status: 200 }, false),
+    (record("logo.png", ["data:,x"], date: "2018-01-10"), true),
+    (record("logo.png", [on_site("page")], date: "2018-01-10"), false),
   )
   with_server(() => {
-    later = revisit(sheet, "2020-01-09", "2018-01-10", original.address)
-    expect upload([in_full(sheet, "2017-01-10"), original, later]).int_at("added") == 3
-    shown = detail(sheet, "2020-01-09")
+    later = revisit("site.css", "2020-01-09", "2018-01-10", name_of(original.address))
+    expect upload([record("site.css", date: "2017-01-10"), original, later]).int_at("added") == 3
+    shown = detail("site.css", "2020-01-09")
     expect shown.json_at("is_replayable") == "{can_be_replayed}"
       and shown.json_at("references") == "[]"
   })
 }
 
-// Like `summary`, with the whole date of each capture.
-fn news_summary(page: Str, client: TestClient = admin(), reader: Level = :public) -> Text {
-  reply = client.get("/report?page={page.percent_encode()}&at=2020-01-10&reader={reader.name}")
-  parsed = json.parse(reply.body)
-  lines = parsed.at("resources").items().map(it => {
-    date = it.at("capture").at("captured_at").opt_text().map(at => "@{at[..10]}")
-    "/{it.at("address").text().trim_prefix(front_page)}:{it.at("state").text()}{date else ""}"
-  })
-
-  lines.join(" ")
-}
-
 data Orphan is Json { address: Text, captured_at: Text }
 
-// Each orphaned revisit, as "address@date".
+// Each orphaned revisit, as "name@date".
 fn orphans_in(reply: Reply) -> List<Text> {
-  json.decode<List<Orphan>>(reply.json_at("items")).map(it => "{it.address}@{it.captured_at[..10]}")
+  json.decode<List<Orphan>>(reply.json_at("items"))
+    .map(it => "{name_of(it.address)}@{it.captured_at[..10]}")
 }
 
 fn orphans(client: TestClient = admin()) -> List<Text> {
   orphans_in(client.get("/revisits/orphaned"))
 }
 
-fn front_page_in_full() -> Record { in_full(front_page, "2020-01-10", [sheet]) }
+fn front_page_in_full() -> Record { record("page", [on_site("site.css")]) }
 
 test "a revisit is judged at its own time, and leads where its original does" {
   with_server(() => {
-    _ = upload([front_page_in_full(), in_full(sheet, "2018-01-10", ["logo.png"]), sheet_revisit()])
-    expect news_summary(front_page)
-      == "/:present@2020-01-10 /site.css:present@2020-01-09 /logo.png:not_captured"
+    _ = upload([
+      front_page_in_full(),
+      record("site.css", ["logo.png"], date: "2018-01-10"),
+      sheet_revisit(),
+    ])
+    expect summary(report("page"))
+      == "page:present@2020-01-10 site.css:present@2020-01-09 logo.png:not_captured"
 
-    reply = news_report(front_page)
-    expect reply.json_at("resources.1.capture") == listing(sheet).json_at("items.1")
+    reply = report("page")
+    expect reply.json_at("resources.1.capture") == listing("site.css").json_at("items.1")
     expect reply.int_at("resources.1.capture.status") == 304
     expect reply.json_at("resources.1.capture.is_replayable") == "true"
     expect reply.json_at("resources.1.capture.revisit_of") == names_old_sheet
-    expect missing_from(reply) == [logo] and reply.text_at("resources.2.referrer") == sheet
+    expect missing_from(reply) == [on_site("logo.png")]
+    expect reply.text_at("resources.2.referrer") == on_site("site.css")
     expect reply.int_at("spread.seconds") == 86_400
 
-    _ = upload([in_full(logo, "2020-01-10")])
-    expect news_report(front_page).json_at("complete") == "true"
+    _ = upload([record("logo.png")])
+    expect report("page").json_at("complete") == "true"
   })
 }
 
 test "a revisit competes with other captures, and closing it closes only that one" {
   with_server(() => {
     _ = upload([
-      in_full(sheet, "2018-01-10", ["a.png"]),
-      revisit(sheet, "2020-01-08", "2018-01-10"),
-      revisit(sheet, "2020-01-10", "2019-01-01"),
-      in_full(sheet, "2020-01-12", ["b.png"]),
+      record("site.css", ["a.png"], date: "2018-01-10"),
+      revisit("site.css", "2020-01-08", "2018-01-10"),
+      revisit("site.css", "2020-01-10", "2019-01-01"),
+      record("site.css", ["b.png"], date: "2020-01-12"),
     ])
-    expect news_summary(sheet) == "/site.css:present@2020-01-08 /a.png:not_captured"
+    expect summary(report("site.css")) == "site.css:present@2020-01-08 a.png:not_captured"
 
-    expect set_access(id_of(sheet, "2020-01-08"), :staff) == 204
-    expect news_summary(sheet) == "/site.css:present@2020-01-12 /b.png:not_captured"
-    expect admin().get("/report?page={sheet}&at=2018-01-10").int_at("resources.0.capture.id")
-      == id_of(sheet, "2018-01-10")
+    expect set_access(id_of("site.css", "2020-01-08"), :staff) == 204
+    expect summary(report("site.css")) == "site.css:present@2020-01-12 b.png:not_captured"
+    expect report("site.css", "at=2018-01-10").int_at("resources.0.capture.id")
+      == id_of("site.css", "2018-01-10")
   })
 }
 
 test "a revisit of another address is used only if its original has no references" {
   with_server(() => {
+    other_logo = revisit("logo.png?v=2", "2020-01-10", "2018-01-10")
     _ = upload([
-      in_full(logo, "2018-01-10"),
-      in_full(sheet, "2018-01-10", ["logo.png"]),
-      Record {
-        ..revisit("{logo}?v=2", "2020-01-10", "2018-01-10", "HTTP://NEWS.example:80/logo.png"),
-        status: 200,
-      },
-      Record { ..revisit("{sheet}?v=2", "2020-01-10", "2018-01-10", sheet), status: 200 },
+      record("logo.png", date: "2018-01-10"),
+      record("site.css", ["logo.png"], date: "2018-01-10"),
+      Record { ..with_original_at(other_logo, "HTTP://A.example:80/logo.png"), status: 200 },
+      Record { ..revisit("site.css?v=2", "2020-01-10", "2018-01-10", "site.css"), status: 200 },
     ])
-    reply = news_report("{logo}?v=2")
+    reply = report("logo.png?v=2")
     expect reply.json_at("complete") == "true" and reply.int_at("resources.size") == 1
     expect reply.int_at("spread.seconds") == 0
-    expect news_summary("{sheet}?v=2") == "/site.css?v=2:failed" and orphans().is_empty()
+    expect summary(report("site.css?v=2")) == "site.css?v=2:failed" and orphans().is_empty()
   })
 }
 
 test "a revisit's closing outlasts its removal" {
   with_server(() => {
-    _ = upload([in_full(sheet, "2018-01-10"), sheet_revisit()])
-    id = id_of(sheet, "2020-01-09")
+    _ = upload([record("site.css", date: "2018-01-10"), sheet_revisit()])
+    id = id_of("site.css", "2020-01-09")
     expect set_access(id, :staff) == 204 and remove(id) == 204
-    expect news_summary(sheet, reader: :staff) == "/site.css:outside_window@2018-01-10"
+    expect summary(report("site.css", "at=2020-01-10&reader=staff"))
+      == "site.css:outside_window@2018-01-10"
 
     expect upload([sheet_revisit()]).int_at("added") == 1
-    expect news_summary(sheet) == "/site.css:outside_window@2018-01-10"
-    expect news_summary(sheet, reader: :staff) == "/site.css:present@2020-01-09"
+    expect summary(report("site.css")) == "site.css:outside_window@2018-01-10"
+    expect summary(report("site.css", "at=2020-01-10&reader=staff"))
+      == "site.css:present@2020-01-09"
   })
 }
 
 test "closing an original closes its revisits, and to those below it, it's as if it were gone" {
   with_server(() => {
-    original = in_full(sheet, "2018-01-10", ["logo.png"])
-    _ = upload([front_page_in_full(), original, sheet_revisit(), in_full(logo, "2020-01-10")])
-    expect set_access(id_of(sheet, "2018-01-10"), :staff) == 204
-    expect news_summary(front_page) == "/:present@2020-01-10 /site.css:closed"
-    expect news_summary(front_page, reader: :staff)
-      == "/:present@2020-01-10 /site.css:present@2020-01-09 /logo.png:present@2020-01-10"
+    original = record("site.css", ["logo.png"], date: "2018-01-10")
+    _ = upload([front_page_in_full(), original, sheet_revisit(), record("logo.png")])
+    expect set_access(id_of("site.css", "2018-01-10"), :staff) == 204
+    expect summary(report("page")) == "page:present@2020-01-10 site.css:closed"
+    expect summary(report("page", "at=2020-01-10&reader=staff"))
+      == "page:present@2020-01-10 site.css:present@2020-01-09 logo.png:present@2020-01-10"
 
     outside = add_account("outside", "curator", "public")
-    expect news_summary(front_page, outside) == "/:present@2020-01-10 /site.css:original_missing"
-    expect orphans().is_empty() and orphans(outside) == ["{sheet}@2020-01-09"]
-    shown = detail(sheet, "2020-01-09", outside)
+    expect summary(report("page", client: outside))
+      == "page:present@2020-01-10 site.css:original_missing"
+    expect orphans().is_empty() and orphans(outside) == ["site.css@2020-01-09"]
+    shown = detail("site.css", "2020-01-09", outside)
     expect shown.json_at("is_replayable") == "false" and shown.json_at("references") == "[]"
 
     paths: List<Text> = [
-      "/report?page={front_page}&at=2020-01-10",
-      "/captures?address={sheet}",
+      "/report?page={on_site("page")}&at=2020-01-10",
+      "/captures?address={on_site("site.css")}",
       "/captures/{shown.int_at("id")}",
       "/revisits/orphaned",
     ]
     before = paths.map(path => outside.get(path).body)
-    expect remove(id_of(sheet, "2018-01-10")) == 204
+    expect remove(id_of("site.css", "2018-01-10")) == 204
     expect paths.map(path => outside.get(path).body) == before
 
     // The row that remembers the closing isn't an original.
-    expect news_summary(sheet, reader: :staff) == "/site.css:original_missing"
+    expect summary(report("site.css", "at=2020-01-10&reader=staff")) == "site.css:original_missing"
     expect upload([original]).int_at("added") == 1
-    expect news_summary(front_page) == "/:present@2020-01-10 /site.css:closed"
+    expect summary(report("page")) == "page:present@2020-01-10 site.css:closed"
     expect paths.map(path => outside.get(path).body) == before
   })
 }
@@ -1225,63 +1207,66 @@ test "closing an original closes its revisits, and to those below it, it's as if
 test "an original that arrives late, or is corrected, takes effect on its revisit" {
   with_server(() => {
     _ = upload([front_page_in_full(), sheet_revisit()])
-    expect news_summary(front_page) == "/:present@2020-01-10 /site.css:original_missing"
-    path = "/collections/{add_collection("News", [])}"
-    _ = admin().post("{path}/pages", json.object().put("pages", [front_page]).finish())
+    expect summary(report("page")) == "page:present@2020-01-10 site.css:original_missing"
+    path = "/collections/{add_collection("News", ["page"])}"
     expect admin().get("{path}/report?at=2020-01-10").json_at("absent")
-      == `[{"address":"http://news.example/site.css","state":"original_missing","pages_affected":1}]`
-    expect orphans() == ["{sheet}@2020-01-09"]
+      == `[{"address":"http://a.example/site.css","state":"original_missing","pages_affected":1}]`
+    expect orphans() == ["site.css@2020-01-09"]
 
-    _ = upload([in_full(sheet, "2018-01-10")])
-    expect news_report(front_page).json_at("complete") == "true" and orphans().is_empty()
+    _ = upload([record("site.css", date: "2018-01-10")])
+    expect report("page").json_at("complete") == "true" and orphans().is_empty()
 
-    expect remove(id_of(sheet, "2018-01-10")) == 204
-    _ = upload([in_full(sheet, "2018-01-10", ["new.png"])])
-    expect missing_from(news_report(front_page)) == ["http://news.example/new.png"]
+    expect remove(id_of("site.css", "2018-01-10")) == 204
+    _ = upload([record("site.css", ["new.png"], date: "2018-01-10")])
+    expect missing_from(report("page")) == ["http://a.example/new.png"]
   })
 }
 
 test "a revisit of a revisit or of an error is passed over, though its original isn't missing" {
   with_server(() => {
     _ = upload([
-      in_full(sheet, "2018-01-10"),
-      revisit(sheet, "2019-01-10", "2018-01-10"),
-      revisit(sheet, "2020-01-10", "2019-01-10"),
-      Record { ..in_full(logo, "2018-01-10"), status: 404 },
-      revisit(logo, "2020-01-10", "2018-01-10"),
+      record("site.css", date: "2018-01-10"),
+      revisit("site.css", "2019-01-10", "2018-01-10"),
+      revisit("site.css", "2020-01-10", "2019-01-10"),
+      Record { ..record("logo.png", date: "2018-01-10"), status: 404 },
+      revisit("logo.png", "2020-01-10", "2018-01-10"),
     ])
-    expect news_summary(sheet) == "/site.css:outside_window@2019-01-10"
-    expect news_summary(logo) == "/logo.png:failed"
+    expect summary(report("site.css")) == "site.css:outside_window@2019-01-10"
+    expect summary(report("logo.png")) == "logo.png:failed"
 
-    _ = upload([revisit(logo, "2020-01-11", "2017-01-01")])
-    expect news_summary(logo) == "/logo.png:original_missing"
-    expect orphans() == ["{logo}@2020-01-11"]
+    _ = upload([revisit("logo.png", "2020-01-11", "2017-01-01")])
+    expect summary(report("logo.png")) == "logo.png:original_missing"
+    expect orphans() == ["logo.png@2020-01-11"]
   })
 }
 
 test "orphaned revisits are listed as captures are, by address and time, in pages" {
   with_server(() => {
     outside = add_account("outside", "operator", "public")
-    longest = "{front_page}{"m".repeat(2_048 - front_page.size)}"
+    longest = "m".repeat(2_048 - on_site("").size)
     _ = upload([
       sheet_revisit(),
-      revisit(sheet, "0000-01-02", "0000-01-01"),
+      revisit("site.css", "0000-01-02", "0000-01-01"),
       revisit(longest, "2020-01-01", "2018-01-10"),
-      revisit(logo, "2020-01-20", "2018-01-10"),
-      Record { ..revisit(logo, "2020-01-21", "2018-01-10"), access: :staff },
+      revisit("logo.png", "2020-01-20", "2018-01-10"),
+      Record { ..revisit("logo.png", "2020-01-21", "2018-01-10"), access: :staff },
     ])
 
     var reply = outside.get("/revisits/orphaned?limit=1"), listed = orphans_in(reply)
     expect reply.json_at("items.0")
-      == listing(logo).json_at("items.0").trim_suffix("}")
-        + `,"address":"http://news.example/logo.png"}`
+      == listing("logo.png").json_at("items.0").trim_suffix("}")
+        + `,"address":"http://a.example/logo.png"}`
     while json.parse(reply.body).at("next").opt_text() is some(next) {
       reply = outside.get("/revisits/orphaned?limit=1&after={next}")
       listed += orphans_in(reply)
     }
 
-    expect listed
-      == ["{logo}@2020-01-20", "{longest}@2020-01-01", "{sheet}@0000-01-02", "{sheet}@2020-01-09"]
+    expect listed == [
+      "logo.png@2020-01-20",
+      "{longest}@2020-01-01",
+      "site.css@0000-01-02",
+      "site.css@2020-01-09",
+    ]
     expect orphans().size == 5 and anonymous().get("/revisits/orphaned").status() == 401
   })
 }
@@ -1289,22 +1274,22 @@ test "orphaned revisits are listed as captures are, by address and time, in page
 test "however a revisit and a report race with its original's correction, a closing holds" {
   set_time_limit(120s)
   with_server(() => {
-    _ = upload([in_full(sheet, "2018-01-10")])
-    id = id_of(sheet, "2018-01-10")
+    _ = upload([record("site.css", date: "2018-01-10")])
+    id = id_of("site.css", "2018-01-10")
     expect set_access(id, :staff) == 204
     _ = simulate(only: [], () => tasks.map_index(3, i => {
       match i {
         0 => expect upload([sheet_revisit()]).int_at("added") == 1
         1 => expect remove(id) == 204
-          and upload([in_full(sheet, "2018-01-10", ["new.png"])]).status() == 200
-        else => expect news_summary(sheet) is "/site.css:closed" | "/site.css:original_missing"
-          | "/site.css:not_captured"
+          and upload([record("site.css", ["new.png"], date: "2018-01-10")]).status() == 200
+        else => expect summary(report("site.css")) is "site.css:closed"
+          | "site.css:original_missing" | "site.css:not_captured"
       }
     }))
 
-    expect news_summary(sheet) == "/site.css:closed"
-    expect news_summary(sheet, reader: :staff)
-      == "/site.css:present@2020-01-09 /new.png:not_captured"
+    expect summary(report("site.css")) == "site.css:closed"
+    expect summary(report("site.css", "at=2020-01-10&reader=staff"))
+      == "site.css:present@2020-01-09 new.png:not_captured"
   })
 }
 
@@ -1330,23 +1315,23 @@ fn contradicts(reply: Reply, index: Int = 0) -> Bool {
 
 fn sheet_304() -> Record { Record { ..sheet_revisit(), revisit_of: none } }
 
-fn ids_of(address: Str) -> List<Int> {
-  json.decode<List<Shown>>(listing(address).json_at("items")).map(it => it.id)
+fn ids_of(name: Str) -> List<Int> {
+  json.decode<List<Shown>>(listing(name).json_at("items")).map(it => it.id)
 }
 
 // Uploads a page whose sheet has a plain 304, makes that a revisit, and returns the operator.
 fn upgrade_sheet() -> TestClient {
   olu = add_account("olu", "operator")
-  _ = upload([front_page_in_full(), in_full(sheet, "2018-01-10"), sheet_304()], olu)
-  ids = ids_of(sheet)
+  _ = upload([front_page_in_full(), record("site.css", date: "2018-01-10"), sheet_304()], olu)
+  ids = ids_of("site.css")
   expect contradicts(upload([sheet_revisit()], olu))
   expect contradicts(upload_with("false", [sheet_revisit()], olu))
-  expect news_summary(front_page) == "/:present@2020-01-10 /site.css:outside_window@2018-01-10"
+  expect summary(report("page")) == "page:present@2020-01-10 site.css:outside_window@2018-01-10"
 
   expect replacing([sheet_revisit()], olu).body == counts(replaced: 1)
-  reply = news_report(front_page)
+  reply = report("page")
   expect reply.json_at("complete") == "true" and reply.int_at("spread.seconds") == 86_400
-  expect ids.size == 2 and ids_of(sheet) == ids
+  expect ids.size == 2 and ids_of("site.css") == ids
   olu
 }
 
@@ -1355,14 +1340,14 @@ test "one upload adds, corrects and recognizes, and a revisit follows its correc
     olu = upgrade_sheet()
     records = [
       front_page_in_full(),
-      in_full(logo, "2020-01-10"),
-      in_full(sheet, "2018-01-10", ["logo.png", "new.png"]),
+      record("logo.png"),
+      record("site.css", ["logo.png", "new.png"], date: "2018-01-10"),
     ]
     expect replacing(records, olu).body == counts(added: 1, replaced: 1, already_held: 1)
-    expect news_summary(front_page)
-      == "/:present@2020-01-10 /site.css:present@2020-01-09 /logo.png:present@2020-01-10 "
-        + "/new.png:not_captured"
-    expect missing_from(news_report(front_page)) == ["http://news.example/new.png"]
+    expect summary(report("page"))
+      == "page:present@2020-01-10 site.css:present@2020-01-09 logo.png:present@2020-01-10 "
+        + "new.png:not_captured"
+    expect missing_from(report("page")) == ["http://a.example/new.png"]
     expect replacing(records, olu).body == counts(already_held: 3)
   })
 }
@@ -1373,65 +1358,65 @@ test "after a correction, the new record is already held and the old one contrad
     expect upload([sheet_revisit()], olu).body == `{"added":0,"already_held":1}`
     expect contradicts(upload([sheet_304()], olu))
     expect replacing([sheet_304()], olu).body == counts(replaced: 1)
-    expect not detail(sheet, "2020-01-09").contains("revisit_of")
-    expect news_summary(front_page) == "/:present@2020-01-10 /site.css:outside_window@2018-01-10"
+    expect not detail("site.css", "2020-01-09").contains("revisit_of")
+    expect summary(report("page")) == "page:present@2020-01-10 site.css:outside_window@2018-01-10"
   })
 }
 
 test "a correction can make an original an error, or a revisit an orphan" {
   with_server(() => {
     olu = upgrade_sheet()
-    _ = replacing([Record { ..in_full(sheet, "2018-01-10"), status: 404 }], olu)
-    expect news_summary(front_page) == "/:present@2020-01-10 /site.css:failed"
+    _ = replacing([Record { ..record("site.css", date: "2018-01-10"), status: 404 }], olu)
+    expect summary(report("page")) == "page:present@2020-01-10 site.css:failed"
     expect orphans().is_empty()
 
-    _ = replacing([revisit(sheet, "2020-01-09", "2017-01-01")], olu)
-    expect news_summary(front_page) == "/:present@2020-01-10 /site.css:original_missing"
-    expect orphans() == ["{sheet}@2020-01-09"]
+    _ = replacing([revisit("site.css", "2020-01-09", "2017-01-01")], olu)
+    expect summary(report("page")) == "page:present@2020-01-10 site.css:original_missing"
+    expect orphans() == ["site.css@2020-01-09"]
   })
 }
 
 test "a correction opens a capture that no curator closed, however its address and time are written" {
   with_server(() => {
     olu = add_account("olu", "operator")
-    _ = upload([Record { ..in_full(logo, "2020-01-10"), access: :staff }], olu)
-    expect news_summary(logo) == "/logo.png:closed"
+    _ = upload([Record { ..record("logo.png"), access: :staff }], olu)
+    expect summary(report("logo.png")) == "logo.png:closed"
 
     respelled = Record {
-      address: "HTTP://NEWS.example:80/logo.png",
+      address: "HTTP://A.example:80/logo.png",
       captured_at: "2020-01-10T01:00:00+01:00",
     }
 
     expect replacing([respelled], olu).body == counts(replaced: 1)
-    expect ids_of(logo).size == 1 and news_report(logo).json_at("complete") == "true"
+    expect ids_of("logo.png").size == 1 and report("logo.png").json_at("complete") == "true"
   })
 }
 
 test "content that's corrected to a redirect loses its references" {
   with_server(() => {
-    _ = upload([in_full(sheet, "2020-01-10", ["a.png"])])
-    _ = replacing([Record { ..in_full(sheet, "2020-01-10"), status: 301, location: "b.css" }])
-    expect news_summary(sheet) == "/site.css:present@2020-01-10 /b.css:not_captured"
-    expect missing_from(news_report(sheet)) == ["http://news.example/b.css"]
+    _ = upload([record("site.css", ["a.png"])])
+    _ = replacing([Record { ..record("site.css"), status: 301, location: "b.css" }])
+    expect summary(report("site.css")) == "site.css:present@2020-01-10 b.css:not_captured"
+    expect missing_from(report("site.css")) == ["http://a.example/b.css"]
   })
 }
 
 test "a bad `replace`, a bad record or a curator corrects nothing" {
   with_server(() => {
     _ = upload([sheet_304()])
-    before = listing(sheet).body
+    before = listing("site.css").body
     for bad in [`"yes"`, `"true"`, "1", "0", "null"] {
       refused = upload_with(bad, [sheet_revisit()])
       expect refused.status() == 400 and refused.text_at("field") == "replace"
-      expect listing(sheet).body == before
+      expect listing("site.css").body == before
     }
 
     refused = replacing([Record { ..sheet_revisit(), status: 301 }])
     expect refused.status() == 400 and refused.text_at("field") == "captures[0].status"
-    expect listing(sheet).body == before
+    expect listing("site.css").body == before
 
     expect replacing([sheet_revisit()], add_account("cy", "curator")).status() == 403
-    expect listing(sheet).body == before
+    expect listing("site.css").body == before
   })
 }
 
@@ -1445,7 +1430,7 @@ test "a reply has `replaced` exactly if `replace` is true" {
 
 test "one upload turns 1,000 plain 304s into revisits" {
   with_server(() => {
-    revisits = List.filled_by(1_000, n => revisit(on_site("{n}"), "2020-01-10", "2018-01-10"))
+    revisits = List.filled_by(1_000, n => revisit("{n}", "2020-01-10", "2018-01-10"))
     _ = upload(revisits.map(it => Record { ..copy it, revisit_of: none }))
     expect replacing(revisits + [sheet_revisit()]).status() == 400
     expect replacing(revisits).body == counts(replaced: 1_000)
@@ -1455,22 +1440,22 @@ test "one upload turns 1,000 plain 304s into revisits" {
 
 test "a correction doesn't open a closed capture or its revisit, and the closing is still remembered" {
   with_server(() => {
-    _ = upload([in_full(sheet, "2018-01-10"), sheet_revisit()])
-    id = id_of(sheet, "2018-01-10")
+    _ = upload([record("site.css", date: "2018-01-10"), sheet_revisit()])
+    id = id_of("site.css", "2018-01-10")
     expect set_access(id, :reading_room) == 204
-    corrected = in_full(sheet, "2018-01-10", ["new.png"])
+    corrected = record("site.css", ["new.png"], date: "2018-01-10")
     expect replacing([Record { ..copy corrected, access: :staff }]).body == counts(replaced: 1)
-    expect news_summary(sheet, reader: :reading_room) == "/site.css:closed"
+    expect summary(report("site.css", "at=2020-01-10&reader=reading_room")) == "site.css:closed"
 
     expect replacing([corrected]).body == counts(replaced: 1)
     expect replacing([corrected]).body == counts(already_held: 1)
-    expect news_summary(sheet) == "/site.css:closed"
-    expect news_summary(sheet, reader: :reading_room)
-      == "/site.css:present@2020-01-09 /new.png:not_captured"
+    expect summary(report("site.css")) == "site.css:closed"
+    expect summary(report("site.css", "at=2020-01-10&reader=reading_room"))
+      == "site.css:present@2020-01-09 new.png:not_captured"
 
     expect remove(id) == 204 and replacing([corrected]).body == counts(added: 1)
     expect admin().get("/captures/{id}").status() == 404
-    expect news_summary(sheet) == "/site.css:closed"
+    expect summary(report("site.css")) == "site.css:closed"
   })
 }
 
@@ -1484,7 +1469,7 @@ test "an operator can correct a capture to any level, but not one that's above t
 
     expect contradicts(replacing([record("q", ["a"]), record("r"), record("p")], olu), 2)
     expect replacing([record("p")], olu).body == upload([record("p")], olu).body
-    expect first_access("p") == "staff" and captures_of("r").int_at("items.size") == 0
+    expect first_access("p") == "staff" and listing("r").int_at("items.size") == 0
     expect summary(report("q")) == "q:present@2020-01-10"
   })
 }
@@ -1585,47 +1570,47 @@ test "whatever fails, a correction is saved with all of its upload or not at all
 
 // ## Revisits that leave their originals
 
-fn old_news() -> Record { in_full(news_page, "2018-01-10") }
+fn old_news() -> Record { record("d/p", date: "2018-01-10") }
 
-fn news_revisit() -> Record { revisit(news_page, "2020-01-10", "2018-01-10") }
+fn news_revisit() -> Record { revisit("d/p", "2020-01-10", "2018-01-10") }
 
 test "a revisit that's corrected into a full record keeps its original's closing, as its own" {
   with_server(() => {
     (olu, cy) = (add_account("olu", "operator", "public"), add_account("cy", "curator"))
     _ = upload([old_news(), news_revisit()])
-    expect set_access(id_of(news_page, "2018-01-10"), :staff, cy) == 204
-    expect replacing([news_record()], olu).body == counts(replaced: 1)
-    shown = detail(news_page, "2020-01-10")
+    expect set_access(id_of("d/p", "2018-01-10"), :staff, cy) == 204
+    expect replacing([record("d/p")], olu).body == counts(replaced: 1)
+    shown = detail("d/p", "2020-01-10")
     expect shown.text_at("access") == "staff" and not shown.contains("revisit_of")
-    expect news_summary(news_page, cy) == "/d/p:closed"
-    expect replacing([news_record()], olu).body == counts(already_held: 1)
+    expect summary(report("d/p", client: cy)) == "d/p:closed"
+    expect replacing([record("d/p")], olu).body == counts(already_held: 1)
 
-    expect set_access(id_of(news_page, "2018-01-10"), :public, cy) == 204
-    expect news_summary(news_page, cy) == "/d/p:outside_window@2018-01-10"
-    expect set_access(id_of(news_page, "2020-01-10"), :public, cy) == 204
-    expect news_report().json_at("complete") == "true"
+    expect set_access(id_of("d/p", "2018-01-10"), :public, cy) == 204
+    expect summary(report("d/p", client: cy)) == "d/p:outside_window@2018-01-10"
+    expect set_access(id_of("d/p", "2020-01-10"), :public, cy) == 204
+    expect report("d/p").json_at("complete") == "true"
   })
 }
 
 test "a removed revisit keeps the closing of its removed original" {
   with_server(() => {
     _ = upload([old_news(), news_revisit()])
-    expect set_access(id_of(news_page, "2018-01-10"), :reading_room) == 204
-    for id in ids_of(news_page) { expect remove(id) == 204 }
-    expect upload([news_record()]).int_at("added") == 1
-    expect detail(news_page, "2020-01-10").text_at("access") == "reading_room"
-    expect news_summary(news_page) == "/d/p:closed"
-    expect news_summary(news_page, reader: :reading_room) == "/d/p:present@2020-01-10"
+    expect set_access(id_of("d/p", "2018-01-10"), :reading_room) == 204
+    for id in ids_of("d/p") { expect remove(id) == 204 }
+    expect upload([record("d/p")]).int_at("added") == 1
+    expect detail("d/p", "2020-01-10").text_at("access") == "reading_room"
+    expect summary(report("d/p")) == "d/p:closed"
+    expect summary(report("d/p", "at=2020-01-10&reader=reading_room")) == "d/p:present@2020-01-10"
   })
 }
 
 test "a removed revisit keeps nothing of an access that no curator set" {
   with_server(() => {
     _ = upload([Record { ..old_news(), access: :staff }, news_revisit()])
-    for id in ids_of(news_page) { expect remove(id) == 204 }
-    expect upload([news_record()]).int_at("added") == 1
-    expect detail(news_page, "2020-01-10").text_at("access") == "public"
-    expect news_report().json_at("complete") == "true"
+    for id in ids_of("d/p") { expect remove(id) == 204 }
+    expect upload([record("d/p")]).int_at("added") == 1
+    expect detail("d/p", "2020-01-10").text_at("access") == "public"
+    expect report("d/p").json_at("complete") == "true"
   })
 }
 
@@ -1663,7 +1648,7 @@ fn Spot.draw(self, edit rng: random.Rng) -> Said {
 }
 
 fn Spot.listed(self) -> Shown? {
-  items = json.decode<List<Shown>>(captures_of(@name_on_site).json_at("items"))
+  items = json.decode<List<Shown>>(listing(@name_on_site).json_at("items"))
   items.first_where(it => it.captured_at == midnight(january(@day)))
 }
 
@@ -1729,21 +1714,21 @@ test "a revisit that a curator has seen closed stays closed, whatever an operato
   (is_removed, is_original_late) = (each(false, true), each(false, true))
   with_server(() => {
     _ = upload([news_revisit()])
-    id = id_of(news_page, "2020-01-10")
+    id = id_of("d/p", "2020-01-10")
     if not is_original_late { _ = upload([old_news()]) }
     seen_closed = simulate(only: [], () => tasks.map_index(2, i => {
       if i == 0 {
         if is_removed { expect remove(id) == 204 }
-        expect replacing([news_record()]).status() == 200
+        expect replacing([record("d/p")]).status() == 200
         return false
       }
 
       if is_original_late { _ = upload([old_news()]) }
-      expect set_access(id_of(news_page, "2018-01-10"), :staff) == 204
-      listing(news_page).contains("revisit_of")
+      expect set_access(id_of("d/p", "2018-01-10"), :staff) == 204
+      listing("d/p").contains("revisit_of")
     }))
 
-    if seen_closed[1] { expect news_summary(news_page) == "/d/p:closed" }
+    if seen_closed[1] { expect summary(report("d/p")) == "d/p:closed" }
   })
 }
 
@@ -1758,33 +1743,33 @@ fn is_key_reused(reply: Reply) -> Bool {
 test "a late retry doesn't undo a newer correction, unless it has no key" {
   with_server(() => {
     olu = add_account("olu", "operator")
-    _ = upload([Record { ..news_record(), status: 404 }], olu)
-    expect replacing([news_record()], keyed(olu, "k1")).body == counts(replaced: 1)
-    expect replacing([news_record(["b.png"])], keyed(olu, "k2")).body == counts(replaced: 1)
-    expect replacing([news_record()], keyed(olu, "k1")).body == counts(replaced: 1)
-    expect missing_from(news_report()) == ["http://news.example/d/b.png"]
-    expect is_key_reused(replacing([Record { ..news_record(), status: 500 }], keyed(olu, "k1")))
+    _ = upload([Record { ..record("d/p"), status: 404 }], olu)
+    expect replacing([record("d/p")], keyed(olu, "k1")).body == counts(replaced: 1)
+    expect replacing([record("d/p", ["b.png"])], keyed(olu, "k2")).body == counts(replaced: 1)
+    expect replacing([record("d/p")], keyed(olu, "k1")).body == counts(replaced: 1)
+    expect missing_from(report("d/p")) == ["http://a.example/d/b.png"]
+    expect is_key_reused(replacing([Record { ..record("d/p"), status: 500 }], keyed(olu, "k1")))
 
-    expect replacing([news_record()], olu).body == counts(replaced: 1)
-    expect news_report().json_at("complete") == "true"
+    expect replacing([record("d/p")], olu).body == counts(replaced: 1)
+    expect report("d/p").json_at("complete") == "true"
   })
 }
 
 test "a retry doesn't bring back a removed capture, and each operator has their own keys" {
   with_server(() => {
     (olu, pat) = (add_account("olu", "operator"), add_account("pat", "operator"))
-    first = upload([news_record()], keyed(olu, "k3"))
-    expect first.int_at("added") == 1 and remove(id_of(news_page, "2020-01-10")) == 204
-    expect upload([news_record()], keyed(olu, "k3")).body == first.body
-    expect news_summary(news_page) == "/d/p:not_captured"
+    first = upload([record("d/p")], keyed(olu, "k3"))
+    expect first.int_at("added") == 1 and remove(id_of("d/p", "2020-01-10")) == 204
+    expect upload([record("d/p")], keyed(olu, "k3")).body == first.body
+    expect summary(report("d/p")) == "d/p:not_captured"
 
-    expect upload([news_record()], keyed(pat, "k3")).int_at("added") == 1
-    expect news_report().json_at("complete") == "true"
+    expect upload([record("d/p")], keyed(pat, "k3")).int_at("added") == 1
+    expect report("d/p").json_at("complete") == "true"
   })
 }
 
 // All that a member can see of the captures of p and q.
-fn held_at_slots() -> List<Text> { [captures_of("p").body, captures_of("q").body] }
+fn held_at_slots() -> List<Text> { [listing("p").body, listing("q").body] }
 
 data SavedUpload { request: Text, reply: Text }
 
@@ -1848,9 +1833,9 @@ test "an upload's key outlasts a restart, and lasts for a day" {
     scenarios.kill()
     wait(23h + 59m)
     scenarios.start([])
-    expect upload([record("p")], olu).int_at("added") == 1 and ids_of(on_site("p")).is_empty()
+    expect upload([record("p")], olu).int_at("added") == 1 and ids_of("p").is_empty()
     wait(2m)
-    expect upload([record("p")], olu).int_at("added") == 1 and ids_of(on_site("p")).size == 1
+    expect upload([record("p")], olu).int_at("added") == 1 and ids_of("p").size == 1
   })
 }
 
@@ -1896,9 +1881,9 @@ test "a misspelled parameter, or the rest of an address that wasn't escaped, is 
     expect is_bad(admin().delete("{path}/pages?address={unescaped}"), "p")
     expect admin().get("{path}/pages").int_at("items.size") == 2
 
-    body = json.object().put("captures", [news_record()]).finish()
+    body = json.object().put("captures", [record("d/p")]).finish()
     expect is_bad(admin().post("/captures?replace=true", body), "replace")
-    expect ids_of(news_page).is_empty()
+    expect ids_of("d/p").is_empty()
     expect anonymous().post("/captures?replace=true", body).status() == 401
     expect anonymous().get("/healthz?x=1").status() == 200
   })
@@ -1908,14 +1893,14 @@ test "each list takes `after` and `limit`" {
   with_server(() => {
     _ = add_account("ann", "curator")
     _ = add_collection("Floods", [])
-    _ = upload([sheet_revisit(), revisit(sheet, "2020-01-10", "2018-01-10")])
+    _ = upload([sheet_revisit(), revisit("site.css", "2020-01-10", "2018-01-10")])
     pages = "/collections/{add_collection("News", ["a", "b"])}/pages?"
     for path in [
       pages,
       "/accounts?",
       "/collections?",
       "/revisits/orphaned?",
-      "/captures?address={sheet}&",
+      "/captures?address={on_site("site.css")}&",
     ] {
       first = admin().get("{path}limit=1")
       second = admin().get("{path}limit=1&after={first.text_at("next")}")
@@ -2189,7 +2174,7 @@ data Listed is Json { address: Text, required: Bool, kind: Text?, referrer: Text
 fn addresses_of(files: [File]) -> List<Text> { files.map(file => on_site(file.name)) }
 
 fn file_at(address: Str) -> File {
-  File.from_name(address.trim_prefix(on_site(""))) else panic("only the model's files are listed")
+  File.from_name(name_of(address)) else panic("only the model's files are listed")
 }
 
 fn Model.check_referrer(self, page: File, resource: Listed) {
@@ -2261,14 +2246,14 @@ fn Model.check_collection(self, id: Int, client: TestClient) {
 
 fn Model.check_listings(self, client: TestClient) {
   for file in File.all {
-    listed = captures_of(file.name, client)
+    listed = listing(file.name, client)
     for index, crawl in @crawls.filter(it => it.file == file) {
       expect listed.json_at("items.{index}.is_replayable") == "{@replayed(crawl) is not none}"
     }
   }
 
   orphaned = @crawls.filter(it => @is_orphaned(it))
-  expect orphans(client) == orphaned.map(it => "{on_site(it.file.name)}@{january(it.day)}")
+  expect orphans(client) == orphaned.map(it => "{it.file.name}@{january(it.day)}")
 }
 
 fn random_answer(edit rng: random.Rng) -> Answer {
@@ -2410,7 +2395,7 @@ test "a page is too large exactly if the captures that are chosen for it pass a 
 
 // Every report that a member can ask for, including those that they're refused, and each listing.
 fn Model.replies(self, id: Int, client: TestClient) -> List<Text> {
-  var replies = File.all.map(file => captures_of(file.name, client))
+  var replies = File.all.map(file => listing(file.name, client))
   replies.push(client.get("/revisits/orphaned"))
   for reader in Level.all {
     terms = Model { ..self, reader }.terms()
@@ -2430,7 +2415,7 @@ test "removing the captures above a clearance changes no byte of what that membe
 
     // Some captures have had their access changed since they were uploaded.
     for file in File.all[..2] {
-      listed = captures_of(file.name)
+      listed = listing(file.name)
       for index in 0..listed.int_at("items.size") by 2 {
         expect set_access(listed.int_at("items.{index}.id"), Level.all[(index + model.day) % 3])
           == 204
@@ -2448,7 +2433,7 @@ test "removing the captures above a clearance changes no byte of what that membe
 }
 
 fn remove_captures(name: Str, access: Str) {
-  listed = captures_of(name)
+  listed = listing(name)
   for index in 0..listed.int_at("items.size") {
     if listed.text_at("items.{index}.access") == access {
       expect admin().delete("/captures/{listed.int_at("items.{index}.id")}").status() == 204
@@ -2470,7 +2455,7 @@ fn set_up_staff(name: Str) -> Customer {
   )
   _ = upload([1, 2, 3, 4, 5].map(day => record("{name}-spare", date: january(day))), operator)
   _ = replacing([record("{name}-spare", ["logo"], date: "2020-01-05")], operator)
-  spares = captures_of("{name}-spare", operator)
+  spares = listing("{name}-spare", operator)
   _ = operator.delete("/captures/{spares.int_at("items.0.id")}")
   _ = set_access(spares.int_at("items.1.id"), :reading_room, curator)
   _ = set_access(spares.int_at("items.2.id"), :staff, curator)
@@ -2478,10 +2463,7 @@ fn set_up_staff(name: Str) -> Customer {
   _ = curator.get("{first}&after={curator.get(first).text_at("next")}")
   _ = report(name, "at=2020-01-02", curator)
   _ = upload(
-    [
-      revisit(on_site(name), "2020-01-03", "2020-01-02"),
-      revisit(on_site(name), "2020-01-04", "2020-01-02", on_site("lost")),
-    ],
+    [revisit(name, "2020-01-03", "2020-01-02"), revisit(name, "2020-01-04", "2020-01-02", "lost")],
     operator,
   )
   orphaned = "/revisits/orphaned?limit=1"
