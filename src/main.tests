@@ -148,6 +148,25 @@ fn listing(name: Str, client: TestClient = admin()) -> Reply {
   client.get("/captures?address={on_site(name).percent_encode()}")
 }
 
+data Shown is Json { id: Int, captured_at: Text, access: Level }
+
+// The captures of an address, as the admin is shown them.
+fn held(name: Str) -> List<Shown> { json.decode<List<Shown>>(listing(name).json_at("items")) }
+
+fn held_on(name: Str, date: Str = usual_date) -> Shown? {
+  held(name).first_where(it => it.captured_at == midnight(date))
+}
+
+fn id_of(name: Str, date: Str = usual_date) -> Int {
+  held_on(name, date)?.id else panic("it isn't listed")
+}
+
+fn access_of(name: Str, date: Str = usual_date) -> Level? { held_on(name, date)?.access }
+
+fn detail(name: Str, date: Str = usual_date, client: TestClient = admin()) -> Reply {
+  client.get("/captures/{id_of(name, date)}")
+}
+
 test "operators upload, and each member lists the captures within their clearance" {
   with_server(() => {
     (olu, cy) = (add_account("olu", "operator"), add_account("cy", "curator", "reading_room"))
@@ -174,9 +193,8 @@ test "a record that's sent again changes nothing, and one that differs stops its
     expect again.body == `{"added":1,"already_held":2}`
 
     for other in [record("p", ["b"]), record("p", ["a"], :staff), record("r", ["a"])] {
-      refused = upload([record("r"), other])
-      expect refused.status() == 409 and refused.text_at("field") == "captures[1]"
-      expect listing("r").int_at("items.size") == 0
+      expect contradicts(upload([record("r"), other]), 1)
+      expect held("r").is_empty()
     }
   })
 }
@@ -193,7 +211,7 @@ const saved_by_first_build: Sql = """
 test "a record that the first build saved is still recognized, and still followed" {
   test_db.run(main, database.Migrations.steps[..5], inserts: [saved_by_first_build], () => {
     expect upload([record("p", ["a"], date: "2020-01-01")]).body == `{"added":0,"already_held":1}`
-    expect upload([record("p", ["b"], date: "2020-01-01")]).status() == 409
+    expect contradicts(upload([record("p", ["b"], date: "2020-01-01")]))
     expect summary(report("p", "at=2020-01-01")) == "p:present@2020-01-01 a:not_captured"
   })
 }
@@ -202,7 +220,7 @@ test "an upload that draws an id which is taken saves nothing, and is told to tr
   one_id: Sql = "create unique index as_if_every_id_were_the_same on capture ((1))"
   test_db.run(main, database.Migrations.steps, inserts: [one_id], () => {
     expect upload([record("p"), record("p", date: "2020-01-11")]).status() == 503
-    expect listing("p").int_at("items.size") == 0
+    expect held("p").is_empty()
   })
 }
 
@@ -221,7 +239,7 @@ test "a bad record stops its whole upload" {
 
     no_access = `{"address":"http://a.example/p","captured_at":"2020-01-01T00:00:00Z","status":200}`
     expect admin().post("/captures", "\{\"captures\":[{no_access}]}").status() == 400
-    expect listing("p").int_at("items.size") == 0
+    expect held("p").is_empty()
   })
 }
 
@@ -233,7 +251,7 @@ test "of uploads that race, those that agree add each record once, and one that 
     rivals = ["x", "y"].map(name => [record(name), record("p", [name])])
     statuses = tasks.map_index(2, i => upload(rivals[i]).status())
     expect statuses.sorted() == [200, 409]
-    expect listing("x").int_at("items.size") + listing("y").int_at("items.size") == 1
+    expect held("x").size + held("y").size == 1
   })
 }
 
@@ -245,7 +263,7 @@ test "whatever fails, an upload is saved whole or not at all, and can be sent ag
     again = upload(records)
     expect again.int_at("added") == 0
       or (again.int_at("added") == 2 and first.end is not :status(200))
-    expect listing("p").int_at("items.size") == 2
+    expect held("p").size == 2
   })
 }
 
@@ -259,7 +277,7 @@ test "a curator closes a capture, and uploading it again doesn't open it" {
   with_server(() => {
     (olu, cy) = (add_account("olu", "operator", "public"), add_account("cy", "curator", "public"))
     _ = upload([record("p", ["a"])], olu)
-    id = listing("p").int_at("items.0.id")
+    id = id_of("p")
     expect cy.get("/captures/{id}").text_at("references.0.address") == on_site("a")
     expect set_access(id, :staff, olu) == 403 and set_access(id, :staff, cy) == 204
 
@@ -268,70 +286,66 @@ test "a curator closes a capture, and uploading it again doesn't open it" {
 
     // It's now above both of their clearances.
     expect cy.get("/captures/{id}").status() == 404 and set_access(id, :public, cy) == 404
-    expect olu.delete("/captures/{id}").status() == 404
+    expect remove(id, olu) == 404
   })
 }
 
-test "an operator corrects a record by removing it first" {
+test "an operator removes a capture, and can then upload another record in its place" {
   with_server(() => {
     (olu, cy) = (add_account("olu", "operator"), add_account("cy", "curator"))
     _ = upload([record("p", ["a"])], olu)
-    id = listing("p").int_at("items.0.id")
-    expect cy.delete("/captures/{id}").status() == 403
-    expect olu.delete("/captures/{id}").status() == 204
+    id = id_of("p")
+    expect remove(id, cy) == 403
+    expect remove(id, olu) == 204
     expect upload([record("p", ["b"])], olu).int_at("added") == 1
   })
 }
 
-fn first_id(name: Str) -> Int { listing(name).int_at("items.0.id") }
-
-fn first_access(name: Str) -> Text { listing(name).text_at("items.0.access") }
-
 fn remove(id: Int, client: TestClient = admin()) -> Int { client.delete("/captures/{id}").status() }
 
 // Removes the only capture of p, uploads it at this level, and returns the access that it then has.
-fn correct(access: Level) -> Text {
-  expect remove(first_id("p")) == 204
+fn remove_and_upload(access: Level) -> Level? {
+  expect remove(id_of("p")) == 204
   expect upload([record("p", access: access)]).body == `{"added":1,"already_held":0}`
-  first_access("p")
+  access_of("p")
 }
 
-test "a closing outlasts corrections and a restart, until a curator opens the capture" {
+test "a closing outlasts removals and a restart, until a curator opens the capture" {
   with_server(() => {
     (olu, cy) = (add_account("olu", "operator"), add_account("cy", "curator"))
     _ = upload([record("p")], olu)
-    id = first_id("p")
+    id = id_of("p")
     expect set_access(id, :staff, cy) == 204 and remove(id, olu) == 204
     expect admin().get("/captures/{id}").status() == 404
     expect summary(report("p")) == "p:not_captured"
-    expect listing("p").int_at("items.size") == 0
+    expect held("p").is_empty()
 
-    corrected = [record("p", ["a.css"])]
-    expect upload(corrected, olu).body == `{"added":1,"already_held":0}`
-    expect summary(report("p")) == "p:closed" and first_access("p") == "staff"
-    expect upload(corrected, olu).body == `{"added":0,"already_held":1}`
+    again = [record("p", ["a.css"])]
+    expect upload(again, olu).body == `{"added":1,"already_held":0}`
+    expect summary(report("p")) == "p:closed" and access_of("p") == :staff
+    expect upload(again, olu).body == `{"added":0,"already_held":1}`
 
     scenarios.kill()
     scenarios.start([])
-    expect correct(:public) == "staff"
-    expect set_access(first_id("p"), :public, cy) == 204
-    expect correct(:public) == "public"
+    expect remove_and_upload(:public) == :staff
+    expect set_access(id_of("p"), :public, cy) == 204
+    expect remove_and_upload(:public) == :public
   })
 }
 
 test "a stricter record doesn't change what a curator set" {
   with_server(() => {
     _ = upload([record("p")])
-    expect set_access(first_id("p"), :reading_room) == 204
-    expect correct(:staff) == "staff"
-    expect correct(:public) == "reading_room"
+    expect set_access(id_of("p"), :reading_room) == 204
+    expect remove_and_upload(:staff) == :staff
+    expect remove_and_upload(:public) == :reading_room
   })
 }
 
 test "an access that no curator set is forgotten with its capture" {
   with_server(() => {
     _ = upload([record("p", access: :staff)])
-    expect correct(:public) == "public"
+    expect remove_and_upload(:public) == :public
     expect report("p").json_at("complete") == "true"
   })
 }
@@ -375,7 +389,7 @@ fn replace_slots(
   records = slots.map(slot => record(slot.name_on_site, access: level, date: january(slot.day)))
   reply = replacing(records + records, operator)
   changed = slots.filter(slot => known[Int(slot)].uploaded_as != level)
-  if changed.any(slot => known[Int(slot)].access is some(held) and Int(held) > Int(clearance)) {
+  if changed.any(slot => known[Int(slot)].access is some(it) and Int(it) > Int(clearance)) {
     expect reply.status() == 409
     return
   }
@@ -389,12 +403,7 @@ fn replace_slots(
   }
 }
 
-data Shown is Json { id: Int, captured_at: Text, access: Level }
-
-fn Slot.listed(self) -> Shown? {
-  items = json.decode<List<Shown>>(listing(@name_on_site).json_at("items"))
-  items.first_where(it => it.captured_at == midnight(january(@day)))
-}
+fn Slot.listed(self) -> Shown? { held_on(@name_on_site, january(@day)) }
 
 test "whatever is uploaded, corrected, set and removed, a capture has a plain model's access" {
   set_time_limit(120s)
@@ -444,7 +453,7 @@ test "however uploads race with a closing and a removal, the capture stays close
   with_server(() => {
     records = [record("p")]
     _ = upload(records)
-    id = first_id("p")
+    id = id_of("p")
     added = simulate(only: [], () => tasks.map_index(3, i => {
       if i > 0 { return upload(records).int_at("added") }
       expect set_access(id, :staff) == 204 and remove(id) == 204
@@ -452,7 +461,7 @@ test "however uploads race with a closing and a removal, the capture stays close
     }))
 
     expect added.sum() + upload(records).int_at("added") == 1
-    expect first_access("p") == "staff"
+    expect access_of("p") == :staff
   })
 }
 
@@ -488,8 +497,7 @@ test "an access that a curator changed in an older build is remembered, and no o
 
     for id in 1..=5 { expect remove(id) == 204 }
     expect upload(List.filled_by(5, at => record("p", date: january(at + 1)))).int_at("added") == 5
-    listed = json.decode<List<Shown>>(listing("p").json_at("items"))
-    expect listed.map(it => it.access) == [:staff, :reading_room, :public, :staff, :public]
+    expect held("p").map(it => it.access) == [:staff, :reading_room, :public, :staff, :public]
   })
 }
 
@@ -507,7 +515,7 @@ fn is_refused(statement: sql.Statement) -> Bool {
 test "the database won't open a closed capture, or delete its row" {
   with_server(() => {
     _ = upload([record("p")])
-    expect set_access(first_id("p"), :reading_room) == 204
+    expect set_access(id_of("p"), :reading_room) == 204
     table = access.every_capture_to_change()
     expect not is_refused("update {table} set access = 'staff' where id > 0")
     expect is_refused("update {table} set access = 'public' where id > 0")
@@ -580,7 +588,7 @@ test "a redirect whose location can't be read is refused, and not passed over fo
 
     refused = upload([record("page"), moved])
     expect report("page", "at=2020-01-11").json_at("complete") == "false"
-    expect refused.status() == 400 and refused.text_at("field") == "captures[1].location"
+    expect is_bad(refused, "captures[1].location")
   })
 }
 
@@ -591,7 +599,7 @@ test "a page is only complete for a reader who can open all of it" {
     expect report("page", "at=2020-01-10&reader=reading_room").json_at("complete") == "true"
     expect summary(report("page")) == "page:present@2020-01-10 photo:closed"
 
-    expect set_access(listing("photo").int_at("items.0.id"), :public) == 204
+    expect set_access(id_of("photo"), :public) == 204
     expect report("page").json_at("complete") == "true"
   })
 }
@@ -654,7 +662,7 @@ test "terms have defaults, and bad ones are refused" {
       expect report("page", terms).status() == 400
     }
 
-    expect admin().get("/report?page=a.example&at=2020-01-01").text_at("field") == "page"
+    expect is_bad(admin().get("/report?page=a.example&at=2020-01-01"), "page")
   })
 }
 
@@ -690,7 +698,7 @@ test "a time can be uploaded, and sent again, exactly if a report can be asked f
         if reply.status() == 200 {
           expect reply.json_at("complete") == "true" and upload(records).int_at("already_held") == 1
         } else {
-          expect first.status() == 400 and first.text_at("field") == "captures[0].captured_at"
+          expect is_bad(first, "captures[0].captured_at")
         }
       }
     }
@@ -758,7 +766,7 @@ test "curators keep collections, which have each page once" {
     (id, other) = (add_collection("Election", ["b"], cy), add_collection("Floods", ["a"], cy))
     expect cy.post("/collections", `{"name":"Election"}`).status() == 409
     expect add_pages(id, ["a", "./a#top", "b"], cy).body == `{"added":1,"pages":2}`
-    expect add_pages(id, ["c", "\0"], cy).text_at("field") == "pages[1]"
+    expect is_bad(add_pages(id, ["c", "\0"], cy), "pages[1]")
     expect add_pages(id, ["c"], olu).status() == 403
 
     expect cy.delete("/collections/{id}/pages?address={on_site("a")}").status() == 204
@@ -858,9 +866,7 @@ test "a redirect requires a location that's written with a backslash" {
 test "a reference that still can't be read is still refused" {
   with_server(() => {
     for reference in [`file:///C:\a.gif`, "http://bücher.example/a"] {
-      refused = upload([record("d/p", [reference])])
-      expect refused.status() == 400
-        and refused.text_at("field") == "captures[0].references[0].address"
+      expect is_bad(upload([record("d/p", [reference])]), "captures[0].references[0].address")
       expect summary(report("d/p")) == "d/p:not_captured"
     }
   })
@@ -909,12 +915,11 @@ test "a redirect that was saved when its location couldn't be read is still alre
       Record { ..moved(1, `..\home`), status: 302 },
       Record { ..moved(1, `..\home`), access: :staff },
     ] {
-      expect upload([other]).status() == 409
+      expect contradicts(upload([other]))
     }
 
     // A redirect that's saved with no location today really had none.
-    expect upload([moved(2, none)]).status() == 200
-      and upload([moved(2, `..\home`)]).status() == 409
+    expect upload([moved(2, none)]).status() == 200 and contradicts(upload([moved(2, `..\home`)]))
   })
 }
 
@@ -991,12 +996,10 @@ test "a revisit that says what a revisit can't is refused by name, and stops its
       (with_original_at(sheet_revisit(), "site.css"), "revisit_of.address"),
       (with_original_at(sheet_revisit(), ""), "revisit_of.address"),
     ] {
-      refused = upload([bad, record("logo.png")])
-      expect refused.status() == 400 and refused.text_at("field") == "captures[0].{field}"
+      expect is_bad(upload([bad, record("logo.png")]), "captures[0].{field}")
     }
 
-    expect listing("site.css").int_at("items.size") == 0
-      and listing("logo.png").int_at("items.size") == 0
+    expect held("site.css").is_empty() and held("logo.png").is_empty()
   })
 }
 
@@ -1023,22 +1026,12 @@ test "a revisit is already held however its original is written, and contradicts
       Record { ..sheet_revisit(), revisit_of: none },
       revisit("logo.png", "2020-01-09", "2018-01-10"),
     ] {
-      refused = upload([other])
-      expect refused.status() == 409 and refused.text_at("code") == "contradicts"
+      expect contradicts(upload([other]))
     }
 
     expect listing("site.css").json_at("items.0.revisit_of") == names_old_sheet
     expect not listing("logo.png").contains("revisit_of")
   })
-}
-
-fn id_of(name: Str, date: Str) -> Int {
-  items = json.decode<List<Shown>>(listing(name).json_at("items"))
-  items.first_where(it => it.captured_at == midnight(date))?.id else panic("it isn't listed")
-}
-
-fn detail(name: Str, date: Str, client: TestClient = admin()) -> Reply {
-  client.get("/captures/{id_of(name, date)}")
 }
 
 test "a revisit is shown as itself, with the references of an original within the clearance" {
@@ -1049,7 +1042,7 @@ test "a revisit is shown as itself, with the references of an original within th
     expect alone.json_at("is_replayable") == "false" and alone.json_at("references") == "[]"
     expect alone.json_at("revisit_of") == names_old_sheet
 
-    _ = upload([Record { ..record("site.css", ["logo.png"], date: "2018-01-10"), access: :staff }])
+    _ = upload([record("site.css", ["logo.png"], :staff, date: "2018-01-10")])
     expect detail("site.css", "2020-01-09").text_at("references.0.address") == on_site("logo.png")
     expect listing("site.css").json_at("items.1")
       == "\{\"id\":{alone.int_at("id")},"
@@ -1096,12 +1089,10 @@ fn orphans(client: TestClient = admin()) -> List<Text> {
   orphans_in(client.get("/revisits/orphaned"))
 }
 
-fn front_page_in_full() -> Record { record("page", [on_site("site.css")]) }
-
 test "a revisit is judged at its own time, and leads where its original does" {
   with_server(() => {
     _ = upload([
-      front_page_in_full(),
+      record("page", ["site.css"]),
       record("site.css", ["logo.png"], date: "2018-01-10"),
       sheet_revisit(),
     ])
@@ -1173,7 +1164,7 @@ test "a revisit's closing outlasts its removal" {
 test "closing an original closes its revisits, and to those below it, it's as if it were gone" {
   with_server(() => {
     original = record("site.css", ["logo.png"], date: "2018-01-10")
-    _ = upload([front_page_in_full(), original, sheet_revisit(), record("logo.png")])
+    _ = upload([record("page", ["site.css"]), original, sheet_revisit(), record("logo.png")])
     expect set_access(id_of("site.css", "2018-01-10"), :staff) == 204
     expect summary(report("page")) == "page:present@2020-01-10 site.css:closed"
     expect summary(report("page", "at=2020-01-10&reader=staff"))
@@ -1204,9 +1195,9 @@ test "closing an original closes its revisits, and to those below it, it's as if
   })
 }
 
-test "an original that arrives late, or is corrected, takes effect on its revisit" {
+test "an original that arrives late, or is removed and uploaded again, takes effect on its revisit" {
   with_server(() => {
-    _ = upload([front_page_in_full(), sheet_revisit()])
+    _ = upload([record("page", ["site.css"]), sheet_revisit()])
     expect summary(report("page")) == "page:present@2020-01-10 site.css:original_missing"
     path = "/collections/{add_collection("News", ["page"])}"
     expect admin().get("{path}/report?at=2020-01-10").json_at("absent")
@@ -1271,7 +1262,7 @@ test "orphaned revisits are listed as captures are, by address and time, in page
   })
 }
 
-test "however a revisit and a report race with its original's correction, a closing holds" {
+test "however a revisit and a report race with its original's removal and return, a closing holds" {
   set_time_limit(120s)
   with_server(() => {
     _ = upload([record("site.css", date: "2018-01-10")])
@@ -1315,15 +1306,14 @@ fn contradicts(reply: Reply, index: Int = 0) -> Bool {
 
 fn sheet_304() -> Record { Record { ..sheet_revisit(), revisit_of: none } }
 
-fn ids_of(name: Str) -> List<Int> {
-  json.decode<List<Shown>>(listing(name).json_at("items")).map(it => it.id)
-}
-
 // Uploads a page whose sheet has a plain 304, makes that a revisit, and returns the operator.
 fn upgrade_sheet() -> TestClient {
   olu = add_account("olu", "operator")
-  _ = upload([front_page_in_full(), record("site.css", date: "2018-01-10"), sheet_304()], olu)
-  ids = ids_of("site.css")
+  _ = upload(
+    [record("page", ["site.css"]), record("site.css", date: "2018-01-10"), sheet_304()],
+    olu,
+  )
+  ids = held("site.css").map(it => it.id)
   expect contradicts(upload([sheet_revisit()], olu))
   expect contradicts(upload_with("false", [sheet_revisit()], olu))
   expect summary(report("page")) == "page:present@2020-01-10 site.css:outside_window@2018-01-10"
@@ -1331,7 +1321,7 @@ fn upgrade_sheet() -> TestClient {
   expect replacing([sheet_revisit()], olu).body == counts(replaced: 1)
   reply = report("page")
   expect reply.json_at("complete") == "true" and reply.int_at("spread.seconds") == 86_400
-  expect ids.size == 2 and ids_of("site.css") == ids
+  expect ids.size == 2 and held("site.css").map(it => it.id) == ids
   olu
 }
 
@@ -1339,7 +1329,7 @@ test "one upload adds, corrects and recognizes, and a revisit follows its correc
   with_server(() => {
     olu = upgrade_sheet()
     records = [
-      front_page_in_full(),
+      record("page", ["site.css"]),
       record("logo.png"),
       record("site.css", ["logo.png", "new.png"], date: "2018-01-10"),
     ]
@@ -1379,7 +1369,7 @@ test "a correction can make an original an error, or a revisit an orphan" {
 test "a correction opens a capture that no curator closed, however its address and time are written" {
   with_server(() => {
     olu = add_account("olu", "operator")
-    _ = upload([Record { ..record("logo.png"), access: :staff }], olu)
+    _ = upload([record("logo.png", access: :staff)], olu)
     expect summary(report("logo.png")) == "logo.png:closed"
 
     respelled = Record {
@@ -1388,7 +1378,7 @@ test "a correction opens a capture that no curator closed, however its address a
     }
 
     expect replacing([respelled], olu).body == counts(replaced: 1)
-    expect ids_of("logo.png").size == 1 and report("logo.png").json_at("complete") == "true"
+    expect held("logo.png").size == 1 and report("logo.png").json_at("complete") == "true"
   })
 }
 
@@ -1406,13 +1396,11 @@ test "a bad `replace`, a bad record or a curator corrects nothing" {
     _ = upload([sheet_304()])
     before = listing("site.css").body
     for bad in [`"yes"`, `"true"`, "1", "0", "null"] {
-      refused = upload_with(bad, [sheet_revisit()])
-      expect refused.status() == 400 and refused.text_at("field") == "replace"
+      expect is_bad(upload_with(bad, [sheet_revisit()]), "replace")
       expect listing("site.css").body == before
     }
 
-    refused = replacing([Record { ..sheet_revisit(), status: 301 }])
-    expect refused.status() == 400 and refused.text_at("field") == "captures[0].status"
+    expect is_bad(replacing([Record { ..sheet_revisit(), status: 301 }]), "captures[0].status")
     expect listing("site.css").body == before
 
     expect replacing([sheet_revisit()], add_account("cy", "curator")).status() == 403
@@ -1469,16 +1457,16 @@ test "an operator can correct a capture to any level, but not one that's above t
 
     expect contradicts(replacing([record("q", ["a"]), record("r"), record("p")], olu), 2)
     expect replacing([record("p")], olu).body == upload([record("p")], olu).body
-    expect first_access("p") == "staff" and listing("r").int_at("items.size") == 0
+    expect access_of("p") == :staff and held("r").is_empty()
     expect summary(report("q")) == "q:present@2020-01-10"
   })
 }
 
 test "records of one capture in one upload have to agree, even with `replace`" {
   with_server(() => {
-    (held, one, other) = (record("p"), record("p", ["a"]), record("p", ["b"]))
-    expect contradicts(replacing([one, other]), 1) and upload([held]).int_at("added") == 1
-    for pair in [[one, other], [held, one], [one, held]] {
+    (first, one, other) = (record("p"), record("p", ["a"]), record("p", ["b"]))
+    expect contradicts(replacing([one, other]), 1) and upload([first]).int_at("added") == 1
+    for pair in [[one, other], [first, one], [one, first]] {
       expect contradicts(replacing(pair), 1)
       expect summary(report("p")) == "p:present@2020-01-10"
     }
@@ -1489,7 +1477,8 @@ test "records of one capture in one upload have to agree, even with `replace`" {
 
 test "a redirect that was saved without its location can be corrected, and is then like any other" {
   test_db.run(main, database.Migrations.steps[..5], inserts: [saved_without_location], () => {
-    expect replacing([moved(1, `..\home`)]).body == counts(replaced: 1) and first_id("p") == 1
+    expect replacing([moved(1, `..\home`)]).body == counts(replaced: 1)
+      and id_of("p", "2020-01-01") == 1
     expect summary(report("p", "at=2020-01-01")) == "p:present@2020-01-01 home:not_captured"
 
     expect replacing([moved(1, none)]).body == counts(replaced: 1)
@@ -1542,7 +1531,7 @@ test "however a correction races with a closing and a removal, the capture stays
   (is_closed, is_removed) = each((true, false), (true, true), (false, true))
   with_server(() => {
     _ = upload([record("p")])
-    (id, corrected) = (first_id("p"), [record("p", ["a"])])
+    (id, corrected) = (id_of("p"), [record("p", ["a"])])
     added = simulate(only: [], () => tasks.map_index(2, i => {
       if i == 0 { return replacing(corrected).int_at("added") }
       if is_closed { expect set_access(id, :staff) == 204 }
@@ -1551,7 +1540,7 @@ test "however a correction races with a closing and a removal, the capture stays
     }))
 
     expect added.sum() + upload(corrected).int_at("added") == if is_removed { 1 } else { 0 }
-    expect (first_id("p") != id) == is_removed and (first_access("p") == "staff") == is_closed
+    expect (id_of("p") != id) == is_removed and (access_of("p") == :staff) == is_closed
   })
 }
 
@@ -1559,46 +1548,42 @@ test "whatever fails, a correction is saved with all of its upload or not at all
   set_time_limit(120s)
   with_server(() => {
     _ = upload([record("p")])
-    (id, records) = (first_id("p"), [record("p", ["a"]), record("p", date: "2020-01-11")])
+    (id, records) = (id_of("p"), [record("p", ["a"]), record("p", date: "2020-01-11")])
     first = simulate(() => replacing(records))
     again = replacing(records)
     expect again.body == counts(already_held: 2)
       or (again.body == counts(added: 1, replaced: 1) and first.end is not :status(200))
-    expect first_id("p") == id
+    expect id_of("p") == id
   })
 }
 
 // ## Revisits that leave their originals
 
-fn old_news() -> Record { record("d/p", date: "2018-01-10") }
-
-fn news_revisit() -> Record { revisit("d/p", "2020-01-10", "2018-01-10") }
-
 test "a revisit that's corrected into a full record keeps its original's closing, as its own" {
   with_server(() => {
     (olu, cy) = (add_account("olu", "operator", "public"), add_account("cy", "curator"))
-    _ = upload([old_news(), news_revisit()])
+    _ = upload([record("d/p", date: "2018-01-10"), revisit("d/p", "2020-01-10", "2018-01-10")])
     expect set_access(id_of("d/p", "2018-01-10"), :staff, cy) == 204
     expect replacing([record("d/p")], olu).body == counts(replaced: 1)
-    shown = detail("d/p", "2020-01-10")
+    shown = detail("d/p")
     expect shown.text_at("access") == "staff" and not shown.contains("revisit_of")
     expect summary(report("d/p", client: cy)) == "d/p:closed"
     expect replacing([record("d/p")], olu).body == counts(already_held: 1)
 
     expect set_access(id_of("d/p", "2018-01-10"), :public, cy) == 204
     expect summary(report("d/p", client: cy)) == "d/p:outside_window@2018-01-10"
-    expect set_access(id_of("d/p", "2020-01-10"), :public, cy) == 204
+    expect set_access(id_of("d/p"), :public, cy) == 204
     expect report("d/p").json_at("complete") == "true"
   })
 }
 
 test "a removed revisit keeps the closing of its removed original" {
   with_server(() => {
-    _ = upload([old_news(), news_revisit()])
+    _ = upload([record("d/p", date: "2018-01-10"), revisit("d/p", "2020-01-10", "2018-01-10")])
     expect set_access(id_of("d/p", "2018-01-10"), :reading_room) == 204
-    for id in ids_of("d/p") { expect remove(id) == 204 }
+    for it in held("d/p") { expect remove(it.id) == 204 }
     expect upload([record("d/p")]).int_at("added") == 1
-    expect detail("d/p", "2020-01-10").text_at("access") == "reading_room"
+    expect detail("d/p").text_at("access") == "reading_room"
     expect summary(report("d/p")) == "d/p:closed"
     expect summary(report("d/p", "at=2020-01-10&reader=reading_room")) == "d/p:present@2020-01-10"
   })
@@ -1606,10 +1591,13 @@ test "a removed revisit keeps the closing of its removed original" {
 
 test "a removed revisit keeps nothing of an access that no curator set" {
   with_server(() => {
-    _ = upload([Record { ..old_news(), access: :staff }, news_revisit()])
-    for id in ids_of("d/p") { expect remove(id) == 204 }
+    _ = upload([
+      record("d/p", access: :staff, date: "2018-01-10"),
+      revisit("d/p", "2020-01-10", "2018-01-10"),
+    ])
+    for it in held("d/p") { expect remove(it.id) == 204 }
     expect upload([record("d/p")]).int_at("added") == 1
-    expect detail("d/p", "2020-01-10").text_at("access") == "public"
+    expect detail("d/p").text_at("access") == "public"
     expect report("d/p").json_at("complete") == "true"
   })
 }
@@ -1647,10 +1635,7 @@ fn Spot.draw(self, edit rng: random.Rng) -> Said {
   }
 }
 
-fn Spot.listed(self) -> Shown? {
-  items = json.decode<List<Shown>>(listing(@name_on_site).json_at("items"))
-  items.first_where(it => it.captured_at == midnight(january(@day)))
-}
+fn Spot.listed(self) -> Shown? { held_on(@name_on_site, january(@day)) }
 
 // The record that's held at a spot, its access, and what counts as set there by a curator.
 data Kept { said: Said? = none, access: Level? = none, setting: Level = :public }
@@ -1713,9 +1698,9 @@ test "a revisit that a curator has seen closed stays closed, whatever an operato
   set_time_limit(120s)
   (is_removed, is_original_late) = (each(false, true), each(false, true))
   with_server(() => {
-    _ = upload([news_revisit()])
-    id = id_of("d/p", "2020-01-10")
-    if not is_original_late { _ = upload([old_news()]) }
+    _ = upload([revisit("d/p", "2020-01-10", "2018-01-10")])
+    id = id_of("d/p")
+    if not is_original_late { _ = upload([record("d/p", date: "2018-01-10")]) }
     seen_closed = simulate(only: [], () => tasks.map_index(2, i => {
       if i == 0 {
         if is_removed { expect remove(id) == 204 }
@@ -1723,7 +1708,7 @@ test "a revisit that a curator has seen closed stays closed, whatever an operato
         return false
       }
 
-      if is_original_late { _ = upload([old_news()]) }
+      if is_original_late { _ = upload([record("d/p", date: "2018-01-10")]) }
       expect set_access(id_of("d/p", "2018-01-10"), :staff) == 204
       listing("d/p").contains("revisit_of")
     }))
@@ -1759,7 +1744,7 @@ test "a retry doesn't bring back a removed capture, and each operator has their 
   with_server(() => {
     (olu, pat) = (add_account("olu", "operator"), add_account("pat", "operator"))
     first = upload([record("d/p")], keyed(olu, "k3"))
-    expect first.int_at("added") == 1 and remove(id_of("d/p", "2020-01-10")) == 204
+    expect first.int_at("added") == 1 and remove(id_of("d/p")) == 204
     expect upload([record("d/p")], keyed(olu, "k3")).body == first.body
     expect summary(report("d/p")) == "d/p:not_captured"
 
@@ -1807,7 +1792,7 @@ test "whatever has happened since, a saved upload's key repeats its reply or ref
 test "a key that's been used is refused by every other change, apart from a new token" {
   with_server(() => {
     _ = upload([record("p")])
-    (id, news, used) = (first_id("p"), add_collection("News", ["p"]), keyed(admin(), "k"))
+    (id, news, used) = (id_of("p"), add_collection("News", ["p"]), keyed(admin(), "k"))
     expect set_access(id, :public, used) == 204
     for reply in [
       upload([], used),
@@ -1829,13 +1814,13 @@ test "an upload's key outlasts a restart, and lasts for a day" {
   with_server(() => {
     olu = keyed(add_account("olu", "operator"), "k")
     _ = upload([record("p")], olu)
-    expect remove(first_id("p")) == 204
+    expect remove(id_of("p")) == 204
     scenarios.kill()
     wait(23h + 59m)
     scenarios.start([])
-    expect upload([record("p")], olu).int_at("added") == 1 and ids_of("p").is_empty()
+    expect upload([record("p")], olu).int_at("added") == 1 and held("p").is_empty()
     wait(2m)
-    expect upload([record("p")], olu).int_at("added") == 1 and ids_of("p").size == 1
+    expect upload([record("p")], olu).int_at("added") == 1 and held("p").size == 1
   })
 }
 
@@ -1883,7 +1868,7 @@ test "a misspelled parameter, or the rest of an address that wasn't escaped, is 
 
     body = json.object().put("captures", [record("d/p")]).finish()
     expect is_bad(admin().post("/captures?replace=true", body), "replace")
-    expect ids_of("d/p").is_empty()
+    expect held("d/p").is_empty()
     expect anonymous().post("/captures?replace=true", body).status() == 401
     expect anonymous().get("/healthz?x=1").status() == 200
   })
@@ -1919,8 +1904,8 @@ fn Sample.send(self, extra: Str, client: TestClient = admin()) -> Reply {
 // There's one for each route but /healthz. They can be sent in this order.
 fn set_up_samples() -> List<Sample> {
   _ = upload([record("p")])
-  (page, held, news) =
-    (on_site("p"), "/captures/{first_id("p")}", "/collections/{add_collection("News", ["p"])}")
+  (page, shown, news) =
+    (on_site("p"), "/captures/{id_of("p")}", "/collections/{add_collection("News", ["p"])}")
   paging: List<Text> = ["after", "limit"]
   terms: List<Text> = ["at", "window_seconds", "reader"]
   [
@@ -1931,14 +1916,14 @@ fn set_up_samples() -> List<Sample> {
     Sample { method: "GET", target: "/collections", takes: paging },
     Sample { method: "GET", target: "{news}/pages", takes: paging },
     Sample { method: "GET", target: "/accounts", takes: paging },
-    Sample { method: "GET", target: held },
+    Sample { method: "GET", target: shown },
     Sample {
       method: "POST",
       target: "/captures",
       body: json.object().put("captures", [record("p", date: "2020-01-11")]).finish(),
     },
-    Sample { method: "PUT", target: "{held}/access", body: `{"access":"staff"}` },
-    Sample { method: "DELETE", target: held },
+    Sample { method: "PUT", target: "{shown}/access", body: `{"access":"staff"}` },
+    Sample { method: "DELETE", target: shown },
     Sample { method: "POST", target: "/collections", body: `{"name":"Floods"}` },
     Sample { method: "POST", target: "{news}/pages", body: `{"pages":["http://b.example/"]}` },
     Sample { method: "DELETE", target: "{news}/pages?address={page}", takes: ["address"] },
@@ -2207,8 +2192,7 @@ fn Model.check_page(self, page: File, client: TestClient) {
   gaps = File.all.count(file => @lacks(page, file))
   expect reply.int_at("missing.size") == gaps and reply.json_at("complete") == "{gaps == 0}"
 
-  missing = json.decode<List<Text>>(reply.json_at("missing"))
-  expect missing.sorted() == addresses_of(File.all.filter(file => @lacks(page, file)))
+  expect missing_from(reply).sorted() == addresses_of(File.all.filter(file => @lacks(page, file)))
   for resource in json.decode<List<Listed>>(reply.json_at("resources")) {
     @check_referrer(page, resource)
   }
@@ -2406,6 +2390,12 @@ fn Model.replies(self, id: Int, client: TestClient) -> List<Text> {
   replies.map(reply => "{reply.status()} {reply.body}")
 }
 
+fn remove_all_at(level: Level) {
+  for it in File.all.flat_map(file => held(file.name)) {
+    if it.access == level { expect remove(it.id) == 204 }
+  }
+}
+
 // This needs no model of a reply, so it also covers a field that's added later.
 test "removing the captures above a clearance changes no byte of what that member is sent" {
   set_time_limit(120s)
@@ -2415,30 +2405,20 @@ test "removing the captures above a clearance changes no byte of what that membe
 
     // Some captures have had their access changed since they were uploaded.
     for file in File.all[..2] {
-      listed = listing(file.name)
-      for index in 0..listed.int_at("items.size") by 2 {
-        expect set_access(listed.int_at("items.{index}.id"), Level.all[(index + model.day) % 3])
-          == 204
+      listed = held(file.name)
+      for index in 0..listed.size by 2 {
+        expect set_access(listed[index].id, Level.all[(index + model.day) % 3]) == 204
       }
     }
 
     inside = add_account("inside", "operator", "reading_room")
     outside = add_account("outside", "operator", "public")
     (seen_inside, seen_outside) = (model.replies(id, inside), model.replies(id, outside))
-    for file in File.all { remove_captures(file.name, "staff") }
+    remove_all_at(:staff)
     expect model.replies(id, inside) == seen_inside
-    for file in File.all { remove_captures(file.name, "reading_room") }
+    remove_all_at(:reading_room)
     expect model.replies(id, outside) == seen_outside
   })
-}
-
-fn remove_captures(name: Str, access: Str) {
-  listed = listing(name)
-  for index in 0..listed.int_at("items.size") {
-    if listed.text_at("items.{index}.access") == access {
-      expect admin().delete("/captures/{listed.int_at("items.{index}.id")}").status() == 204
-    }
-  }
 }
 
 // ## Roles
@@ -2456,7 +2436,7 @@ fn set_up_staff(name: Str) -> Customer {
   _ = upload([1, 2, 3, 4, 5].map(day => record("{name}-spare", date: january(day))), operator)
   _ = replacing([record("{name}-spare", ["logo"], date: "2020-01-05")], operator)
   spares = listing("{name}-spare", operator)
-  _ = operator.delete("/captures/{spares.int_at("items.0.id")}")
+  _ = remove(spares.int_at("items.0.id"), operator)
   _ = set_access(spares.int_at("items.1.id"), :reading_room, curator)
   _ = set_access(spares.int_at("items.2.id"), :staff, curator)
   first = "/captures?address={on_site("{name}-spare")}&limit=1"
