@@ -350,104 +350,6 @@ test "an access that no curator set is forgotten with its capture" {
   })
 }
 
-// The first shares its address with the second, and its moment with the third.
-table Slot | name_on_site: Str | day: Int {
-  p_first  | "p"               | 1
-  p_second | "p"               | 2
-  q_first  | "q"               | 1
-}
-
-// What the archive has to know of one address and moment.
-data Known { uploaded_as: Level? = none, access: Level? = none, curator_set: Level? = none }
-
-// Uploads these slots at one level, each twice in the same request.
-fn upload_slots(edit known: [Known], slots: [Slot], level: Level) {
-  records = slots.map(slot => record(slot.name_on_site, access: level, date: january(slot.day)))
-  reply = upload(records + records)
-  if slots.any(slot => (known[Int(slot)].uploaded_as else level) != level) {
-    expect reply.status() == 409
-    return
-  }
-
-  new = slots.filter(slot => known[Int(slot)].uploaded_as is none)
-  expect reply.int_at("added") == new.size
-  for slot in new {
-    edit it = known[Int(slot)]
-    it.uploaded_as = level
-    it.access = Level.all[max(Int(level), Int(it.curator_set else level))]
-  }
-}
-
-// The same with `replace`, by an operator who has this clearance.
-fn replace_slots(
-  edit known: [Known],
-  slots: [Slot],
-  level: Level,
-  clearance: Level,
-  operator: TestClient,
-) {
-  records = slots.map(slot => record(slot.name_on_site, access: level, date: january(slot.day)))
-  reply = replacing(records + records, operator)
-  changed = slots.filter(slot => known[Int(slot)].uploaded_as != level)
-  if changed.any(slot => known[Int(slot)].access is some(it) and Int(it) > Int(clearance)) {
-    expect reply.status() == 409
-    return
-  }
-
-  added = changed.count(slot => known[Int(slot)].access is none)
-  expect reply.body == counts(added, changed.size - added, 2 * slots.size - changed.size)
-  for slot in changed {
-    edit it = known[Int(slot)]
-    it.uploaded_as = level
-    it.access = Level.all[max(Int(level), Int(it.curator_set else level))]
-  }
-}
-
-fn Slot.listed(self) -> Shown? { held_on(@name_on_site, january(@day)) }
-
-test "whatever is uploaded, corrected, set and removed, a capture has a plain model's access" {
-  set_time_limit(120s)
-  var rng = random.new(u64(each(0..12)))
-  has_corrections = each(false, true)
-  with_server(() => {
-    operators = Level.all.map(level => add_account(level.name, "operator", level.name))
-    var known = Slot.all.map(_ => Known {}), ids = Slot.all.map(_ => 0)
-    for _ in 0..50 {
-      (at, level) = (rng.below(3), Level.all[rng.below(3)])
-
-      // The id may be that of a capture which has been removed.
-      status = if known[at].access is none { 404 } else { 204 }
-      were_held = known.map(it => it.access is not none)
-      match rng.below(if has_corrections { 8 } else { 5 }) {
-        0 => {
-          expect set_access(ids[at], level) == status
-          if status == 204 {
-            known[at] = Known { ..known[at], access: level, curator_set: level }
-          }
-        }
-        1 | 2 => {
-          expect remove(ids[at]) == status
-          known[at] = Known { curator_set: known[at].curator_set }
-        }
-        3 | 4 => upload_slots(edit known, Slot.all.filter(_ => rng.below(2) == 0), level)
-        else => {
-          (slots, clearance) = (Slot.all.filter(_ => rng.below(2) == 0), Level.all[rng.below(3)])
-          replace_slots(edit known, slots, level, clearance, operators[Int(clearance)])
-        }
-      }
-
-      for index, slot in Slot.all {
-        listed = slot.listed()
-        expect listed?.access == known[index].access
-        if listed is some(it) {
-          expect (it.id == ids[index]) == were_held[index]
-          ids[index] = it.id
-        }
-      }
-    }
-  })
-}
-
 test "however uploads race with a closing and a removal, the capture stays closed" {
   set_time_limit(120s)
   with_server(() => {
@@ -1611,85 +1513,148 @@ table Spot | name_on_site: Str | day: Int {
   p_third  | "p"               | 3
 }
 
-data Said { access: Level, status: Int, original: Spot? }
+// What a record says.
+data Said { spot: Spot, access: Level, status: Int, original: Spot? }
 
-fn Spot.record(self, said: Said) -> Record {
-  revisit_of = said.original.map(it => Named {
-    address: on_site(it.name_on_site),
-    captured_at: midnight(january(it.day)),
-  })
+fn Said.record(self) -> Record {
+  (name, date) = (@spot.name_on_site, january(@spot.day))
+  plain = match @original {
+    some(it) => revisit(name, date, january(it.day), it.name_on_site)
+    none => record(name, date: date)
+  }
 
-  Record {
-    ..record(@name_on_site, access: said.access, date: january(@day)),
-    status: said.status,
-    revisit_of,
+  Record { ..plain, access: @access, status: @status }
+}
+
+// What the archive has to know of a spot: the record that's held there, its capture's access, and
+// what counts as set there by a curator. The id is the last that was listed, even if that's gone.
+data Kept { said: Said? = none, access: Level? = none, setting: Level = :public, id: Int = 0 }
+
+data Closings { kept: List<Kept> }
+
+fn higher(one: Level, other: Level) -> Level { Level.all[max(Int(one), Int(other))] }
+
+fn Closings.at(self, spot: Spot) -> Kept { @kept[Int(spot)] }
+
+fn Closings.is_hidden(self, spot: Spot, clearance: Level) -> Bool {
+  @at(spot).access is some(level) and Int(level) > Int(clearance)
+}
+
+// A spot's setting once it names this original, or none.
+fn Closings.setting_after(self, spot: Spot, named: Spot?) -> Level {
+  own = @at(spot)
+  left = own.said?.original else return own.setting
+  if named == left { own.setting } else { higher(own.setting, @at(left).setting) }
+}
+
+fn Closings.check_setting(edit self, spot: Spot, level: Level) {
+  own = @at(spot)
+  expect set_access(own.id, level) == if own.said is none { 404 } else { 204 }
+  if own.said is not none {
+    @kept[Int(spot)] = Kept { ..own, access: level, setting: level }
   }
 }
 
-fn Spot.draw(self, edit rng: random.Rng) -> Said {
-  earlier = Spot.all.filter(it => it.day < @day)
+fn Closings.check_removal(edit self, spot: Spot, clearance: Level, operator: TestClient) {
+  own = @at(spot)
+  is_found = own.said is not none and not @is_hidden(spot, clearance)
+  expect remove(own.id, operator) == if is_found { 204 } else { 404 }
+  if is_found {
+    @kept[Int(spot)] = Kept { setting: @setting_after(spot, none), id: own.id }
+  }
+}
+
+// The records of one spot agree, so all but the first are already held.
+fn Closings.check_upload(
+  edit self,
+  sent: [Said],
+  has_replace: Bool,
+  clearance: Level,
+  operator: TestClient,
+) {
+  records = sent.map(it => it.record())
+  reply = if has_replace { replacing(records, operator) } else { upload(records, operator) }
+  refused = sent.find_where(it => {
+    @at(it.spot).said is some(other)
+      and other != it
+      and (not has_replace or @is_hidden(it.spot, clearance))
+  })
+
+  if refused is some(index) {
+    expect contradicts(reply, index)
+    return
+  }
+
+  before = copy self
+  var added = 0, replaced = 0
+  for said in sent {
+    own = @at(said.spot)
+    if own.said == said { continue }
+    if own.said is none { added += 1 } else { replaced += 1 }
+    setting = before.setting_after(said.spot, said.original)
+    @kept[Int(said.spot)] = Kept { said, access: higher(said.access, setting), setting, id: own.id }
+  }
+
+  already_held = sent.size - added - replaced
+  expect reply.body
+    == if has_replace {
+      counts(added, replaced, already_held)
+    } else {
+      "\{\"added\":{added},\"already_held\":{already_held}}"
+    }
+}
+
+// Each capture has the model's access, and has a new id exactly if it wasn't held before this step.
+fn Closings.check_listings(edit self, before: Closings) {
+  for spot in Spot.all {
+    listed = held_on(spot.name_on_site, january(spot.day))
+    expect listed?.access == @at(spot).access
+    if listed is some(it) {
+      expect (it.id == before.at(spot).id) == (before.at(spot).said is not none)
+      @kept[Int(spot)].id = it.id
+    }
+  }
+}
+
+fn draw_level(edit rng: random.Rng) -> Level { Level.all[rng.below(3)] }
+
+fn Closings.draw_record(self, spot: Spot, edit rng: random.Rng) -> Said {
+  if @at(spot).said is some(said) and rng.below(3) == 0 { return said }
+  earlier = Spot.all.filter(it => it.day < spot.day)
   Said {
-    access: if rng.below(3) == 0 { Level.all[rng.below(3)] } else { :public },
+    spot,
+    access: if rng.below(2) == 0 { draw_level(edit rng) } else { :public },
     status: [200, 203][rng.below(2)],
     original: earlier.get(rng.below(earlier.size + 1)),
   }
 }
 
-fn Spot.listed(self) -> Shown? { held_on(@name_on_site, january(@day)) }
-
-// The record that's held at a spot, its access, and what counts as set there by a curator.
-data Kept { said: Said? = none, access: Level? = none, setting: Level = :public }
-
-fn higher(one: Level, other: Level) -> Level { Level.all[max(Int(one), Int(other))] }
-
-// A spot's setting once it names this original, or none.
-fn setting_after(kept: [Kept], spot: Spot, named: Spot?) -> Level {
-  own = kept[Int(spot)]
-  left = own.said?.original else return own.setting
-  if named == left { own.setting } else { higher(own.setting, kept[Int(left)].setting) }
+// It may be empty, and may have each of its records twice.
+fn Closings.draw_upload(self, edit rng: random.Rng) -> List<Said> {
+  sent = Spot.all.filter(_ => rng.below(2) == 0).map(spot => @draw_record(spot, edit rng))
+  if rng.below(2) == 0 { sent + sent } else { sent }
 }
 
-test "however revisits come and go, each capture has the settings of the originals that it left" {
+test "whatever is uploaded, corrected, set and removed, each capture has a plain model's access" {
   set_time_limit(120s)
-  var rng = random.new(u64(each(0..16)))
+  (seed, percent_with_replace) = (each(0..16), each(0, 50, 100))
+  var rng = random.new(u64(seed * 1_000 + percent_with_replace))
   with_server(() => {
     operators = Level.all.map(level => add_account(level.name, "operator", level.name))
-    var kept = Spot.all.map(_ => Kept {}), ids = Spot.all.map(_ => 0)
+    var model = Closings { kept: Spot.all.map(_ => Kept {}) }
     for _ in 0..60 {
-      (at, clearance, were) = (rng.below(4), min(rng.below(4), 2), copy kept)
-      is_hidden = were.map(it => it.access is some(level) and Int(level) > clearance)
-      match rng.below(6) {
-        0 | 1 => if were[at].said is not none {
-          level = Level.all[rng.below(3)]
-          expect set_access(ids[at], level) == 204
-          kept[at] = Kept { ..were[at], access: level, setting: level }
-        }
-        2 => if were[at].said is none or is_hidden[at] {
-          expect remove(ids[at], operators[clearance]) == 404
-        } else {
-          expect remove(ids[at], operators[clearance]) == 204
-          kept[at] = Kept { setting: setting_after(were, Spot.all[at], none) }
-        }
+      (spot, clearance) = (Spot.all[rng.below(4)], Level.all[min(rng.below(4), 2)])
+      (operator, before) = (operators[Int(clearance)], copy model)
+      match rng.below(8) {
+        0 | 1 => model.check_setting(spot, draw_level(edit rng))
+        2 | 3 => model.check_removal(spot, clearance, operator)
         else => {
-          sent = Spot.all.filter(_ => rng.below(2) == 0).map(spot => (spot, spot.draw(edit rng)))
-          changed = sent.filter(((spot, said)) => were[Int(spot)].said != said)
-          is_allowed = changed.all(((spot, _)) => not is_hidden[Int(spot)])
-          reply = replacing(sent.map(((spot, said)) => spot.record(said)), operators[clearance])
-          expect reply.status() == if is_allowed { 200 } else { 409 }
-          if is_allowed {
-            for (spot, said) in changed {
-              setting = setting_after(were, spot, said.original)
-              kept[Int(spot)] = Kept { said, access: higher(said.access, setting), setting }
-            }
-          }
+          has_replace = rng.below(100) < percent_with_replace
+          model.check_upload(before.draw_upload(edit rng), has_replace, clearance, operator)
         }
       }
 
-      for index, spot in Spot.all {
-        listed = spot.listed()
-        expect listed?.access == kept[index].access
-        if listed is some(it) { ids[index] = it.id }
-      }
+      model.check_listings(before)
     }
   })
 }
@@ -1754,7 +1719,7 @@ test "a retry doesn't bring back a removed capture, and each operator has their 
 }
 
 // All that a member can see of the captures of p and q.
-fn held_at_slots() -> List<Text> { [listing("p").body, listing("q").body] }
+fn both_listings() -> List<Text> { [listing("p").body, listing("q").body] }
 
 data SavedUpload { request: Text, reply: Text }
 
@@ -1762,19 +1727,21 @@ test "whatever has happened since, a saved upload's key repeats its reply or ref
   set_time_limit(120s)
   var rng = random.new(u64(each(0..8)))
   with_server(() => {
+    places = [("p", "2020-01-01"), ("p", "2020-01-02"), ("q", "2020-01-01")]
     var saved = Map<Text, SavedUpload>()
     for turn in 0..60 {
-      if rng.below(4) == 0 and Slot.all[rng.below(3)].listed() is some(it) {
-        expect remove(it.id) == 204
+      if rng.below(4) == 0 {
+        (name, date) = places[rng.below(3)]
+        if held_on(name, date) is some(it) { expect remove(it.id) == 204 }
       }
 
       // This may be empty, already held or refused.
       (key, level) = ("k{rng.below(1 + turn / 2)}", Level.all[rng.below(3)])
-      records = Slot.all
+      records = places
         .filter(_ => rng.below(2) == 0)
-        .map(it => record(it.name_on_site, access: level, date: january(it.day)))
+        .map(((name, date)) => record(name, access: level, date: date))
       request = json.object().put("captures", records).put("replace", rng.below(2) == 0).finish()
-      before = held_at_slots()
+      before = both_listings()
       reply = keyed(admin(), key).post("/captures", request)
       first = saved.get(key) else {
         expect not is_key_reused(reply)
@@ -1784,7 +1751,7 @@ test "whatever has happened since, a saved upload's key repeats its reply or ref
 
       expect if request == first.request { reply.body == first.reply } else { is_key_reused(reply) }
       expect keyed(admin(), key).post("/captures", first.request).body == first.reply
-      expect held_at_slots() == before
+      expect both_listings() == before
     }
   })
 }
