@@ -8,38 +8,39 @@ import tasks
 import time
 import server/access_test { Customer }
 import server/db { Schema }
-import server/scenarios { Reply, TestClient, anonymous, as_user, wait }
+import server/scenarios { Reply, TestClient, anonymous, wait }
 import server/test_db
 import server/two_worlds
-import ./level { Level }
-import ./records
+import ./address
 import ./archive
 import ./capture
-import ./address
+import ./level { Level }
+import ./records
+import ./scenes/helpers {
+  Link, Named, Record, absent_files, access_of, add_account, add_collection, add_pages, admin,
+  contradicts, counts, detail, held, held_on, id_of, is_bad, is_key_reused, january, keyed, listing,
+  midnight, missing_from, name_of, on_site, orphans, orphans_in, record, remove, replacing, report,
+  revisit, set_access, sheet_revisit, summary, upload, upload_with, with_token,
+}
 
 with scenarios
 
-const admin_token: Str = "the admin's token for tests"
+pub const admin_token: Str = "the admin's token for tests"
 
 // The test database accepts any client, so its password is empty.
 with Keys, KeyChecks =
   FakeKeys.with_keys([("DATABASE_URL", "".bytes), ("ADMIN_TOKEN", admin_token.bytes)])
 
-fn with_server(scene: fn()) { test_db.run(main, database.Migrations.steps, scene) }
+pub fn with_server(inserts: [Sql] = [], scene: fn()) {
+  test_db.run(main, database.Migrations.steps, inserts: inserts, scene)
+}
+
+// The server starts on the first build's tables, which have these rows, and migrates them.
+pub fn with_older_database(rows: Sql, scene: fn()) {
+  test_db.run(main, database.Migrations.steps[..5], inserts: [rows], scene)
+}
 
 // ## Accounts
-
-fn with_token(name: Str, token: Str) -> TestClient {
-  as_user(name).with_header("authorization", "Bearer {token}")
-}
-
-fn admin() -> TestClient { with_token("admin", admin_token) }
-
-fn add_account(name: Str, role: Str, clearance: Str = "staff") -> TestClient {
-  body = json.object().put("name", name).put("role", role).put("clearance", clearance).finish()
-  id = admin().post("/accounts", body).int_at("id")
-  with_token(name, admin().post("/accounts/{id}/token", "").text_at("token"))
-}
 
 test "only admins manage accounts, and a token ends when it's replaced or revoked" {
   with_server(() => {
@@ -109,63 +110,6 @@ test "a request that was begun before its token was revoked or replaced is refus
 }
 
 // ## Uploads
-// Every address is a name on one site, and every time is midnight UTC on a date.
-
-// The date of a record or a report, unless its test gives another.
-const usual_date: Str = "2020-01-10"
-
-data Link is Json { address: Text, kind: Text = "other", required: Bool = true }
-data Named is Json { address: Text? = none, captured_at: Text }
-
-data Record is Json {
-  address: Text,
-  captured_at: Text,
-  status: Int = 200,
-  access: Level = :public,
-  location: Text? = none,
-  references: List<Link> = [],
-  revisit_of: Named? = none,
-}
-
-fn on_site(name: Str) -> Text { "http://a.example/{name}" }
-
-fn name_of(address: Str) -> Text { address.trim_prefix(on_site("")) }
-
-fn january(day: Int) -> Text { "2020-01-{day.zero_pad(2)}" }
-
-fn midnight(date: Str) -> Text { "{date}T00:00:00.000Z" }
-
-fn record(name: Str, needs: [Str] = [], access: Level = :public, date: Str = usual_date) -> Record {
-  references = needs.map(need => Link { address: need })
-  Record { address: on_site(name), captured_at: midnight(date), access, references }
-}
-
-fn upload(records: [Record], client: TestClient = admin()) -> Reply {
-  client.post("/captures", json.object().put("captures", records).finish())
-}
-
-fn listing(name: Str, client: TestClient = admin()) -> Reply {
-  client.get("/captures?address={on_site(name).percent_encode()}")
-}
-
-data Shown is Json { id: Int, captured_at: Text, access: Level }
-
-// The captures of an address, as the admin is shown them.
-fn held(name: Str) -> List<Shown> { json.decode<List<Shown>>(listing(name).json_at("items")) }
-
-fn held_on(name: Str, date: Str = usual_date) -> Shown? {
-  held(name).first_where(it => it.captured_at == midnight(date))
-}
-
-fn id_of(name: Str, date: Str = usual_date) -> Int {
-  held_on(name, date)?.id else panic("it isn't listed")
-}
-
-fn access_of(name: Str, date: Str = usual_date) -> Level? { held_on(name, date)?.access }
-
-fn detail(name: Str, date: Str = usual_date, client: TestClient = admin()) -> Reply {
-  client.get("/captures/{id_of(name, date)}")
-}
 
 test "operators upload, and each member lists the captures within their clearance" {
   with_server(() => {
@@ -209,7 +153,7 @@ const saved_by_first_build: Sql = """
   """
 
 test "a record that the first build saved is still recognized, and still followed" {
-  test_db.run(main, database.Migrations.steps[..5], inserts: [saved_by_first_build], () => {
+  with_older_database(saved_by_first_build, () => {
     expect upload([record("p", ["a"], date: "2020-01-01")]).body == `{"added":0,"already_held":1}`
     expect contradicts(upload([record("p", ["b"], date: "2020-01-01")]))
     expect summary(report("p", "at=2020-01-01")) == "p:present@2020-01-01 a:not_captured"
@@ -218,7 +162,7 @@ test "a record that the first build saved is still recognized, and still followe
 
 test "an upload that draws an id which is taken saves nothing, and is told to try again" {
   one_id: Sql = "create unique index as_if_every_id_were_the_same on capture ((1))"
-  test_db.run(main, database.Migrations.steps, inserts: [one_id], () => {
+  with_server(inserts: [one_id], () => {
     expect upload([record("p"), record("p", date: "2020-01-11")]).status() == 503
     expect held("p").is_empty()
   })
@@ -269,10 +213,6 @@ test "whatever fails, an upload is saved whole or not at all, and can be sent ag
 
 // ## Looking after captures
 
-fn set_access(id: Int, access: Level, client: TestClient = admin()) -> Int {
-  client.put("/captures/{id}/access", json.object().put("access", access.name).finish()).status()
-}
-
 test "a curator closes a capture, and uploading it again doesn't open it" {
   with_server(() => {
     (olu, cy) = (add_account("olu", "operator", "public"), add_account("cy", "curator", "public"))
@@ -300,8 +240,6 @@ test "an operator removes a capture, and can then upload another record in its p
     expect upload([record("p", ["b"])], olu).int_at("added") == 1
   })
 }
-
-fn remove(id: Int, client: TestClient = admin()) -> Int { client.delete("/captures/{id}").status() }
 
 // Removes the only capture of p, uploads it at this level, and returns the access that it then has.
 fn remove_and_upload(access: Level) -> Level? {
@@ -387,7 +325,7 @@ const saved_before_closings: Sql = """
   """
 
 test "an access that a curator changed in an older build is remembered, and no other is" {
-  test_db.run(main, database.Migrations.steps[..5], inserts: [saved_before_closings], () => {
+  with_older_database(saved_before_closings, () => {
     links = [Link { address: "a" }, Link { address: "Z", kind: "image", required: false }]
     uploaded_as: List<Level> = [:public, :staff, :staff, :public, :staff]
     records = List.filled_by(5, at => Record {
@@ -428,22 +366,6 @@ test "the database won't open a closed capture, or delete its row" {
 // ## Reports
 
 const two_days: Str = "window_seconds=172800"
-
-fn report(name: Str, terms: Str = "at={usual_date}", client: TestClient = admin()) -> Reply {
-  client.get("/report?page={on_site(name).percent_encode()}&{terms}")
-}
-
-// Each resource, as "name:state", with the date of its capture if it has one.
-fn summary(reply: Reply) -> Text {
-  List
-    .filled_by(reply.int_at("resources.size"), index => {
-      resource = json.parse(reply.json_at("resources.{index}"))
-      name = name_of(resource.at("address").text())
-      date = resource.at("capture").at("captured_at").opt_text().map(at => "@{at[..10]}")
-      "{name}:{resource.at("state").text()}{date else ""}"
-    })
-    .join(" ")
-}
 
 test "a report follows the nearest capture of each address, through that capture's references" {
   with_server(() => {
@@ -649,19 +571,6 @@ test "what's past a limit is refused, and never judged in part" {
 
 // ## Collections
 
-fn add_pages(id: Int, names: [Str], client: TestClient = admin()) -> Reply {
-  client.post(
-    "/collections/{id}/pages",
-    json.object().put("pages", names.map(name => on_site(name))).finish(),
-  )
-}
-
-fn add_collection(name: Str, pages: [Str], client: TestClient = admin()) -> Int {
-  id = client.post("/collections", json.object().put("name", name).finish()).int_at("id")
-  expect add_pages(id, pages, client).status() == 200
-  id
-}
-
 test "curators keep collections, which have each page once" {
   with_server(() => {
     (olu, cy) = (add_account("olu", "operator"), add_account("cy", "curator"))
@@ -690,15 +599,6 @@ test "when two curators add a page at once, only one gets a collection's last pl
     expect tasks.map_index(2, i => add_pages(id, ["last-{i}"]).status()).sorted() == [200, 409]
     expect add_pages(id, []).int_at("pages") == 10_000
   })
-}
-
-fn absent_files(reply: Reply) -> Text {
-  files = List.filled_by(reply.int_at("absent.size"), index => {
-    name = name_of(reply.text_at("absent.{index}.address"))
-    "{name}:{reply.text_at("absent.{index}.state")}:{reply.int_at("absent.{index}.pages_affected")}"
-  })
-
-  files.join(" ")
 }
 
 test "a collection's report ranks what's absent, as the archive now stands" {
@@ -730,8 +630,6 @@ test "a collection's report ranks what's absent, as the archive now stands" {
 }
 
 // ## Backslashes and line breaks
-
-fn missing_from(reply: Reply) -> List<Text> { json.decode<List<Text>>(reply.json_at("missing")) }
 
 test "a file that's written with backslashes or line breaks is the same file" {
   with_server(() => {
@@ -802,7 +700,7 @@ fn moved(day: Int, location: Text?) -> Record {
 }
 
 test "a redirect that was saved when its location couldn't be read is still already held" {
-  test_db.run(main, database.Migrations.steps[..5], inserts: [saved_without_location], () => {
+  with_older_database(saved_without_location, () => {
     for location in [`..\home`, "ho\nme"] {
       expect upload([moved(1, location)]).body == `{"added":0,"already_held":1}`
     }
@@ -851,7 +749,7 @@ test "a reference with another scheme is refused, and a location may have a colo
 }
 
 test "a redirect that was saved when its colon couldn't be read is still already held" {
-  test_db.run(main, database.Migrations.steps[..5], inserts: [saved_without_location], () => {
+  with_older_database(saved_without_location, () => {
     for location in ["12:30.html", "http:home", "HTTP:/home"] {
       expect upload([moved(1, location)]).body == `{"added":0,"already_held":1}`
     }
@@ -867,17 +765,10 @@ test "a redirect that was saved when its colon couldn't be read is still already
 
 // ## Revisits
 
-fn revisit(name: Str, date: Str, of_date: Str, of_name: Str? = none) -> Record {
-  revisit_of = Named { address: of_name.map(it => on_site(it)), captured_at: midnight(of_date) }
-  Record { ..record(name, date: date), status: 304, revisit_of }
-}
-
 // The same revisit, with its original's address written just like this.
 fn with_original_at(sent: Record, address: Str) -> Record {
   Record { ..sent, revisit_of: sent.revisit_of.map(it => Named { ..it, address }) }
 }
-
-fn sheet_revisit() -> Record { revisit("site.css", "2020-01-09", "2018-01-10") }
 
 const names_old_sheet: Str =
   `{"address":"http://a.example/site.css","captured_at":"2018-01-10T00:00:00.000Z"}`
@@ -977,18 +868,6 @@ test "a revisit can be replayed from whole content, and from elsewhere if that h
     expect shown.json_at("is_replayable") == "{can_be_replayed}"
       and shown.json_at("references") == "[]"
   })
-}
-
-data Orphan is Json { address: Text, captured_at: Text }
-
-// Each orphaned revisit, as "name@date".
-fn orphans_in(reply: Reply) -> List<Text> {
-  json.decode<List<Orphan>>(reply.json_at("items"))
-    .map(it => "{name_of(it.address)}@{it.captured_at[..10]}")
-}
-
-fn orphans(client: TestClient = admin()) -> List<Text> {
-  orphans_in(client.get("/revisits/orphaned"))
 }
 
 test "a revisit is judged at its own time, and leads where its original does" {
@@ -1188,24 +1067,6 @@ test "however a revisit and a report race with its original's removal and return
 
 // ## Corrections
 
-fn upload_with(replace_json: Str, records: [Record], client: TestClient = admin()) -> Reply {
-  client.post("/captures", "\{\"captures\":{json.encode(records)},\"replace\":{replace_json}}")
-}
-
-fn replacing(records: [Record], client: TestClient = admin()) -> Reply {
-  upload_with("true", records, client)
-}
-
-fn counts(added: Int = 0, replaced: Int = 0, already_held: Int = 0) -> Text {
-  "\{\"added\":{added},\"replaced\":{replaced},\"already_held\":{already_held}}"
-}
-
-fn contradicts(reply: Reply, index: Int = 0) -> Bool {
-  reply.status() == 409
-    and reply.text_at("code") == "contradicts"
-    and reply.text_at("field") == "captures[{index}]"
-}
-
 fn sheet_304() -> Record { Record { ..sheet_revisit(), revisit_of: none } }
 
 // Uploads a page whose sheet has a plain 304, makes that a revisit, and returns the operator.
@@ -1378,7 +1239,7 @@ test "records of one capture in one upload have to agree, even with `replace`" {
 }
 
 test "a redirect that was saved without its location can be corrected, and is then like any other" {
-  test_db.run(main, database.Migrations.steps[..5], inserts: [saved_without_location], () => {
+  with_older_database(saved_without_location, () => {
     expect replacing([moved(1, `..\home`)]).body == counts(replaced: 1)
       and id_of("p", "2020-01-01") == 1
     expect summary(report("p", "at=2020-01-01")) == "p:present@2020-01-01 home:not_captured"
@@ -1684,12 +1545,6 @@ test "a revisit that a curator has seen closed stays closed, whatever an operato
 
 // ## Retries
 
-fn keyed(client: TestClient, key: Str) -> TestClient { client.with_header("idempotency-key", key) }
-
-fn is_key_reused(reply: Reply) -> Bool {
-  reply.status() == 409 and reply.text_at("code") == "key_reused"
-}
-
 test "a late retry doesn't undo a newer correction, unless it has no key" {
   with_server(() => {
     olu = add_account("olu", "operator")
@@ -1815,10 +1670,6 @@ test "whatever fails, an upload and its key are saved together" {
 }
 
 // ## Parameters
-
-fn is_bad(reply: Reply, field: Str) -> Bool {
-  reply.status() == 400 and reply.text_at("field") == field
-}
 
 test "a misspelled parameter, or the rest of an address that wasn't escaped, is refused" {
   with_server(() => {
