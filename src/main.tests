@@ -1,16 +1,12 @@
 // These tests run the real server beside an empty database, on a simulated network and clock.
 import error
 import json { Json }
-import keys { FakeKeys }
 import random
 import sql
 import tasks
 import time
-import server/access_test { Customer }
-import server/db { Schema }
 import server/scenarios { Reply, TestClient, anonymous, wait }
 import server/test_db
-import server/two_worlds
 import ./address
 import ./archive
 import ./capture
@@ -20,94 +16,10 @@ import ./scenes/helpers {
   Link, Named, Record, absent_files, access_of, add_account, add_collection, add_pages, admin,
   contradicts, counts, detail, held, held_on, id_of, is_bad, is_key_reused, january, keyed, listing,
   midnight, missing_from, name_of, on_site, orphans, orphans_in, record, remove, replacing, report,
-  revisit, set_access, sheet_revisit, summary, upload, upload_with, with_token,
+  revisit, set_access, sheet_revisit, summary, upload, upload_with,
 }
 
-with scenarios
-
-pub const admin_token: Str = "the admin's token for tests"
-
-// The test database accepts any client, so its password is empty.
-with Keys, KeyChecks =
-  FakeKeys.with_keys([("DATABASE_URL", "".bytes), ("ADMIN_TOKEN", admin_token.bytes)])
-
-pub fn with_server(inserts: [Sql] = [], scene: fn()) {
-  test_db.run(main, database.Migrations.steps, inserts: inserts, scene)
-}
-
-// The server starts on the first build's tables, which have these rows, and migrates them.
-pub fn with_older_database(rows: Sql, scene: fn()) {
-  test_db.run(main, database.Migrations.steps[..5], inserts: [rows], scene)
-}
-
-// ## Accounts
-
-test "only admins manage accounts, and a token ends when it's replaced or revoked" {
-  with_server(() => {
-    (ann, bo) = (add_account("ann", "admin"), add_account("bo", "curator", "reading_room"))
-    expect ann.get("/accounts").text_at("items.2.clearance") == "reading_room"
-    expect bo.get("/accounts").status() == 403 and anonymous().get("/accounts").status() == 401
-    expect bo.post("/accounts/2/token", "").status() == 403
-    expect ann.post("/accounts", `{"name":"bo","role":"admin","clearance":"staff"}`).status() == 409
-
-    expect ann.delete("/accounts/3/token").status() == 204
-    expect bo.get("/accounts").status() == 401
-    expect admin().post("/accounts/2/token", "").status() == 201
-    expect ann.get("/accounts").status() == 401
-  })
-}
-
-test "an admin whose token is revoked can't finish a request that gives them a new one" {
-  with_server(() => {
-    ann = add_account("ann", "admin")
-    statuses = tasks.map_index(2, i => {
-      if i == 0 {
-        return ann.with_slow_body(400ms).post("/accounts/2/token", `{ }`).status()
-      }
-
-      wait(100ms)
-      admin().delete("/accounts/2/token").status()
-    })
-
-    expect statuses == [401, 204]
-  })
-}
-
-test "however a renewal races with its token's revocation, no token is left working" {
-  with_server(() => {
-    ann = add_account("ann", "admin")
-    replies = simulate(only: [], () => tasks.map_index(2, i => {
-      if i == 0 { ann.post("/accounts/2/token", "") } else { admin().delete("/accounts/2/token") }
-    }))
-
-    expect replies[1].status() == 204
-    if replies[0].status() != 401 {
-      expect with_token("ann", replies[0].text_at("token")).get("/accounts").status() == 401
-    }
-  })
-}
-
-// There's a route here for each kind of caller in src/access.stet.
-test "a request that was begun before its token was revoked or replaced is refused" {
-  (role, method, path, body) = each(
-    ("admin", "POST", "/accounts", `{"name":"bo","role":"admin","clearance":"staff"}`),
-    ("admin", "GET", "/accounts", `{ }`),
-    ("operator", "POST", "/captures", `{"captures":[]}`),
-    ("curator", "POST", "/collections", `{"name":"News"}`),
-    ("curator", "GET", "/report?page=http://a.example/&at=2020-01-01", `{ }`),
-  )
-  ending = each("DELETE", "POST")
-  with_server(() => {
-    slow = add_account("ann", role).with_slow_body(400ms)
-    replies = tasks.map_index(2, i => {
-      if i == 0 { return slow.call(method, path, body) }
-      wait(100ms)
-      admin().call(ending, "/accounts/2/token", "")
-    })
-
-    expect replies[0].status() == 401
-  })
-}
+with main
 
 // ## Uploads
 
@@ -425,52 +337,6 @@ test "a page is only complete for a reader who can open all of it" {
 
     expect set_access(id_of("photo"), :public) == 204
     expect report("page").json_at("complete") == "true"
-  })
-}
-
-test "captures above a member's clearance make no difference to their report" {
-  with_server(() => {
-    cy = add_account("cy", "curator", "reading_room")
-    _ = upload([record("page", ["a", "b"])])
-    before = report("page", "at=2020-01-11&reader=reading_room", cy)
-    _ = upload([
-      record("page", ["secret"], :staff, date: "2020-01-11"),
-      record("a", access: :staff, date: "2020-01-11"),
-      Record { ..record("b", access: :staff, date: "2020-01-11"), status: 404 },
-    ])
-
-    expect report("page", "at=2020-01-11&reader=reading_room", cy).body == before.body
-    expect report("page", "at=2020-01-11&reader=staff", cy).status() == 403
-  })
-}
-
-// An upload is left out, since a record that contradicts a hidden capture has to be refused.
-test "no route tells a member that captures above their clearance were uploaded" {
-  set_time_limit(5m)
-  two_worlds.run(with_server, except: ["POST /captures"], worlds => {
-    cy = add_account("cy", "curator", "reading_room")
-    olu = add_account("olu", "operator", "public")
-    id = add_collection("News", ["page", "a"])
-    _ = upload([record("page", ["a", "b", "c", "d", "e"])])
-    _ = upload([
-      revisit("page", "2020-01-12", "2020-01-11"),
-      revisit("d", "2020-01-12", "2020-01-11", "a"),
-      revisit("e", "2020-01-12", "2020-01-11", "b"),
-    ])
-    _ = worlds.secretly(owner: admin(), outsiders: [cy, olu, anonymous()], () => upload([
-      record("page", ["secret"], :staff, date: "2020-01-11"),
-      record("a", access: :staff, date: "2020-01-11"),
-      Record { ..record("b", access: :staff, date: "2020-01-11"), status: 404 },
-    ]))
-
-    _ = upload([record("c", date: "2020-01-12")])
-    worlds.also_get([
-      "/report?page={on_site("page")}&at=2020-01-11",
-      "/report?page={on_site("page")}&at=2020-01-11&reader=reading_room",
-      "/report?page={on_site("page")}&at=2020-01-11&reader=staff",
-      "/collections/{id}/report?at=2020-01-11",
-      "/captures?address={on_site("page")}&limit=1",
-    ])
   })
 }
 
@@ -1669,167 +1535,6 @@ test "whatever fails, an upload and its key are saved together" {
   })
 }
 
-// ## Parameters
-
-test "a misspelled parameter, or the rest of an address that wasn't escaped, is refused" {
-  with_server(() => {
-    _ = upload([record("a?id=1"), record("a?id=1&p=2")])
-    path = "/collections/{add_collection("News", ["a?id=1", "a?id=1&p=2"])}"
-    expect is_bad(report("a?id=1", "at=2020-01-10&window=3600"), "window")
-    expect is_bad(admin().get("{path}/report?at=2020-01-10&window=3600"), "window")
-
-    unescaped = on_site("a?id=1&p=2")
-    expect is_bad(admin().get("/report?page={unescaped}&at=2020-01-10"), "p")
-    expect is_bad(admin().get("/captures?address={unescaped}"), "p")
-    expect is_bad(admin().delete("{path}/pages?address={unescaped}"), "p")
-    expect admin().get("{path}/pages").int_at("items.size") == 2
-
-    body = json.object().put("captures", [record("d/p")]).finish()
-    expect is_bad(admin().post("/captures?replace=true", body), "replace")
-    expect held("d/p").is_empty()
-    expect anonymous().post("/captures?replace=true", body).status() == 401
-    expect anonymous().get("/healthz?x=1").status() == 200
-  })
-}
-
-test "each list takes `after` and `limit`" {
-  with_server(() => {
-    _ = add_account("ann", "curator")
-    _ = add_collection("Floods", [])
-    _ = upload([sheet_revisit(), revisit("site.css", "2020-01-10", "2018-01-10")])
-    pages = "/collections/{add_collection("News", ["a", "b"])}/pages?"
-    for path in [
-      pages,
-      "/accounts?",
-      "/collections?",
-      "/revisits/orphaned?",
-      "/captures?address={on_site("site.css")}&",
-    ] {
-      first = admin().get("{path}limit=1")
-      second = admin().get("{path}limit=1&after={first.text_at("next")}")
-      expect second.json_at("items.0") == admin().get(path).json_at("items.1")
-    }
-  })
-}
-
-// A request that would succeed, and the query names that its route takes.
-data Sample { method: Text, target: Text, body: Text = "", takes: List<Text> = [] }
-
-fn Sample.send(self, extra: Str, client: TestClient = admin()) -> Reply {
-  client.call(@method, "{@target}{if @target.has('?') { "&" } else { "?" }}{extra}", @body)
-}
-
-// There's one for each route but /healthz. They can be sent in this order.
-fn set_up_samples() -> List<Sample> {
-  _ = upload([record("p")])
-  (page, shown, news) =
-    (on_site("p"), "/captures/{id_of("p")}", "/collections/{add_collection("News", ["p"])}")
-  paging: List<Text> = ["after", "limit"]
-  terms: List<Text> = ["at", "window_seconds", "reader"]
-  [
-    Sample { method: "GET", target: "/report?page={page}&at=2020-01-10", takes: terms + ["page"] },
-    Sample { method: "GET", target: "{news}/report?at=2020-01-10", takes: terms + ["limit"] },
-    Sample { method: "GET", target: "/captures?address={page}", takes: paging + ["address"] },
-    Sample { method: "GET", target: "/revisits/orphaned", takes: paging },
-    Sample { method: "GET", target: "/collections", takes: paging },
-    Sample { method: "GET", target: "{news}/pages", takes: paging },
-    Sample { method: "GET", target: "/accounts", takes: paging },
-    Sample { method: "GET", target: shown },
-    Sample {
-      method: "POST",
-      target: "/captures",
-      body: json.object().put("captures", [record("p", date: "2020-01-11")]).finish(),
-    },
-    Sample { method: "PUT", target: "{shown}/access", body: `{"access":"staff"}` },
-    Sample { method: "DELETE", target: shown },
-    Sample { method: "POST", target: "/collections", body: `{"name":"Floods"}` },
-    Sample { method: "POST", target: "{news}/pages", body: `{"pages":["http://b.example/"]}` },
-    Sample { method: "DELETE", target: "{news}/pages?address={page}", takes: ["address"] },
-    Sample { method: "DELETE", target: news },
-    Sample {
-      method: "POST",
-      target: "/accounts",
-      body: `{"name":"bo","role":"admin","clearance":"staff"}`,
-    },
-    Sample { method: "POST", target: "/accounts/1/token" },
-    Sample { method: "DELETE", target: "/accounts/1/token" },
-  ]
-}
-
-// Each name that any route takes, with a good value, and some that none does.
-const parameters: List<(Text, Text)> = [
-  ("page", "http://a.example/"),
-  ("address", "http://a.example/"),
-  ("at", "2020-01-01"),
-  ("window_seconds", "1"),
-  ("reader", "public"),
-  ("limit", "1"),
-  ("after", ""),
-  ("id", "1"),
-  ("Limit", "1"),
-  ("limit[]", "1"),
-  ("é a.b", "%zz"),
-]
-
-test "each route reads a parameter, or refuses the first that it doesn't take and changes nothing" {
-  with_server(() => {
-    samples = set_up_samples()
-    reads = samples.filter(it => it.method == "GET")
-    before = reads.map(it => it.send("").body)
-    for sample in samples {
-      for (name, value) in parameters {
-        if sample.takes.has(name) {
-          refused = sample.send("{name}=!")
-          expect refused.status() == 400 and refused.text_at("error").starts_with(name)
-        } else {
-          expect is_bad(sample.send("{name.percent_encode()}={value}&another"), name)
-        }
-      }
-
-      expect is_bad(sample.send("no_value"), "no_value")
-      nameless = sample.send("=1&another")
-      expect nameless.status() == 400 and not nameless.contains("field")
-    }
-
-    expect reads.map(it => it.send("").body) == before
-    for it in reads {
-      expect Sample { ..copy it, method: "HEAD" }.send("").status() == 200
-    }
-
-    for sample in samples {
-      rest = parameters.filter(
-        ((name, _)) => sample.takes.has(name) and not sample.target.contains("{name}=")
-      )
-      expect sample.send(
-        rest.map(((name, value)) => "{name.replace("_", "%5F")}={value}").join("&")
-      ).status() < 300
-    }
-  })
-}
-
-test "401 and 403 come before an unknown parameter, and other refusals come after" {
-  with_server(() => {
-    (olu, cy) = (add_account("olu", "operator", "public"), add_account("cy", "curator", "public"))
-    for sample in set_up_samples() {
-      expect sample.send("x=1", anonymous()).status() == 401
-      if sample.takes.has("reader") {
-        expect sample.send("x=1&reader=staff", cy).text_at("code") == "above_clearance"
-      }
-
-      for client in [olu, cy] {
-        status = sample.send("x=1", client).status()
-        expect status == if sample.send("", client).status() == 403 { 403 } else { 400 }
-      }
-    }
-
-    expect is_bad(admin().get("/report?pge={on_site("p")}&at=2020-01-01&reader=staff"), "pge")
-    expect is_bad(admin().get("/captures/1?x=1"), "x")
-    for path in ["/captures", "/collections"] {
-      expect is_bad(admin().post("{path}?x=1", `{ }`), "x")
-    }
-  })
-}
-
 // ## Wide layers
 // Addresses are looked up 1,000 at a time. One that was left out would read as `not_captured`, so
 // here every address has a capture.
@@ -2237,63 +1942,4 @@ test "removing the captures above a clearance changes no byte of what that membe
     remove_all_at(:reading_room)
     expect model.replies(id, outside) == seen_outside
   })
-}
-
-// ## Roles
-
-fn set_up_staff(name: Str) -> Customer {
-  operator = add_account("{name} operator", "operator", "public")
-  curator = add_account("{name} curator", "curator", "public")
-  _ = upload(
-    [
-      record(name, ["logo"], date: "2020-01-01"),
-      record(name, ["closed-{name}"], :staff, date: "2020-01-02"),
-    ],
-    operator,
-  )
-  _ = upload([1, 2, 3, 4, 5].map(day => record("{name}-spare", date: january(day))), operator)
-  _ = replacing([record("{name}-spare", ["logo"], date: "2020-01-05")], operator)
-  spares = listing("{name}-spare", operator)
-  _ = remove(spares.int_at("items.0.id"), operator)
-  _ = set_access(spares.int_at("items.1.id"), :reading_room, curator)
-  _ = set_access(spares.int_at("items.2.id"), :staff, curator)
-  first = "/captures?address={on_site("{name}-spare")}&limit=1"
-  _ = curator.get("{first}&after={curator.get(first).text_at("next")}")
-  _ = report(name, "at=2020-01-02", curator)
-  _ = upload(
-    [revisit(name, "2020-01-03", "2020-01-02"), revisit(name, "2020-01-04", "2020-01-02", "lost")],
-    operator,
-  )
-  orphaned = "/revisits/orphaned?limit=1"
-  _ = operator.get("{orphaned}&after={operator.get(orphaned).text_at("next")}")
-
-  id = add_collection(name, [name, "spare"], curator)
-  _ = curator.get("/collections/{id}/report?at=2020-01-02")
-  _ = curator.delete("/collections/{id}/pages?address={on_site("spare")}")
-  _ = add_pages(id, ["spare"], curator)
-
-  members = [curator, operator]
-  Customer {
-    people: members,
-    staff: [admin()],
-    staff_only: ["/accounts/*"],
-    refused: [
-      (operator, "POST PUT DELETE /collections/*"),
-      (operator, "PUT /captures/*"),
-      (curator, "POST DELETE /captures/*"),
-    ],
-    never_sees: [
-      (
-        members,
-        "select refers_to::json -> 0 ->> 'address' from capture where access = 'staff' and refers_to like '%closed-%'",
-      ),
-    ],
-  }
-}
-
-// This finds each route by itself. Everyone works on one archive, so only roles and clearances
-// keep anything apart.
-test "each route keeps to its roles and to the caller's clearance" {
-  set_time_limit(5m)
-  access_test.run(with_server, set_up_staff, [:shared("/*")], read_rows: test_db.rows)
 }

@@ -1,0 +1,23 @@
+// Runs the real server beside a database of its own, on a simulated network and clock. The tests
+// that do that are in src/scenes/, in a file for each subject, and each of those says `with main`.
+import keys { FakeKeys }
+import server/db { Schema }
+import server/scenarios
+import server/test_db
+
+with scenarios
+
+pub const admin_token: Str = "the admin's token for tests"
+
+// The test database accepts any client, so its password is empty.
+with Keys, KeyChecks =
+  FakeKeys.with_keys([("DATABASE_URL", "".bytes), ("ADMIN_TOKEN", admin_token.bytes)])
+
+pub fn with_server(inserts: [Sql] = [], scene: fn()) {
+  test_db.run(main, database.Migrations.steps, inserts: inserts, scene)
+}
+
+// The server starts on the first build's tables, which have these rows, and migrates them.
+pub fn with_older_database(rows: Sql, scene: fn()) {
+  test_db.run(main, database.Migrations.steps[..5], inserts: [rows], scene)
+}
