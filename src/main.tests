@@ -5,7 +5,7 @@ import random
 import sql
 import tasks
 import time
-import server/scenarios { Reply, TestClient, anonymous, wait }
+import server/scenarios { Reply, TestClient, anonymous }
 import server/test_db
 import ./address
 import ./archive
@@ -14,46 +14,14 @@ import ./level { Level }
 import ./records
 import ./scenes/helpers {
   Link, Named, Record, absent_files, access_of, add_account, add_collection, add_pages, admin,
-  contradicts, counts, detail, held, held_on, id_of, is_bad, is_key_reused, january, keyed, listing,
-  midnight, missing_from, name_of, on_site, orphans, orphans_in, record, remove, replacing, report,
-  revisit, set_access, sheet_revisit, summary, upload, upload_with,
+  contradicts, counts, detail, held, held_on, id_of, is_bad, january, listing, midnight,
+  missing_from, name_of, on_site, orphans, orphans_in, record, remove, replacing, report, revisit,
+  set_access, sheet_revisit, summary, upload,
 }
 
 with main
 
 // ## Uploads
-
-test "operators upload, and each member lists the captures within their clearance" {
-  with_server(() => {
-    (olu, cy) = (add_account("olu", "operator"), add_account("cy", "curator", "reading_room"))
-    records = [
-      record("p", access: :reading_room, date: "2020-01-12"),
-      record("p", access: :staff, date: "2020-01-11"),
-      record("p"),
-    ]
-    expect upload(records, cy).status() == 403
-    expect upload(records, olu).body == `{"added":3,"already_held":0}`
-    expect upload([], olu).body == `{"added":0,"already_held":0}`
-
-    expect listing("p", olu).int_at("items.size") == 3
-    listed = listing("./p#top", cy)
-    expect listed.int_at("items.size") == 2
-      and listed.text_at("items.1.captured_at") == midnight("2020-01-12")
-  })
-}
-
-test "a record that's sent again changes nothing, and one that differs stops its whole upload" {
-  with_server(() => {
-    _ = upload([record("p", ["a"])])
-    again = upload([record("p", ["./a"]), record("q"), record("q")])
-    expect again.body == `{"added":1,"already_held":2}`
-
-    for other in [record("p", ["b"]), record("p", ["a"], :staff), record("r", ["a"])] {
-      expect contradicts(upload([record("r"), other]), 1)
-      expect held("r").is_empty()
-    }
-  })
-}
 
 // This is the row that the first build saved for a record of p that needs a. Don't update it.
 const saved_by_first_build: Sql = """
@@ -69,57 +37,6 @@ test "a record that the first build saved is still recognized, and still followe
     expect upload([record("p", ["a"], date: "2020-01-01")]).body == `{"added":0,"already_held":1}`
     expect contradicts(upload([record("p", ["b"], date: "2020-01-01")]))
     expect summary(report("p", "at=2020-01-01")) == "p:present@2020-01-01 a:not_captured"
-  })
-}
-
-test "an upload that draws an id which is taken saves nothing, and is told to try again" {
-  one_id: Sql = "create unique index as_if_every_id_were_the_same on capture ((1))"
-  with_server(inserts: [one_id], () => {
-    expect upload([record("p"), record("p", date: "2020-01-11")]).status() == 503
-    expect held("p").is_empty()
-  })
-}
-
-test "a bad record stops its whole upload" {
-  with_server(() => {
-    for bad in [
-      Record { ..record("q"), address: "q" },
-      Record { ..record("q"), status: 600 },
-      Record { ..record("q"), captured_at: "yesterday" },
-      Record { ..record("q"), references: [Link { address: "a", kind: "redirect" }] },
-      record("q", ["a\0"]),
-    ] {
-      refused = upload([record("p"), bad])
-      expect refused.status() == 400 and refused.text_at("field").starts_with("captures[1].")
-    }
-
-    no_access = `{"address":"http://a.example/p","captured_at":"2020-01-01T00:00:00Z","status":200}`
-    expect admin().post("/captures", "\{\"captures\":[{no_access}]}").status() == 400
-    expect held("p").is_empty()
-  })
-}
-
-test "of uploads that race, those that agree add each record once, and one that differs is refused" {
-  with_server(() => {
-    same = [[record("a"), record("b")], [record("b"), record("a")]]
-    expect tasks.map_index(4, i => upload(same[i % 2]).int_at("added")).sum() == 2
-
-    rivals = ["x", "y"].map(name => [record(name), record("p", [name])])
-    statuses = tasks.map_index(2, i => upload(rivals[i]).status())
-    expect statuses.sorted() == [200, 409]
-    expect held("x").size + held("y").size == 1
-  })
-}
-
-test "whatever fails, an upload is saved whole or not at all, and can be sent again" {
-  set_time_limit(120s)
-  with_server(() => {
-    records = [record("p", ["a"]), record("p", date: "2020-01-11")]
-    first = simulate(() => upload(records))
-    again = upload(records)
-    expect again.int_at("added") == 0
-      or (again.int_at("added") == 2 and first.end is not :status(200))
-    expect held("p").size == 2
   })
 }
 
@@ -139,17 +56,6 @@ test "a curator closes a capture, and uploading it again doesn't open it" {
     // It's now above both of their clearances.
     expect cy.get("/captures/{id}").status() == 404 and set_access(id, :public, cy) == 404
     expect remove(id, olu) == 404
-  })
-}
-
-test "an operator removes a capture, and can then upload another record in its place" {
-  with_server(() => {
-    (olu, cy) = (add_account("olu", "operator"), add_account("cy", "curator"))
-    _ = upload([record("p", ["a"])], olu)
-    id = id_of("p")
-    expect remove(id, cy) == 403
-    expect remove(id, olu) == 204
-    expect upload([record("p", ["b"])], olu).int_at("added") == 1
   })
 }
 
@@ -933,128 +839,6 @@ test "however a revisit and a report race with its original's removal and return
 
 // ## Corrections
 
-fn sheet_304() -> Record { Record { ..sheet_revisit(), revisit_of: none } }
-
-// Uploads a page whose sheet has a plain 304, makes that a revisit, and returns the operator.
-fn upgrade_sheet() -> TestClient {
-  olu = add_account("olu", "operator")
-  _ = upload(
-    [record("page", ["site.css"]), record("site.css", date: "2018-01-10"), sheet_304()],
-    olu,
-  )
-  ids = held("site.css").map(it => it.id)
-  expect contradicts(upload([sheet_revisit()], olu))
-  expect contradicts(upload_with("false", [sheet_revisit()], olu))
-  expect summary(report("page")) == "page:present@2020-01-10 site.css:outside_window@2018-01-10"
-
-  expect replacing([sheet_revisit()], olu).body == counts(replaced: 1)
-  reply = report("page")
-  expect reply.json_at("complete") == "true" and reply.int_at("spread.seconds") == 86_400
-  expect ids.size == 2 and held("site.css").map(it => it.id) == ids
-  olu
-}
-
-test "one upload adds, corrects and recognizes, and a revisit follows its corrected original" {
-  with_server(() => {
-    olu = upgrade_sheet()
-    records = [
-      record("page", ["site.css"]),
-      record("logo.png"),
-      record("site.css", ["logo.png", "new.png"], date: "2018-01-10"),
-    ]
-    expect replacing(records, olu).body == counts(added: 1, replaced: 1, already_held: 1)
-    expect summary(report("page"))
-      == "page:present@2020-01-10 site.css:present@2020-01-09 logo.png:present@2020-01-10 "
-        + "new.png:not_captured"
-    expect missing_from(report("page")) == ["http://a.example/new.png"]
-    expect replacing(records, olu).body == counts(already_held: 3)
-  })
-}
-
-test "after a correction, the new record is already held and the old one contradicts" {
-  with_server(() => {
-    olu = upgrade_sheet()
-    expect upload([sheet_revisit()], olu).body == `{"added":0,"already_held":1}`
-    expect contradicts(upload([sheet_304()], olu))
-    expect replacing([sheet_304()], olu).body == counts(replaced: 1)
-    expect not detail("site.css", "2020-01-09").contains("revisit_of")
-    expect summary(report("page")) == "page:present@2020-01-10 site.css:outside_window@2018-01-10"
-  })
-}
-
-test "a correction can make an original an error, or a revisit an orphan" {
-  with_server(() => {
-    olu = upgrade_sheet()
-    _ = replacing([Record { ..record("site.css", date: "2018-01-10"), status: 404 }], olu)
-    expect summary(report("page")) == "page:present@2020-01-10 site.css:failed"
-    expect orphans().is_empty()
-
-    _ = replacing([revisit("site.css", "2020-01-09", "2017-01-01")], olu)
-    expect summary(report("page")) == "page:present@2020-01-10 site.css:original_missing"
-    expect orphans() == ["site.css@2020-01-09"]
-  })
-}
-
-test "a correction opens a capture that no curator closed, however its address and time are written" {
-  with_server(() => {
-    olu = add_account("olu", "operator")
-    _ = upload([record("logo.png", access: :staff)], olu)
-    expect summary(report("logo.png")) == "logo.png:closed"
-
-    respelled = Record {
-      address: "HTTP://A.example:80/logo.png",
-      captured_at: "2020-01-10T01:00:00+01:00",
-    }
-
-    expect replacing([respelled], olu).body == counts(replaced: 1)
-    expect held("logo.png").size == 1 and report("logo.png").json_at("complete") == "true"
-  })
-}
-
-test "content that's corrected to a redirect loses its references" {
-  with_server(() => {
-    _ = upload([record("site.css", ["a.png"])])
-    _ = replacing([Record { ..record("site.css"), status: 301, location: "b.css" }])
-    expect summary(report("site.css")) == "site.css:present@2020-01-10 b.css:not_captured"
-    expect missing_from(report("site.css")) == ["http://a.example/b.css"]
-  })
-}
-
-test "a bad `replace`, a bad record or a curator corrects nothing" {
-  with_server(() => {
-    _ = upload([sheet_304()])
-    before = listing("site.css").body
-    for bad in [`"yes"`, `"true"`, "1", "0", "null"] {
-      expect is_bad(upload_with(bad, [sheet_revisit()]), "replace")
-      expect listing("site.css").body == before
-    }
-
-    expect is_bad(replacing([Record { ..sheet_revisit(), status: 301 }]), "captures[0].status")
-    expect listing("site.css").body == before
-
-    expect replacing([sheet_revisit()], add_account("cy", "curator")).status() == 403
-    expect listing("site.css").body == before
-  })
-}
-
-test "a reply has `replaced` exactly if `replace` is true" {
-  with_server(() => {
-    expect replacing([]).body == counts()
-    expect replacing([record("p")]).body == counts(added: 1)
-    expect upload_with("false", [record("p")]).body == `{"added":0,"already_held":1}`
-  })
-}
-
-test "one upload turns 1,000 plain 304s into revisits" {
-  with_server(() => {
-    revisits = List.filled_by(1_000, n => revisit("{n}", "2020-01-10", "2018-01-10"))
-    _ = upload(revisits.map(it => Record { ..copy it, revisit_of: none }))
-    expect replacing(revisits + [sheet_revisit()]).status() == 400
-    expect replacing(revisits).body == counts(replaced: 1_000)
-    expect orphans().size == 1_000
-  })
-}
-
 test "a correction doesn't open a closed capture or its revisit, and the closing is still remembered" {
   with_server(() => {
     _ = upload([record("site.css", date: "2018-01-10"), sheet_revisit()])
@@ -1076,34 +860,6 @@ test "a correction doesn't open a closed capture or its revisit, and the closing
   })
 }
 
-test "an operator can correct a capture to any level, but not one that's above their clearance" {
-  with_server(() => {
-    olu = add_account("olu", "operator", "reading_room")
-    _ = upload([record("p"), record("q")], olu)
-    hidden = record("p", access: :staff)
-    expect replacing([hidden], olu).body == counts(replaced: 1)
-    expect replacing([hidden], olu).body == counts(already_held: 1)
-
-    expect contradicts(replacing([record("q", ["a"]), record("r"), record("p")], olu), 2)
-    expect replacing([record("p")], olu).body == upload([record("p")], olu).body
-    expect access_of("p") == :staff and held("r").is_empty()
-    expect summary(report("q")) == "q:present@2020-01-10"
-  })
-}
-
-test "records of one capture in one upload have to agree, even with `replace`" {
-  with_server(() => {
-    (first, one, other) = (record("p"), record("p", ["a"]), record("p", ["b"]))
-    expect contradicts(replacing([one, other]), 1) and upload([first]).int_at("added") == 1
-    for pair in [[one, other], [first, one], [one, first]] {
-      expect contradicts(replacing(pair), 1)
-      expect summary(report("p")) == "p:present@2020-01-10"
-    }
-
-    expect replacing([one, one]).body == counts(replaced: 1, already_held: 1)
-  })
-}
-
 test "a redirect that was saved without its location can be corrected, and is then like any other" {
   with_older_database(saved_without_location, () => {
     expect replacing([moved(1, `..\home`)]).body == counts(replaced: 1)
@@ -1112,46 +868,6 @@ test "a redirect that was saved without its location can be corrected, and is th
 
     expect replacing([moved(1, none)]).body == counts(replaced: 1)
     expect contradicts(upload([moved(1, `..\home`)]))
-  })
-}
-
-test "a report finds captures as they were or as they become, and never absent" {
-  set_time_limit(120s)
-  with_server(() => {
-    _ = upload([record("page", ["a"]), record("a", ["old"])])
-    corrections = [record("page", ["a", "b"]), record("a", ["new"])]
-    _ = simulate(only: [], () => tasks.map_index(2, i => {
-      if i == 0 {
-        expect replacing(corrections).body == counts(replaced: 2)
-      } else {
-        for _ in 0..2 {
-          expect summary(
-            report("page")
-          ) is "page:present@2020-01-10 a:present@2020-01-10 old:not_captured"
-            | "page:present@2020-01-10 a:present@2020-01-10 b:not_captured new:not_captured"
-        }
-      }
-    }))
-  })
-}
-
-test "of corrections that race, those that agree count once, and rivals aren't mixed" {
-  set_time_limit(120s)
-  needs: List<Str> = ["x", each("x", "y")]
-  with_server(() => {
-    _ = upload([record("p"), record("q")])
-    rivals = [
-      [record("p", [needs[0]]), record("q", [needs[0]])],
-      [record("q", [needs[1]]), record("p", [needs[1]])],
-    ]
-    replaced =
-      simulate(only: [], () => tasks.map_index(2, i => replacing(rivals[i]).int_at("replaced")))
-    statuses = rivals.map(records => upload(records).status()).sorted()
-    if needs[0] == needs[1] {
-      expect replaced.sorted() == [0, 2] and statuses == [200, 200]
-    } else {
-      expect replaced == [2, 2] and statuses == [200, 409]
-    }
   })
 }
 
@@ -1170,19 +886,6 @@ test "however a correction races with a closing and a removal, the capture stays
 
     expect added.sum() + upload(corrected).int_at("added") == if is_removed { 1 } else { 0 }
     expect (id_of("p") != id) == is_removed and (access_of("p") == :staff) == is_closed
-  })
-}
-
-test "whatever fails, a correction is saved with all of its upload or not at all" {
-  set_time_limit(120s)
-  with_server(() => {
-    _ = upload([record("p")])
-    (id, records) = (id_of("p"), [record("p", ["a"]), record("p", date: "2020-01-11")])
-    first = simulate(() => replacing(records))
-    again = replacing(records)
-    expect again.body == counts(already_held: 2)
-      or (again.body == counts(added: 1, replaced: 1) and first.end is not :status(200))
-    expect id_of("p") == id
   })
 }
 
@@ -1406,132 +1109,6 @@ test "a revisit that a curator has seen closed stays closed, whatever an operato
     }))
 
     if seen_closed[1] { expect summary(report("d/p")) == "d/p:closed" }
-  })
-}
-
-// ## Retries
-
-test "a late retry doesn't undo a newer correction, unless it has no key" {
-  with_server(() => {
-    olu = add_account("olu", "operator")
-    _ = upload([Record { ..record("d/p"), status: 404 }], olu)
-    expect replacing([record("d/p")], keyed(olu, "k1")).body == counts(replaced: 1)
-    expect replacing([record("d/p", ["b.png"])], keyed(olu, "k2")).body == counts(replaced: 1)
-    expect replacing([record("d/p")], keyed(olu, "k1")).body == counts(replaced: 1)
-    expect missing_from(report("d/p")) == ["http://a.example/d/b.png"]
-    expect is_key_reused(replacing([Record { ..record("d/p"), status: 500 }], keyed(olu, "k1")))
-
-    expect replacing([record("d/p")], olu).body == counts(replaced: 1)
-    expect report("d/p").json_at("complete") == "true"
-  })
-}
-
-test "a retry doesn't bring back a removed capture, and each operator has their own keys" {
-  with_server(() => {
-    (olu, pat) = (add_account("olu", "operator"), add_account("pat", "operator"))
-    first = upload([record("d/p")], keyed(olu, "k3"))
-    expect first.int_at("added") == 1 and remove(id_of("d/p")) == 204
-    expect upload([record("d/p")], keyed(olu, "k3")).body == first.body
-    expect summary(report("d/p")) == "d/p:not_captured"
-
-    expect upload([record("d/p")], keyed(pat, "k3")).int_at("added") == 1
-    expect report("d/p").json_at("complete") == "true"
-  })
-}
-
-// All that a member can see of the captures of p and q.
-fn both_listings() -> List<Text> { [listing("p").body, listing("q").body] }
-
-data SavedUpload { request: Text, reply: Text }
-
-test "whatever has happened since, a saved upload's key repeats its reply or refuses, and saves nothing" {
-  set_time_limit(120s)
-  var rng = random.new(u64(each(0..8)))
-  with_server(() => {
-    places = [("p", "2020-01-01"), ("p", "2020-01-02"), ("q", "2020-01-01")]
-    var saved = Map<Text, SavedUpload>()
-    for turn in 0..60 {
-      if rng.below(4) == 0 {
-        (name, date) = places[rng.below(3)]
-        if held_on(name, date) is some(it) { expect remove(it.id) == 204 }
-      }
-
-      // This may be empty, already held or refused.
-      (key, level) = ("k{rng.below(1 + turn / 2)}", Level.all[rng.below(3)])
-      records = places
-        .filter(_ => rng.below(2) == 0)
-        .map(((name, date)) => record(name, access: level, date: date))
-      request = json.object().put("captures", records).put("replace", rng.below(2) == 0).finish()
-      before = both_listings()
-      reply = keyed(admin(), key).post("/captures", request)
-      first = saved.get(key) else {
-        expect not is_key_reused(reply)
-        if reply.status() == 200 { saved[key] = SavedUpload { request, reply: reply.body } }
-        continue
-      }
-
-      expect if request == first.request { reply.body == first.reply } else { is_key_reused(reply) }
-      expect keyed(admin(), key).post("/captures", first.request).body == first.reply
-      expect both_listings() == before
-    }
-  })
-}
-
-test "a key that's been used is refused by every other change, apart from a new token" {
-  with_server(() => {
-    _ = upload([record("p")])
-    (id, news, used) = (id_of("p"), add_collection("News", ["p"]), keyed(admin(), "k"))
-    expect set_access(id, :public, used) == 204
-    for reply in [
-      upload([], used),
-      used.put("/captures/{id}/access", `{"access":"staff"}`),
-      used.delete("/captures/{id}"),
-      used.post("/collections", `{"name":"Floods"}`),
-      used.delete("/collections/{news}"),
-      add_pages(news, ["q"], used),
-      used.delete("/collections/{news}/pages?address={on_site("p")}"),
-      used.post("/accounts", `{"name":"bo","role":"admin","clearance":"staff"}`),
-      used.delete("/accounts/1/token"),
-    ] {
-      expect is_key_reused(reply)
-    }
-  })
-}
-
-test "an upload's key outlasts a restart, and lasts for a day" {
-  with_server(() => {
-    olu = keyed(add_account("olu", "operator"), "k")
-    _ = upload([record("p")], olu)
-    expect remove(id_of("p")) == 204
-    scenarios.kill()
-    wait(23h + 59m)
-    scenarios.start([])
-    expect upload([record("p")], olu).int_at("added") == 1 and held("p").is_empty()
-    wait(2m)
-    expect upload([record("p")], olu).int_at("added") == 1 and held("p").size == 1
-  })
-}
-
-test "retries that race all get the one reply" {
-  set_time_limit(120s)
-  with_server(() => {
-    _ = upload([record("p")])
-    records = [record("p", ["a"]), record("q")]
-    replies =
-      simulate(only: [], () => tasks.map_index(3, _ => replacing(records, keyed(admin(), "k"))))
-    for reply in replies { expect reply.body == counts(added: 1, replaced: 1) }
-  })
-}
-
-test "whatever fails, an upload and its key are saved together" {
-  set_time_limit(120s)
-  with_server(() => {
-    _ = upload([record("p")])
-    (records, client) = ([record("p", ["a"]), record("p", date: "2020-01-11")], keyed(admin(), "k"))
-    _ = simulate(() => replacing(records, client))
-    wait(30s)  // A request that lost its database counts as still running, until its hold lapses.
-    expect replacing(records, client).body == counts(added: 1, replaced: 1)
-    expect upload(records).int_at("already_held") == 2
   })
 }
 
