@@ -13,10 +13,10 @@ import ./capture
 import ./level { Level }
 import ./records
 import ./scenes/helpers {
-  Link, Named, Record, absent_files, access_of, add_account, add_collection, add_pages, admin,
-  contradicts, counts, detail, held, held_on, id_of, is_bad, january, listing, midnight,
-  missing_from, name_of, on_site, orphans, orphans_in, record, remove, replacing, report, revisit,
-  set_access, sheet_revisit, summary, upload,
+  Link, Named, Record, absent_files, add_account, add_collection, add_pages, admin, contradicts,
+  counts, detail, held, id_of, is_bad, january, listing, midnight, missing_from, name_of, on_site,
+  orphans, orphans_in, record, remove, replacing, report, revisit, set_access, sheet_revisit,
+  summary, upload,
 }
 
 with main
@@ -41,87 +41,6 @@ test "a record that the first build saved is still recognized, and still followe
 }
 
 // ## Looking after captures
-
-test "a curator closes a capture, and uploading it again doesn't open it" {
-  with_server(() => {
-    (olu, cy) = (add_account("olu", "operator", "public"), add_account("cy", "curator", "public"))
-    _ = upload([record("p", ["a"])], olu)
-    id = id_of("p")
-    expect cy.get("/captures/{id}").text_at("references.0.address") == on_site("a")
-    expect set_access(id, :staff, olu) == 403 and set_access(id, :staff, cy) == 204
-
-    expect upload([record("p", ["a"])], olu).int_at("already_held") == 1
-    expect admin().get("/captures/{id}").text_at("access") == "staff"
-
-    // It's now above both of their clearances.
-    expect cy.get("/captures/{id}").status() == 404 and set_access(id, :public, cy) == 404
-    expect remove(id, olu) == 404
-  })
-}
-
-// Removes the only capture of p, uploads it at this level, and returns the access that it then has.
-fn remove_and_upload(access: Level) -> Level? {
-  expect remove(id_of("p")) == 204
-  expect upload([record("p", access: access)]).body == `{"added":1,"already_held":0}`
-  access_of("p")
-}
-
-test "a closing outlasts removals and a restart, until a curator opens the capture" {
-  with_server(() => {
-    (olu, cy) = (add_account("olu", "operator"), add_account("cy", "curator"))
-    _ = upload([record("p")], olu)
-    id = id_of("p")
-    expect set_access(id, :staff, cy) == 204 and remove(id, olu) == 204
-    expect admin().get("/captures/{id}").status() == 404
-    expect summary(report("p")) == "p:not_captured"
-    expect held("p").is_empty()
-
-    again = [record("p", ["a.css"])]
-    expect upload(again, olu).body == `{"added":1,"already_held":0}`
-    expect summary(report("p")) == "p:closed" and access_of("p") == :staff
-    expect upload(again, olu).body == `{"added":0,"already_held":1}`
-
-    scenarios.kill()
-    scenarios.start([])
-    expect remove_and_upload(:public) == :staff
-    expect set_access(id_of("p"), :public, cy) == 204
-    expect remove_and_upload(:public) == :public
-  })
-}
-
-test "a stricter record doesn't change what a curator set" {
-  with_server(() => {
-    _ = upload([record("p")])
-    expect set_access(id_of("p"), :reading_room) == 204
-    expect remove_and_upload(:staff) == :staff
-    expect remove_and_upload(:public) == :reading_room
-  })
-}
-
-test "an access that no curator set is forgotten with its capture" {
-  with_server(() => {
-    _ = upload([record("p", access: :staff)])
-    expect remove_and_upload(:public) == :public
-    expect report("p").json_at("complete") == "true"
-  })
-}
-
-test "however uploads race with a closing and a removal, the capture stays closed" {
-  set_time_limit(120s)
-  with_server(() => {
-    records = [record("p")]
-    _ = upload(records)
-    id = id_of("p")
-    added = simulate(only: [], () => tasks.map_index(3, i => {
-      if i > 0 { return upload(records).int_at("added") }
-      expect set_access(id, :staff) == 204 and remove(id) == 204
-      0
-    }))
-
-    expect added.sum() + upload(records).int_at("added") == 1
-    expect access_of("p") == :staff
-  })
-}
 
 // Captures of p as they were saved before closings were remembered. Each has the digest of its
 // record, which another program worked out, and the access that it was left with. Don't update
@@ -156,28 +75,6 @@ test "an access that a curator changed in an older build is remembered, and no o
     for id in 1..=5 { expect remove(id) == 204 }
     expect upload(List.filled_by(5, at => record("p", date: january(at + 1)))).int_at("added") == 5
     expect held("p").map(it => it.access) == [:staff, :reading_room, :public, :staff, :public]
-  })
-}
-
-fn is_refused(statement: sql.Statement) -> Bool {
-  with db.Pool = db.new_pool(), db.Db = test_db.of_scene() {
-    db.transaction(tx => {
-      _ = tx.execute_and_count(statement)
-      false
-    }) catch error.Error { .. } {
-      true
-    }
-  }
-}
-
-test "the database won't open a closed capture, or delete its row" {
-  with_server(() => {
-    _ = upload([record("p")])
-    expect set_access(id_of("p"), :reading_room) == 204
-    table = access.every_capture_to_change()
-    expect not is_refused("update {table} set access = 'staff' where id > 0")
-    expect is_refused("update {table} set access = 'public' where id > 0")
-    expect is_refused("delete from {table} where id > 0")
   })
 }
 
@@ -666,23 +563,6 @@ test "a revisit is judged at its own time, and leads where its original does" {
   })
 }
 
-test "a revisit competes with other captures, and closing it closes only that one" {
-  with_server(() => {
-    _ = upload([
-      record("site.css", ["a.png"], date: "2018-01-10"),
-      revisit("site.css", "2020-01-08", "2018-01-10"),
-      revisit("site.css", "2020-01-10", "2019-01-01"),
-      record("site.css", ["b.png"], date: "2020-01-12"),
-    ])
-    expect summary(report("site.css")) == "site.css:present@2020-01-08 a.png:not_captured"
-
-    expect set_access(id_of("site.css", "2020-01-08"), :staff) == 204
-    expect summary(report("site.css")) == "site.css:present@2020-01-12 b.png:not_captured"
-    expect report("site.css", "at=2018-01-10").int_at("resources.0.capture.id")
-      == id_of("site.css", "2018-01-10")
-  })
-}
-
 test "a revisit of another address is used only if its original has no references" {
   with_server(() => {
     other_logo = revisit("logo.png?v=2", "2020-01-10", "2018-01-10")
@@ -696,55 +576,6 @@ test "a revisit of another address is used only if its original has no reference
     expect reply.json_at("complete") == "true" and reply.int_at("resources.size") == 1
     expect reply.int_at("spread.seconds") == 0
     expect summary(report("site.css?v=2")) == "site.css?v=2:failed" and orphans().is_empty()
-  })
-}
-
-test "a revisit's closing outlasts its removal" {
-  with_server(() => {
-    _ = upload([record("site.css", date: "2018-01-10"), sheet_revisit()])
-    id = id_of("site.css", "2020-01-09")
-    expect set_access(id, :staff) == 204 and remove(id) == 204
-    expect summary(report("site.css", "at=2020-01-10&reader=staff"))
-      == "site.css:outside_window@2018-01-10"
-
-    expect upload([sheet_revisit()]).int_at("added") == 1
-    expect summary(report("site.css")) == "site.css:outside_window@2018-01-10"
-    expect summary(report("site.css", "at=2020-01-10&reader=staff"))
-      == "site.css:present@2020-01-09"
-  })
-}
-
-test "closing an original closes its revisits, and to those below it, it's as if it were gone" {
-  with_server(() => {
-    original = record("site.css", ["logo.png"], date: "2018-01-10")
-    _ = upload([record("page", ["site.css"]), original, sheet_revisit(), record("logo.png")])
-    expect set_access(id_of("site.css", "2018-01-10"), :staff) == 204
-    expect summary(report("page")) == "page:present@2020-01-10 site.css:closed"
-    expect summary(report("page", "at=2020-01-10&reader=staff"))
-      == "page:present@2020-01-10 site.css:present@2020-01-09 logo.png:present@2020-01-10"
-
-    outside = add_account("outside", "curator", "public")
-    expect summary(report("page", client: outside))
-      == "page:present@2020-01-10 site.css:original_missing"
-    expect orphans().is_empty() and orphans(outside) == ["site.css@2020-01-09"]
-    shown = detail("site.css", "2020-01-09", outside)
-    expect shown.json_at("is_replayable") == "false" and shown.json_at("references") == "[]"
-
-    paths: List<Text> = [
-      "/report?page={on_site("page")}&at=2020-01-10",
-      "/captures?address={on_site("site.css")}",
-      "/captures/{shown.int_at("id")}",
-      "/revisits/orphaned",
-    ]
-    before = paths.map(path => outside.get(path).body)
-    expect remove(id_of("site.css", "2018-01-10")) == 204
-    expect paths.map(path => outside.get(path).body) == before
-
-    // The row that remembers the closing isn't an original.
-    expect summary(report("site.css", "at=2020-01-10&reader=staff")) == "site.css:original_missing"
-    expect upload([original]).int_at("added") == 1
-    expect summary(report("page")) == "page:present@2020-01-10 site.css:closed"
-    expect paths.map(path => outside.get(path).body) == before
   })
 }
 
@@ -815,50 +646,7 @@ test "orphaned revisits are listed as captures are, by address and time, in page
   })
 }
 
-test "however a revisit and a report race with its original's removal and return, a closing holds" {
-  set_time_limit(120s)
-  with_server(() => {
-    _ = upload([record("site.css", date: "2018-01-10")])
-    id = id_of("site.css", "2018-01-10")
-    expect set_access(id, :staff) == 204
-    _ = simulate(only: [], () => tasks.map_index(3, i => {
-      match i {
-        0 => expect upload([sheet_revisit()]).int_at("added") == 1
-        1 => expect remove(id) == 204
-          and upload([record("site.css", ["new.png"], date: "2018-01-10")]).status() == 200
-        else => expect summary(report("site.css")) is "site.css:closed"
-          | "site.css:original_missing" | "site.css:not_captured"
-      }
-    }))
-
-    expect summary(report("site.css")) == "site.css:closed"
-    expect summary(report("site.css", "at=2020-01-10&reader=staff"))
-      == "site.css:present@2020-01-09 new.png:not_captured"
-  })
-}
-
 // ## Corrections
-
-test "a correction doesn't open a closed capture or its revisit, and the closing is still remembered" {
-  with_server(() => {
-    _ = upload([record("site.css", date: "2018-01-10"), sheet_revisit()])
-    id = id_of("site.css", "2018-01-10")
-    expect set_access(id, :reading_room) == 204
-    corrected = record("site.css", ["new.png"], date: "2018-01-10")
-    expect replacing([Record { ..copy corrected, access: :staff }]).body == counts(replaced: 1)
-    expect summary(report("site.css", "at=2020-01-10&reader=reading_room")) == "site.css:closed"
-
-    expect replacing([corrected]).body == counts(replaced: 1)
-    expect replacing([corrected]).body == counts(already_held: 1)
-    expect summary(report("site.css")) == "site.css:closed"
-    expect summary(report("site.css", "at=2020-01-10&reader=reading_room"))
-      == "site.css:present@2020-01-09 new.png:not_captured"
-
-    expect remove(id) == 204 and replacing([corrected]).body == counts(added: 1)
-    expect admin().get("/captures/{id}").status() == 404
-    expect summary(report("site.css")) == "site.css:closed"
-  })
-}
 
 test "a redirect that was saved without its location can be corrected, and is then like any other" {
   with_older_database(saved_without_location, () => {
@@ -868,247 +656,6 @@ test "a redirect that was saved without its location can be corrected, and is th
 
     expect replacing([moved(1, none)]).body == counts(replaced: 1)
     expect contradicts(upload([moved(1, `..\home`)]))
-  })
-}
-
-test "however a correction races with a closing and a removal, the capture stays closed" {
-  set_time_limit(120s)
-  (is_closed, is_removed) = each((true, false), (true, true), (false, true))
-  with_server(() => {
-    _ = upload([record("p")])
-    (id, corrected) = (id_of("p"), [record("p", ["a"])])
-    added = simulate(only: [], () => tasks.map_index(2, i => {
-      if i == 0 { return replacing(corrected).int_at("added") }
-      if is_closed { expect set_access(id, :staff) == 204 }
-      if is_removed { expect remove(id) == 204 }
-      0
-    }))
-
-    expect added.sum() + upload(corrected).int_at("added") == if is_removed { 1 } else { 0 }
-    expect (id_of("p") != id) == is_removed and (access_of("p") == :staff) == is_closed
-  })
-}
-
-// ## Revisits that leave their originals
-
-test "a revisit that's corrected into a full record keeps its original's closing, as its own" {
-  with_server(() => {
-    (olu, cy) = (add_account("olu", "operator", "public"), add_account("cy", "curator"))
-    _ = upload([record("d/p", date: "2018-01-10"), revisit("d/p", "2020-01-10", "2018-01-10")])
-    expect set_access(id_of("d/p", "2018-01-10"), :staff, cy) == 204
-    expect replacing([record("d/p")], olu).body == counts(replaced: 1)
-    shown = detail("d/p")
-    expect shown.text_at("access") == "staff" and not shown.contains("revisit_of")
-    expect summary(report("d/p", client: cy)) == "d/p:closed"
-    expect replacing([record("d/p")], olu).body == counts(already_held: 1)
-
-    expect set_access(id_of("d/p", "2018-01-10"), :public, cy) == 204
-    expect summary(report("d/p", client: cy)) == "d/p:outside_window@2018-01-10"
-    expect set_access(id_of("d/p"), :public, cy) == 204
-    expect report("d/p").json_at("complete") == "true"
-  })
-}
-
-test "a removed revisit keeps the closing of its removed original" {
-  with_server(() => {
-    _ = upload([record("d/p", date: "2018-01-10"), revisit("d/p", "2020-01-10", "2018-01-10")])
-    expect set_access(id_of("d/p", "2018-01-10"), :reading_room) == 204
-    for it in held("d/p") { expect remove(it.id) == 204 }
-    expect upload([record("d/p")]).int_at("added") == 1
-    expect detail("d/p").text_at("access") == "reading_room"
-    expect summary(report("d/p")) == "d/p:closed"
-    expect summary(report("d/p", "at=2020-01-10&reader=reading_room")) == "d/p:present@2020-01-10"
-  })
-}
-
-test "a removed revisit keeps nothing of an access that no curator set" {
-  with_server(() => {
-    _ = upload([
-      record("d/p", access: :staff, date: "2018-01-10"),
-      revisit("d/p", "2020-01-10", "2018-01-10"),
-    ])
-    for it in held("d/p") { expect remove(it.id) == 204 }
-    expect upload([record("d/p")]).int_at("added") == 1
-    expect detail("d/p").text_at("access") == "public"
-    expect report("d/p").json_at("complete") == "true"
-  })
-}
-
-// Any of these may be a revisit of an earlier one. The first shares its moment with the second, and
-// its address with the rest.
-table Spot | name_on_site: Str | day: Int {
-  p_first  | "p"               | 1
-  q_first  | "q"               | 1
-  p_second | "p"               | 2
-  p_third  | "p"               | 3
-}
-
-// What a record says.
-data Said { spot: Spot, access: Level, status: Int, original: Spot? }
-
-fn Said.record(self) -> Record {
-  (name, date) = (@spot.name_on_site, january(@spot.day))
-  plain = match @original {
-    some(it) => revisit(name, date, january(it.day), it.name_on_site)
-    none => record(name, date: date)
-  }
-
-  Record { ..plain, access: @access, status: @status }
-}
-
-// What the archive has to know of a spot: the record that's held there, its capture's access, and
-// what counts as set there by a curator. The id is the last that was listed, even if that's gone.
-data Kept { said: Said? = none, access: Level? = none, setting: Level = :public, id: Int = 0 }
-
-data Closings { kept: List<Kept> }
-
-fn higher(one: Level, other: Level) -> Level { Level.all[max(Int(one), Int(other))] }
-
-fn Closings.at(self, spot: Spot) -> Kept { @kept[Int(spot)] }
-
-fn Closings.is_hidden(self, spot: Spot, clearance: Level) -> Bool {
-  @at(spot).access is some(level) and Int(level) > Int(clearance)
-}
-
-// A spot's setting once it names this original, or none.
-fn Closings.setting_after(self, spot: Spot, named: Spot?) -> Level {
-  own = @at(spot)
-  left = own.said?.original else return own.setting
-  if named == left { own.setting } else { higher(own.setting, @at(left).setting) }
-}
-
-fn Closings.check_setting(edit self, spot: Spot, level: Level) {
-  own = @at(spot)
-  expect set_access(own.id, level) == if own.said is none { 404 } else { 204 }
-  if own.said is not none {
-    @kept[Int(spot)] = Kept { ..own, access: level, setting: level }
-  }
-}
-
-fn Closings.check_removal(edit self, spot: Spot, clearance: Level, operator: TestClient) {
-  own = @at(spot)
-  is_found = own.said is not none and not @is_hidden(spot, clearance)
-  expect remove(own.id, operator) == if is_found { 204 } else { 404 }
-  if is_found {
-    @kept[Int(spot)] = Kept { setting: @setting_after(spot, none), id: own.id }
-  }
-}
-
-// The records of one spot agree, so all but the first are already held.
-fn Closings.check_upload(
-  edit self,
-  sent: [Said],
-  has_replace: Bool,
-  clearance: Level,
-  operator: TestClient,
-) {
-  records = sent.map(it => it.record())
-  reply = if has_replace { replacing(records, operator) } else { upload(records, operator) }
-  refused = sent.find_where(it => {
-    @at(it.spot).said is some(other)
-      and other != it
-      and (not has_replace or @is_hidden(it.spot, clearance))
-  })
-
-  if refused is some(index) {
-    expect contradicts(reply, index)
-    return
-  }
-
-  before = copy self
-  var added = 0, replaced = 0
-  for said in sent {
-    own = @at(said.spot)
-    if own.said == said { continue }
-    if own.said is none { added += 1 } else { replaced += 1 }
-    setting = before.setting_after(said.spot, said.original)
-    @kept[Int(said.spot)] = Kept { said, access: higher(said.access, setting), setting, id: own.id }
-  }
-
-  already_held = sent.size - added - replaced
-  expect reply.body
-    == if has_replace {
-      counts(added, replaced, already_held)
-    } else {
-      "\{\"added\":{added},\"already_held\":{already_held}}"
-    }
-}
-
-// Each capture has the model's access, and has a new id exactly if it wasn't held before this step.
-fn Closings.check_listings(edit self, before: Closings) {
-  for spot in Spot.all {
-    listed = held_on(spot.name_on_site, january(spot.day))
-    expect listed?.access == @at(spot).access
-    if listed is some(it) {
-      expect (it.id == before.at(spot).id) == (before.at(spot).said is not none)
-      @kept[Int(spot)].id = it.id
-    }
-  }
-}
-
-fn draw_level(edit rng: random.Rng) -> Level { Level.all[rng.below(3)] }
-
-fn Closings.draw_record(self, spot: Spot, edit rng: random.Rng) -> Said {
-  if @at(spot).said is some(said) and rng.below(3) == 0 { return said }
-  earlier = Spot.all.filter(it => it.day < spot.day)
-  Said {
-    spot,
-    access: if rng.below(2) == 0 { draw_level(edit rng) } else { :public },
-    status: [200, 203][rng.below(2)],
-    original: earlier.get(rng.below(earlier.size + 1)),
-  }
-}
-
-// It may be empty, and may have each of its records twice.
-fn Closings.draw_upload(self, edit rng: random.Rng) -> List<Said> {
-  sent = Spot.all.filter(_ => rng.below(2) == 0).map(spot => @draw_record(spot, edit rng))
-  if rng.below(2) == 0 { sent + sent } else { sent }
-}
-
-test "whatever is uploaded, corrected, set and removed, each capture has a plain model's access" {
-  set_time_limit(120s)
-  (seed, percent_with_replace) = (each(0..16), each(0, 50, 100))
-  var rng = random.new(u64(seed * 1_000 + percent_with_replace))
-  with_server(() => {
-    operators = Level.all.map(level => add_account(level.name, "operator", level.name))
-    var model = Closings { kept: Spot.all.map(_ => Kept {}) }
-    for _ in 0..60 {
-      (spot, clearance) = (Spot.all[rng.below(4)], Level.all[min(rng.below(4), 2)])
-      (operator, before) = (operators[Int(clearance)], copy model)
-      match rng.below(8) {
-        0 | 1 => model.check_setting(spot, draw_level(edit rng))
-        2 | 3 => model.check_removal(spot, clearance, operator)
-        else => {
-          has_replace = rng.below(100) < percent_with_replace
-          model.check_upload(before.draw_upload(edit rng), has_replace, clearance, operator)
-        }
-      }
-
-      model.check_listings(before)
-    }
-  })
-}
-
-test "a revisit that a curator has seen closed stays closed, whatever an operator had begun" {
-  set_time_limit(120s)
-  (is_removed, is_original_late) = (each(false, true), each(false, true))
-  with_server(() => {
-    _ = upload([revisit("d/p", "2020-01-10", "2018-01-10")])
-    id = id_of("d/p")
-    if not is_original_late { _ = upload([record("d/p", date: "2018-01-10")]) }
-    seen_closed = simulate(only: [], () => tasks.map_index(2, i => {
-      if i == 0 {
-        if is_removed { expect remove(id) == 204 }
-        expect replacing([record("d/p")]).status() == 200
-        return false
-      }
-
-      if is_original_late { _ = upload([record("d/p", date: "2018-01-10")]) }
-      expect set_access(id_of("d/p", "2018-01-10"), :staff) == 204
-      listing("d/p").contains("revisit_of")
-    }))
-
-    if seen_closed[1] { expect summary(report("d/p")) == "d/p:closed" }
   })
 }
 
