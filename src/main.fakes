@@ -1,6 +1,7 @@
 // Runs the real server beside a database of its own, on a simulated network and clock. The tests
 // that do that are in src/scenes/, in a file for each subject, and each of those says `with main`.
 import keys { FakeKeys }
+import sql
 import server/db { Schema }
 import server/scenarios
 import server/test_db

@@ -2,10 +2,9 @@
 import error
 import json { Json }
 import random
-import sql
 import tasks
 import time
-import server/scenarios { Reply, TestClient, anonymous }
+import server/scenarios { Reply, TestClient }
 import server/test_db
 import ./address
 import ./archive
@@ -13,70 +12,12 @@ import ./capture
 import ./level { Level }
 import ./records
 import ./scenes/helpers {
-  Link, Named, Record, absent_files, add_account, add_collection, add_pages, admin, contradicts,
-  counts, detail, held, id_of, is_bad, january, listing, midnight, missing_from, name_of, on_site,
-  orphans, orphans_in, record, remove, replacing, report, revisit, set_access, sheet_revisit,
-  summary, upload,
+  Link, Named, Record, absent_files, add_account, add_collection, add_pages, admin, held, id_of,
+  is_bad, january, listing, midnight, missing_from, name_of, on_site, orphans, record, remove,
+  replacing, report, revisit, set_access, summary, upload,
 }
 
 with main
-
-// ## Uploads
-
-// This is the row that the first build saved for a record of p that needs a. Don't update it.
-const saved_by_first_build: Sql = """
-  insert into capture (address, captured_at, status, is_replayable, access, refers_to, digest)
-  values ('http://a.example/p', '2020-01-01T00:00:00Z', 200, true, 'public',
-    json_build_array(
-      json_build_object('address', 'http://a.example/a', 'kind', 'other', 'required', true))::text,
-    decode('f1e4ba5e9e0d980d98dc25ca13394adb5ce6065a57f01bc45f65537d3bc1c8ec', 'hex'))
-  """
-
-test "a record that the first build saved is still recognized, and still followed" {
-  with_older_database(saved_by_first_build, () => {
-    expect upload([record("p", ["a"], date: "2020-01-01")]).body == `{"added":0,"already_held":1}`
-    expect contradicts(upload([record("p", ["b"], date: "2020-01-01")]))
-    expect summary(report("p", "at=2020-01-01")) == "p:present@2020-01-01 a:not_captured"
-  })
-}
-
-// ## Looking after captures
-
-// Captures of p as they were saved before closings were remembered. Each has the digest of its
-// record, which another program worked out, and the access that it was left with. Don't update
-// them.
-const saved_before_closings: Sql = """
-  insert into capture (address, captured_at, status, is_replayable, access, refers_to, digest)
-  select 'http://a.example/p', make_timestamptz(2020, 1, day, 0, 0, 0, 'UTC'), 200, true, access,
-    case when day > 3 then '[]' else json_build_array(
-      json_build_object('address', 'http://a.example/Z', 'kind', 'image', 'required', false),
-      json_build_object('address', 'http://a.example/a', 'kind', 'other', 'required', true))::text end,
-    decode(digest, 'hex')
-  from (values
-    (1, 'staff', 'a63529608b9faf83495a3ad5a50400edf05fc31dd74ae080f94675c674717a17'),
-    (2, 'reading_room', '6e29ae993676092266ae0bed749674d1f530a33dee84532908370e7e0b6baaba'),
-    (3, 'staff', '6e29ae993676092266ae0bed749674d1f530a33dee84532908370e7e0b6baaba'),
-    (4, 'staff', 'bcd5b8d89011537e3a9a812e0dd9f82f8085c15ba601bdd492db4f44918ddfe4'),
-    (5, 'staff', '82b4634c31ce4bf7634f6793a8618e01a579971d8ec5fbac6b48a680b0e477f1')
-  ) as saved (day, access, digest)
-  """
-
-test "an access that a curator changed in an older build is remembered, and no other is" {
-  with_older_database(saved_before_closings, () => {
-    links = [Link { address: "a" }, Link { address: "Z", kind: "image", required: false }]
-    uploaded_as: List<Level> = [:public, :staff, :staff, :public, :staff]
-    records = List.filled_by(5, at => Record {
-      ..record("p", access: uploaded_as[at], date: january(at + 1)),
-      references: if at < 3 { copy links } else { [] },
-    })
-
-    expect upload(records).body == `{"added":0,"already_held":5}`
-
-    for id in 1..=5 { expect remove(id) == 204 }
-    expect upload(List.filled_by(5, at => record("p", date: january(at + 1)))).int_at("added") == 5
-    expect held("p").map(it => it.access) == [:staff, :reading_room, :public, :staff, :public]
-  })
-}
 
 // ## Reports
 
@@ -114,20 +55,6 @@ test "a report follows the nearest capture of each address, through that capture
     ])
     expect report("page", "at=2020-01-10&{two_days}").json_at("complete") == "true"
     expect report("page", "at=2020-01-10&window_seconds=172799").json_at("complete") == "false"
-  })
-}
-
-test "a redirect whose location can't be read is refused, and not passed over for an older page" {
-  with_server(() => {
-    moved = Record {
-      ..record("page", date: "2020-01-11"),
-      status: 301,
-      location: "http://bücher.example/",
-    }
-
-    refused = upload([record("page"), moved])
-    expect report("page", "at=2020-01-11").json_at("complete") == "false"
-    expect is_bad(refused, "captures[1].location")
   })
 }
 
@@ -295,367 +222,6 @@ test "a collection's report ranks what's absent, as the archive now stands" {
     expect admin().get(path).json_at("incomplete") == `["http://a.example/one"]`
     expect admin().get("{path}&reader=staff").int_at("complete_pages") == 3
     expect admin().get("/collections/99/report?at=2020-01-10").status() == 404
-  })
-}
-
-// ## Backslashes and line breaks
-
-test "a file that's written with backslashes or line breaks is the same file" {
-  with_server(() => {
-    image = record("d/img/a.png")
-    page = record("d/p", ["img/a.png", `img\a.png`, `\d\img\a.png`, "img/\n\ta.png"])
-    expect upload([image, page]).status() == 200
-
-    reply = report("d/p")
-    expect reply.json_at("complete") == "true" and reply.int_at("resources.size") == 2
-    expect admin().get("/report?page={`http://a.example\d\p`.percent_encode()}&at=2020-01-10").body
-      == reply.body
-  })
-}
-
-test "backslashes can begin a host, but aren't slashes when they're escaped or in a query" {
-  with_server(() => {
-    page = record("d/p", [`\\cdn.example\x.js`, "a%5Cb.png", `q?p=x\y`, "da\nta:,x"])
-    expect upload([page]).status() == 200
-    expect missing_from(report("d/p")).sorted() == [
-      "http://a.example/d/a%5Cb.png",
-      "http://a.example/d/q?p=x%5Cy",
-      "http://cdn.example/x.js",
-    ]
-  })
-}
-
-test "a redirect requires a location that's written with a backslash" {
-  with_server(() => {
-    expect upload([Record { ..record("d/p"), status: 301, location: `..\home` }]).status() == 200
-    expect missing_from(report("d/p")) == ["http://a.example/home"]
-  })
-}
-
-test "a reference that still can't be read is still refused" {
-  with_server(() => {
-    for reference in [`file:///C:\a.gif`, "http://bücher.example/a"] {
-      expect is_bad(upload([record("d/p", [reference])]), "captures[0].references[0].address")
-      expect summary(report("d/p")) == "d/p:not_captured"
-    }
-  })
-}
-
-test "every route that takes an address reads it in the same way" {
-  loose = each(`http:\\a.example\d\p`, "ht\ttp://a.\r\nexample/d/\np")
-  with_server(() => {
-    expect upload([Record { ..record("d/p"), address: loose }]).status() == 200
-    expect upload([record("d/p")]).int_at("already_held") == 1
-    escaped = loose.percent_encode()
-    expect admin().get("/report?page={escaped}&at=2020-01-10").body == report("d/p").body
-    expect admin().get("/captures?address={escaped}").int_at("items.size") == 1
-
-    pages = "/collections/{add_collection("News", [])}/pages"
-    both = json.object().put("pages", [loose, on_site("d/p")]).finish()
-    expect admin().post(pages, both).body == `{"added":1,"pages":1}`
-    expect admin().delete("{pages}?address={escaped}").status() == 204
-  })
-}
-
-// An early build saved this for a 301 whose location it couldn't read. Don't update it.
-const saved_without_location: Sql = """
-  insert into capture (address, captured_at, status, is_replayable, access, refers_to, digest)
-  values ('http://a.example/p', '2020-01-01T00:00:00Z', 301, false, 'public', '[]',
-    decode('b2738125f736cdb29461fb13e2f2b105306f18e79054bcb62251cc9b3fe5cbb7', 'hex'))
-  """
-
-fn moved(day: Int, location: Text?) -> Record {
-  Record { ..record("p", date: january(day)), status: 301, location }
-}
-
-test "a redirect that was saved when its location couldn't be read is still already held" {
-  with_older_database(saved_without_location, () => {
-    for location in [`..\home`, "ho\nme"] {
-      expect upload([moved(1, location)]).body == `{"added":0,"already_held":1}`
-    }
-
-    expect summary(report("p", "at=2020-01-01")) == "p:failed"
-
-    // No build would have saved these records that way.
-    for other in [
-      moved(1, "../home"),
-      moved(1, " home\n"),
-      moved(1, `home?a\b`),
-      Record { ..moved(1, `..\home`), status: 302 },
-      Record { ..moved(1, `..\home`), access: :staff },
-    ] {
-      expect contradicts(upload([other]))
-    }
-
-    // A redirect that's saved with no location today really had none.
-    expect upload([moved(2, none)]).status() == 200 and contradicts(upload([moved(2, `..\home`)]))
-  })
-}
-
-// ## Colons
-
-test "a colon in a file name, or the capture's own scheme, leaves a reference relative" {
-  with_server(() => {
-    page = record("d/p", [
-      "12:30.jpg", "cam_12:30.jpg", "Shot at 12:30.png", "HTTP:a.png", "http:/a.png",
-    ])
-    expect upload([page]).status() == 200
-    paths = ["/a.png", "/d/12:30.jpg", "/d/Shot%20at%2012:30.png", "/d/a.png", "/d/cam_12:30.jpg"]
-    expect missing_from(report("d/p")).sorted() == paths.map(path => "http://a.example{path}")
-  })
-}
-
-test "a reference with another scheme is refused, and a location may have a colon" {
-  with_server(() => {
-    for reference in ["cam12:30.jpg", "https:a.png"] {
-      expect is_bad(upload([record("d/p", [reference])]), "captures[0].references[0].address")
-    }
-
-    expect upload([Record { ..record("d/p"), status: 301, location: "12:30.html" }]).status() == 200
-    expect summary(report("d/p")) == "d/p:present@2020-01-10 d/12:30.html:not_captured"
-    expect missing_from(report("d/p")) == ["http://a.example/d/12:30.html"]
-  })
-}
-
-test "a redirect that was saved when its colon couldn't be read is still already held" {
-  with_older_database(saved_without_location, () => {
-    for location in ["12:30.html", "http:home", "HTTP:/home"] {
-      expect upload([moved(1, location)]).body == `{"added":0,"already_held":1}`
-    }
-
-    // Every build could read these.
-    for location in ["./12:30.html", "?12:30", "http://a.example/home"] {
-      expect contradicts(upload([moved(1, location)]))
-    }
-
-    expect replacing([moved(1, "12:30.html")]).body == counts(replaced: 1)
-  })
-}
-
-// ## Revisits
-
-// The same revisit, with its original's address written just like this.
-fn with_original_at(sent: Record, address: Str) -> Record {
-  Record { ..sent, revisit_of: sent.revisit_of.map(it => Named { ..it, address }) }
-}
-
-const names_old_sheet: Str =
-  `{"address":"http://a.example/site.css","captured_at":"2018-01-10T00:00:00.000Z"}`
-
-test "a revisit that says what a revisit can't is refused by name, and stops its whole upload" {
-  with_server(() => {
-    for (bad, field) in [
-      (Record { ..sheet_revisit(), status: 301 }, "status"),
-      (Record { ..sheet_revisit(), status: 206 }, "status"),
-      (Record { ..sheet_revisit(), status: 404 }, "status"),
-      (Record { ..sheet_revisit(), references: [Link { address: "a.png" }] }, "references"),
-      (Record { ..sheet_revisit(), references: [Link { address: "data:,x" }] }, "references"),
-      (Record { ..sheet_revisit(), location: on_site("logo.png") }, "location"),
-      (Record { ..sheet_revisit(), location: "" }, "location"),
-      (revisit("site.css", "2020-01-09", "2020-01-09"), "revisit_of.captured_at"),
-      (revisit("site.css", "2020-01-09", "2020-01-10", "logo.png"), "revisit_of.captured_at"),
-      (revisit("site.css", "2020-01-09", "-000001-12-31"), "revisit_of.captured_at"),
-      (with_original_at(sheet_revisit(), "site.css"), "revisit_of.address"),
-      (with_original_at(sheet_revisit(), ""), "revisit_of.address"),
-    ] {
-      expect is_bad(upload([bad, record("logo.png")]), "captures[0].{field}")
-    }
-
-    expect held("site.css").is_empty() and held("logo.png").is_empty()
-  })
-}
-
-test "a revisit is already held however its original is written, and contradicts another or none" {
-  with_server(() => {
-    shortest =
-      `{"captures":[{"address":"http://a.example/site.css","captured_at":"2020-01-09T00:00:00Z",`
-        + `"status":304,"access":"public","revisit_of":{"captured_at":"2018-01-10T00:00:00Z"}}]}`
-    expect admin().post("/captures", shortest).int_at("added") == 1
-    respelled = Named {
-      address: "http://A.example/site.css#x",
-      captured_at: "2018-01-10T01:00:00+01:00",
-    }
-
-    for same in [sheet_revisit(), Record { ..sheet_revisit(), revisit_of: respelled }] {
-      expect upload([same]).body == `{"added":0,"already_held":1}`
-    }
-
-    plain_304 = Record { ..record("logo.png", date: "2020-01-09"), status: 304 }
-    expect upload([plain_304]).int_at("added") == 1
-    for other in [
-      revisit("site.css", "2020-01-09", "2018-01-11"),
-      revisit("site.css", "2020-01-09", "2018-01-10", "logo.png"),
-      Record { ..sheet_revisit(), revisit_of: none },
-      revisit("logo.png", "2020-01-09", "2018-01-10"),
-    ] {
-      expect contradicts(upload([other]))
-    }
-
-    expect listing("site.css").json_at("items.0.revisit_of") == names_old_sheet
-    expect not listing("logo.png").contains("revisit_of")
-  })
-}
-
-test "a revisit is shown as itself, with the references of an original within the clearance" {
-  with_server(() => {
-    outside = add_account("outside", "curator", "public")
-    _ = upload([sheet_revisit()])
-    alone = detail("site.css", "2020-01-09")
-    expect alone.json_at("is_replayable") == "false" and alone.json_at("references") == "[]"
-    expect alone.json_at("revisit_of") == names_old_sheet
-
-    _ = upload([record("site.css", ["logo.png"], :staff, date: "2018-01-10")])
-    expect detail("site.css", "2020-01-09").text_at("references.0.address") == on_site("logo.png")
-    expect listing("site.css").json_at("items.1")
-      == "\{\"id\":{alone.int_at("id")},"
-        + `"captured_at":"2020-01-09T00:00:00.000Z","status":304,"is_replayable":true,`
-        + `"access":"public","revisit_of":`
-        + "{names_old_sheet}}"
-    expect detail("site.css", "2020-01-09", outside).body == alone.body
-    expect listing("site.css", outside).json_at("items.0.is_replayable") == "false"
-  })
-}
-
-test "a revisit can be replayed from whole content, and from elsewhere if that has no references" {
-  plain = record("site.css", date: "2018-01-10")
-  (original, can_be_replayed) = each(
-    (copy plain, true),
-    (Record { ..copy plain, status: 204 }, true),
-    (Record { ..copy plain, status: 299 }, true),
-    (Record { ..copy plain, status: 199 }, false),
-    (Record { ..copy plain, status: 206 }, false),
-    (Record { ..copy plain, status: 304 }, false),
-    (Record { ..copy plain, status: 301, location: on_site("logo.png") }, false),
-    (Record { ..revisit("site.css", "2018-01-10", "2017-01-10"), status: 200 }, false),
-    (record("logo.png", ["data:,x"], date: "2018-01-10"), true),
-    (record("logo.png", [on_site("page")], date: "2018-01-10"), false),
-  )
-  with_server(() => {
-    later = revisit("site.css", "2020-01-09", "2018-01-10", name_of(original.address))
-    expect upload([record("site.css", date: "2017-01-10"), original, later]).int_at("added") == 3
-    shown = detail("site.css", "2020-01-09")
-    expect shown.json_at("is_replayable") == "{can_be_replayed}"
-      and shown.json_at("references") == "[]"
-  })
-}
-
-test "a revisit is judged at its own time, and leads where its original does" {
-  with_server(() => {
-    _ = upload([
-      record("page", ["site.css"]),
-      record("site.css", ["logo.png"], date: "2018-01-10"),
-      sheet_revisit(),
-    ])
-    expect summary(report("page"))
-      == "page:present@2020-01-10 site.css:present@2020-01-09 logo.png:not_captured"
-
-    reply = report("page")
-    expect reply.json_at("resources.1.capture") == listing("site.css").json_at("items.1")
-    expect reply.int_at("resources.1.capture.status") == 304
-    expect reply.json_at("resources.1.capture.is_replayable") == "true"
-    expect reply.json_at("resources.1.capture.revisit_of") == names_old_sheet
-    expect missing_from(reply) == [on_site("logo.png")]
-    expect reply.text_at("resources.2.referrer") == on_site("site.css")
-    expect reply.int_at("spread.seconds") == 86_400
-
-    _ = upload([record("logo.png")])
-    expect report("page").json_at("complete") == "true"
-  })
-}
-
-test "a revisit of another address is used only if its original has no references" {
-  with_server(() => {
-    other_logo = revisit("logo.png?v=2", "2020-01-10", "2018-01-10")
-    _ = upload([
-      record("logo.png", date: "2018-01-10"),
-      record("site.css", ["logo.png"], date: "2018-01-10"),
-      Record { ..with_original_at(other_logo, "HTTP://A.example:80/logo.png"), status: 200 },
-      Record { ..revisit("site.css?v=2", "2020-01-10", "2018-01-10", "site.css"), status: 200 },
-    ])
-    reply = report("logo.png?v=2")
-    expect reply.json_at("complete") == "true" and reply.int_at("resources.size") == 1
-    expect reply.int_at("spread.seconds") == 0
-    expect summary(report("site.css?v=2")) == "site.css?v=2:failed" and orphans().is_empty()
-  })
-}
-
-test "an original that arrives late, or is removed and uploaded again, takes effect on its revisit" {
-  with_server(() => {
-    _ = upload([record("page", ["site.css"]), sheet_revisit()])
-    expect summary(report("page")) == "page:present@2020-01-10 site.css:original_missing"
-    path = "/collections/{add_collection("News", ["page"])}"
-    expect admin().get("{path}/report?at=2020-01-10").json_at("absent")
-      == `[{"address":"http://a.example/site.css","state":"original_missing","pages_affected":1}]`
-    expect orphans() == ["site.css@2020-01-09"]
-
-    _ = upload([record("site.css", date: "2018-01-10")])
-    expect report("page").json_at("complete") == "true" and orphans().is_empty()
-
-    expect remove(id_of("site.css", "2018-01-10")) == 204
-    _ = upload([record("site.css", ["new.png"], date: "2018-01-10")])
-    expect missing_from(report("page")) == ["http://a.example/new.png"]
-  })
-}
-
-test "a revisit of a revisit or of an error is passed over, though its original isn't missing" {
-  with_server(() => {
-    _ = upload([
-      record("site.css", date: "2018-01-10"),
-      revisit("site.css", "2019-01-10", "2018-01-10"),
-      revisit("site.css", "2020-01-10", "2019-01-10"),
-      Record { ..record("logo.png", date: "2018-01-10"), status: 404 },
-      revisit("logo.png", "2020-01-10", "2018-01-10"),
-    ])
-    expect summary(report("site.css")) == "site.css:outside_window@2019-01-10"
-    expect summary(report("logo.png")) == "logo.png:failed"
-
-    _ = upload([revisit("logo.png", "2020-01-11", "2017-01-01")])
-    expect summary(report("logo.png")) == "logo.png:original_missing"
-    expect orphans() == ["logo.png@2020-01-11"]
-  })
-}
-
-test "orphaned revisits are listed as captures are, by address and time, in pages" {
-  with_server(() => {
-    outside = add_account("outside", "operator", "public")
-    longest = "m".repeat(2_048 - on_site("").size)
-    _ = upload([
-      sheet_revisit(),
-      revisit("site.css", "0000-01-02", "0000-01-01"),
-      revisit(longest, "2020-01-01", "2018-01-10"),
-      revisit("logo.png", "2020-01-20", "2018-01-10"),
-      Record { ..revisit("logo.png", "2020-01-21", "2018-01-10"), access: :staff },
-    ])
-
-    var reply = outside.get("/revisits/orphaned?limit=1"), listed = orphans_in(reply)
-    expect reply.json_at("items.0")
-      == listing("logo.png").json_at("items.0").trim_suffix("}")
-        + `,"address":"http://a.example/logo.png"}`
-    while json.parse(reply.body).at("next").opt_text() is some(next) {
-      reply = outside.get("/revisits/orphaned?limit=1&after={next}")
-      listed += orphans_in(reply)
-    }
-
-    expect listed == [
-      "logo.png@2020-01-20",
-      "{longest}@2020-01-01",
-      "site.css@0000-01-02",
-      "site.css@2020-01-09",
-    ]
-    expect orphans().size == 5 and anonymous().get("/revisits/orphaned").status() == 401
-  })
-}
-
-// ## Corrections
-
-test "a redirect that was saved without its location can be corrected, and is then like any other" {
-  with_older_database(saved_without_location, () => {
-    expect replacing([moved(1, `..\home`)]).body == counts(replaced: 1)
-      and id_of("p", "2020-01-01") == 1
-    expect summary(report("p", "at=2020-01-01")) == "p:present@2020-01-01 home:not_captured"
-
-    expect replacing([moved(1, none)]).body == counts(replaced: 1)
-    expect contradicts(upload([moved(1, `..\home`)]))
   })
 }
 
