@@ -1,16 +1,21 @@
-// These tests run the real server beside an empty database, on a simulated network and clock.
+// Reports on drawn archives, against a plain model. The model is written from the spec, README.md
+// and NOTES.md, and looks at every capture. So it also checks that the statements which narrow
+// them down leave out none that matters.
 import error
 import json { Json }
 import random
 import time
+import server/db
 import server/scenarios { TestClient }
 import server/test_db
-import ./address
-import ./archive
-import ./capture
-import ./level { Level }
-import ./records
-import ./scenes/helpers {
+import /src/access
+import /src/address
+import /src/archive
+import /src/capture
+import /src/level { Level }
+import /src/main { with_server }
+import /src/records
+import ./helpers {
   Link, Named, Record, absent_files, add_account, add_collection, admin, held, january, listing,
   midnight, missing_from, name_of, on_site, orphans, record, remove, replacing, report, revisit,
   set_access, summary, upload,
@@ -18,9 +23,7 @@ import ./scenes/helpers {
 
 with main
 
-// ## Against a plain model
-// The model is written from the spec and NOTES.md, and looks at every capture. So it also checks
-// that the statements which narrow them down leave out none that matters.
+// ## The model
 
 type File = a | b | c | d
 type Links = List<(File, Bool)>  // The Bool says whether it's required.
@@ -116,6 +119,8 @@ fn Model.lacks(self, page: File, file: File) -> Bool {
   @reached(page, true).has(file) and @state(file) != "present"
 }
 
+// ## Comparing replies with it
+
 fn Model.terms(self) -> Text {
   "at={january(@day)}&window_seconds={@window_days * 86_400}&reader={@reader.name}"
 }
@@ -205,6 +210,8 @@ fn Model.check_listings(self, client: TestClient) {
   orphaned = @crawls.filter(it => @is_orphaned(it))
   expect orphans(client) == orphaned.map(it => "{it.file.name}@{january(it.day)}")
 }
+
+// ## Drawn archives
 
 fn random_answer(edit rng: random.Rng) -> Answer {
   match rng.below(6) {
