@@ -7,6 +7,17 @@ import ./helpers {
 
 with main
 
+// ## Escapes
+
+test "only a needless escape makes no difference to an address" {
+  with_server(() => {
+    _ = upload([record("d/p", ["logo@2x.png", "a~.png", "./cam12:30.jpg"])])
+    _ = upload([record("d/logo%402x.png"), record("d/a%7E.png"), record("d/cam12:30.jpg")])
+    reply = report("d/p")
+    expect reply.int_at("resources.size") == 4 and missing_from(reply) == [on_site("d/logo@2x.png")]
+  })
+}
+
 // ## Backslashes and line breaks
 
 test "a file that's written with backslashes or line breaks is the same file" {

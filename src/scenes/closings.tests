@@ -10,8 +10,9 @@ import /src/access
 import /src/level { Level }
 import /src/main { with_server }
 import ./helpers {
-  Record, access_of, add_account, admin, counts, detail, held, id_of, listing, on_site, orphans,
-  record, remove, replacing, report, revisit, set_access, sheet_revisit, summary, upload,
+  Record, access_of, add_account, admin, contradicts, counts, detail, held, id_of, keyed, listing,
+  on_site, orphans, record, remove, replacing, report, revisit, set_access, sheet_revisit, summary,
+  upload,
 }
 
 with main
@@ -101,6 +102,43 @@ test "the database won't open a closed capture, or delete its row" {
     expect not is_refused("update {table} set access = 'staff' where id > 0")
     expect is_refused("update {table} set access = 'public' where id > 0")
     expect is_refused("delete from {table} where id > 0")
+  })
+}
+
+// ## Corrections
+
+test "a curator's opening lasts while its record is sent again, and a correction may undo it" {
+  with_server(() => {
+    hidden = record("p", access: :staff)
+    _ = upload([hidden])
+    expect set_access(id_of("p"), :public) == 204 and report("p").json_at("complete") == "true"
+    expect replacing([hidden]).body == counts(already_held: 1)
+    expect report("p").json_at("complete") == "true"
+
+    expect replacing([Record { ..hidden, status: 203 }]).body == counts(replaced: 1)
+    expect summary(report("p")) == "p:closed"
+  })
+}
+
+test "one upload keeps a removed capture's closing and an original's, once it has `replace`" {
+  with_server(() => {
+    _ = upload([
+      record("p", date: "2018-01-10"),
+      revisit("p", "2020-01-10", "2018-01-10"),
+      record("a"),
+      record("b"),
+    ])
+    id = id_of("p")
+    expect set_access(id_of("p", "2018-01-10"), :reading_room) == 204
+    expect set_access(id_of("a"), :staff) == 204 and remove(id_of("a")) == 204
+
+    (records, client) = (["c", "a", "p", "b"].map(name => record(name)), keyed(admin(), "k"))
+    expect contradicts(upload(records, client), 2)
+    expect held("a").is_empty() and held("c").is_empty()
+
+    expect replacing(records, client).body == counts(added: 2, replaced: 1, already_held: 1)
+    expect access_of("a") == :staff
+    expect id_of("p") == id and access_of("p") == :reading_room
   })
 }
 

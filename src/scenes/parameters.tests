@@ -30,6 +30,13 @@ test "a misspelled parameter, or the rest of an address that wasn't escaped, is 
   })
 }
 
+test "a parameter that's given twice is refused, and a spare `&` is passed over" {
+  with_server(() => {
+    expect is_bad(report("p", "at=2020-01-10&window_seconds=1&window_seconds=2"), "window_seconds")
+    expect report("p", "&at=2020-01-10&").status() == 200
+  })
+}
+
 test "each list takes `after` and `limit`" {
   with_server(() => {
     _ = add_account("ann", "curator")

@@ -4,8 +4,8 @@ import tasks
 import server/scenarios { Reply }
 import /src/main { with_server }
 import ./helpers {
-  Record, add_collection, admin, id_of, is_bad, midnight, on_site, record, report, set_access,
-  summary, upload,
+  Link, Record, add_collection, admin, id_of, is_bad, midnight, missing_from, on_site, record,
+  report, set_access, summary, upload,
 }
 
 with main
@@ -44,6 +44,37 @@ test "a report follows the nearest capture of each address, through that capture
     ])
     expect report("page", "at=2020-01-10&{two_days}").json_at("complete") == "true"
     expect report("page", "at=2020-01-10&window_seconds=172799").json_at("complete") == "false"
+  })
+}
+
+test "each resource has the kind of its reference, and an optional one is never missing" {
+  with_server(() => {
+    page = [
+      Link { address: "s.css", kind: "stylesheet" },
+      Link { address: "v.mp4", kind: "media", required: false },
+    ]
+    _ = upload([
+      Record { ..record("d/p"), references: page },
+      Record { ..record("d/s.css"), references: [Link { address: "f.woff", kind: "font" }] },
+    ])
+
+    reply = report("d/p")
+    expect summary(reply)
+      == "d/p:present@2020-01-10 d/s.css:present@2020-01-10 d/v.mp4:not_captured "
+        + "d/f.woff:not_captured"
+    kinds = json.parse(reply.body).at("resources").items().map(it => it.at("kind").opt_text())
+    expect kinds == [none, "stylesheet", "media", "font"]
+    expect missing_from(reply) == [on_site("d/f.woff")]
+  })
+}
+
+test "a redirect off the web is passed over, so its page is judged by another capture" {
+  with_server(() => {
+    moved = Record { ..record("p"), status: 301, location: "ftp://x.example/y" }
+    _ = upload([record("p", date: "2020-01-09"), moved])
+    reply = report("p")
+    expect reply.json_at("complete") == "true" and summary(reply) == "p:present@2020-01-09"
+    expect summary(report("p", "at=2020-01-10&window_seconds=0")) == "p:outside_window@2020-01-09"
   })
 }
 

@@ -6,7 +6,7 @@ import server/scenarios { wait }
 import /src/level { Level }
 import /src/main { with_server }
 import ./helpers {
-  Record, add_account, add_collection, add_pages, admin, counts, held, held_on, id_of,
+  Record, add_account, add_collection, add_pages, admin, counts, held, held_on, id_of, is_bad,
   is_key_reused, keyed, listing, missing_from, on_site, record, remove, replacing, report,
   set_access, summary, upload,
 }
@@ -97,6 +97,15 @@ test "a key that's been used is refused by every other change, apart from a new 
     ] {
       expect is_key_reused(reply)
     }
+  })
+}
+
+test "a malformed upload under a used key gets 400, and the first reply is still repeated" {
+  with_server(() => {
+    client = keyed(admin(), "k")
+    first = upload([record("p")], client)
+    expect is_bad(upload([Record { ..record("p"), status: 600 }], client), "captures[0].status")
+    expect first.int_at("added") == 1 and upload([record("p")], client).body == first.body
   })
 }
 

@@ -3,9 +3,9 @@ import json
 import server/scenarios { anonymous }
 import /src/main { with_server }
 import ./helpers {
-  Link, Named, Record, add_account, add_collection, admin, contradicts, detail, held, id_of, is_bad,
-  listing, missing_from, name_of, on_site, orphans, orphans_in, record, remove, report, revisit,
-  sheet_revisit, summary, upload,
+  Link, Named, Record, add_account, add_collection, admin, contradicts, counts, detail, held, id_of,
+  is_bad, listing, missing_from, name_of, on_site, orphans, orphans_in, record, remove, replacing,
+  report, revisit, sheet_revisit, summary, upload,
 }
 
 with main
@@ -156,6 +156,17 @@ test "a revisit of another address is used only if its original has no reference
     expect reply.json_at("complete") == "true" and reply.int_at("resources.size") == 1
     expect reply.int_at("spread.seconds") == 0
     expect summary(report("site.css?v=2")) == "site.css?v=2:failed" and orphans().is_empty()
+  })
+}
+
+test "an original's reference to its own fragment strands a revisit of another address" {
+  with_server(() => {
+    later = revisit("p", "2020-01-10", "2018-01-10", "i.svg")
+    _ = upload([record("i.svg", ["#grad"], date: "2018-01-10"), later])
+    expect summary(report("p")) == "p:failed" and orphans().is_empty()
+
+    expect replacing([record("i.svg", date: "2018-01-10")]).body == counts(replaced: 1)
+    expect report("p").json_at("complete") == "true"
   })
 }
 
