@@ -10,6 +10,7 @@ import server/verbs { Verbs }
 import ./access { Bearer, Curator, Member, Operator }
 import ./address { Address }
 import ./capture { Capture, CaptureRow, Reference }
+import ./closings
 import ./ids
 import ./level { Level }
 import ./records { NewCapture, Upload }
@@ -27,7 +28,7 @@ pub fn add_routes(edit router: http.Router<Bearer>) {
   router.query("GET /revisits/orphaned", list_orphaned)
 }
 
-data Numbered is Row { id: Int, capture: NewCapture, closed_to: Level = :public }
+data Numbered is Row { id: Int, capture: NewCapture }
 data Uploaded is Json { added: Int, replaced: Int?, already_held: Int }
 
 data Prepared {
@@ -79,7 +80,7 @@ fn upload(operator: Operator, edit tx: Tx, sent: Prepared) -> Uploaded {
 }
 
 // Returns how many weren't held already. The only other key that can clash is an id.
-fn insert_new(operator: Operator, edit tx: Tx, rows: [Numbered]) -> Int {
+fn insert_new<R: Row>(operator: Operator, edit tx: Tx, rows: [R]) -> Int {
   table = operator.captures_to_upload()
   tx.insert_all_new_and_count(
     table,
@@ -90,33 +91,19 @@ fn insert_new(operator: Operator, edit tx: Tx, rows: [Numbered]) -> Int {
   }
 }
 
-data Removed is Row { address: Address, captured_at: Moment, closed_to: Level }
-
 // Saves the records of captures that were closed and then removed, and returns how many it added.
 fn replace_removed(operator: Operator, edit tx: Tx, rows: [Numbered]) -> Int {
-  removed = tx.execute_all<Removed>("""
-    delete from {operator.captures_to_upload()}
-    where is_removed and (address, captured_at) in (select * from unnest(
-      {rows.map(it => it.capture.address)}::text[],
-      {rows.map(it => it.capture.captured_at)}::timestamptz[]))
-    returning address, captured_at, closed_to
-    """)
-  closings = Map.of(removed, it => ((it.address, it.captured_at), it.closed_to))
+  (addresses, times) = (rows.map(it => it.capture.address), rows.map(it => it.capture.captured_at))
+  remembered = closings.take_remembered(operator, edit tx, addresses, times)
   closed = rows.filter_map(it => {
-    closed_to = try closings.get((it.capture.address, it.capture.captured_at))
-    kept_closed(it.id, it.capture, closed_to)
+    closed_to = try remembered.get((it.capture.address, it.capture.captured_at))
+    closings.kept_closed(it.id, it.capture, closed_to)
   })
 
   insert_new(operator, edit tx, closed)
 }
 
-data Contradicted is Row {
-  index: Int,
-  id: Int,
-  closed_to: Level,
-  original_address: Address?,
-  original_at: Moment?,
-}
+data Contradicted is Row { index: Int, held: closings.Closing }
 
 // Corrects the captures that these sorted records contradict, and returns how many it changed. Only
 // the first record of an address and time is used, so a later one that differs is left unheld.
@@ -137,15 +124,12 @@ fn correct_held(operator: Operator, edit tx: Tx, rows: [Numbered]) -> Int {
     where capture.digest <> sent.digest
     order by sent.position for update of capture
     """)
-  leaving = contradicted.filter(it => {
-    sent = rows[it.index].capture
-    it.original_address != sent.original_address or it.original_at != sent.original_at
-  })
-
-  inherited = revisits.settings_of_originals(operator, edit tx, leaving.map(it => it.id))
-  corrections = contradicted.map(it => {
-    closed_to = level.stricter(it.closed_to, inherited.get(it.id) else :public)
-    kept_closed(it.id, rows[it.index].capture, closed_to)
+  changes =
+    contradicted.map(it => closings.Change { held: it.held, record: rows[it.index].capture })
+  closed_to = closings.after_changes(operator, edit tx, changes)
+  corrections = List.filled_by(contradicted.size, at => {
+    it = contradicted[at]
+    closings.kept_closed(it.held.id, rows[it.index].capture, closed_to[at])
   })
 
   // Those rows are locked, so each of these updates one, and none is added.
@@ -156,20 +140,6 @@ fn correct_held(operator: Operator, edit tx: Tx, rows: [Numbered]) -> Int {
       original_at = excluded.original_at, digest = excluded.digest, may_lack_location = false,
       closed_to = excluded.closed_to
     """)
-}
-
-// The row for a record, given the access that a curator last set at its address and time.
-fn kept_closed(id: Int, record: NewCapture, closed_to: Level) -> Numbered {
-  claim result.id == id and result.closed_to == closed_to
-  claim Int(result.capture.access) == max(Int(record.access), Int(closed_to))
-
-  // No record lets in a reader whom the curator shut out.
-  claim every reader: Level {
-    if level.may_open(reader, result.capture.access) { level.may_open(reader, closed_to) }
-  }
-
-  access = level.stricter(closed_to, record.access)
-  Numbered { id, capture: NewCapture { ..copy record, access }, closed_to }
 }
 
 // Finds the first record whose address and time have another record, or a removed capture's row.
@@ -234,31 +204,10 @@ fn show_capture(member: Member, edit tx: Tx, id: Int) -> Detail {
 
 data NewAccess is Json { access: Level }
 
-// The digest stays as it was, so uploading the same record again doesn't undo this.
 fn set_access(curator: Curator, edit tx: Tx, id: Int, new: NewAccess) {
-  tx.must_change("""
-    update {curator.captures_to_open_or_close()}
-    set access = {new.access}, closed_to = {new.access} where id = {id}
-    """)
+  closings.set(curator, edit tx, id, new.access)
 }
 
-data Leaving is Row { id: Int, closed_to: Level, original_at: Moment? }
-
-// A capture that a curator has closed, itself or through its original, leaves a row that remembers
-// it, for `replace_removed`.
 fn remove_capture(operator: Operator, edit tx: Tx, id: Int) {
-  table = operator.captures_to_remove()
-  own = error.found(tx.find_for_update<Leaving>(table, id))
-  var closed_to = own.closed_to
-  if own.original_at is not none {
-    inherited = revisits.settings_of_originals(operator, edit tx, [id])
-    closed_to = level.stricter(closed_to, inherited.get(id) else :public)
-  }
-
-  if closed_to == :public { return tx.must_change("delete from {table} where id = {id}") }
-  tx.must_change("""
-    update {table}
-    set is_removed = true, refers_to = '[]', access = {closed_to}, closed_to = {closed_to}
-    where id = {id}
-    """)
+  closings.remove(operator, edit tx, id)
 }

@@ -53,7 +53,7 @@ pub Migrations is db.Schema {
         """,
     ),
 
-    // `closed_to` is the access that a curator last set. Having none is the same as `public`.
+    // `closed_to` is the access that a curator set or that a revisit inherited (src/closings.stet).
     // A closed capture keeps its row when it's removed, so an upload that races with the closing
     // meets that row's key. It could miss a row in another table, which its snapshot wouldn't have.
     // An older build would show removed captures.

@@ -3,10 +3,9 @@
 import json
 import sql { Row }
 import server/db { Tx }
-import ./access { Captures, Operator }
+import ./access { Captures }
 import ./address { Address }
 import ./capture { CaptureRow, Reference }
-import ./level { Level }
 
 pub data Resolved is Row {
   address: Address,
@@ -40,35 +39,6 @@ pub fn resolve(captures: sql.Rows<Captures>) -> sql.Rows<Resolved> {
 // over.
 pub fn replayable(captures: sql.Rows<Captures>) -> sql.Rows<Resolved> {
   resolve(captures.where("is_replayable or original_at is not null")).where("is_replayable")
-}
-
-data Inherited is Row { id: Int, closed_to: Level }
-
-// The access that a curator last set on the original of each of these captures, by the capture's
-// id, even if that original is hidden or removed. A revisit keeps that when it stops naming it.
-pub fn settings_of_originals(operator: Operator, edit tx: Tx, ids: [Int]) -> Map<Int, Level> {
-  if ids.is_empty() { return Map() }
-  table = operator.captures_to_inherit_from()
-
-  // This transaction doesn't see a closing that was made since it began, so it has to conflict with
-  // one, and be run again. It locks each original that it sees. For any other, it takes the key
-  // with a row that it then deletes.
-  placeholders = tx.execute_all<Int>("""
-    insert into {table} (address, captured_at, status, is_replayable, access, refers_to, digest)
-    select original_address, original_at, 0, false, 'public', '[]', ''::bytea
-    from {table} revisit where revisit.id = any({ids}) and original_at is not null
-    order by original_address, original_at
-    on conflict (address, captured_at) do nothing returning id
-    """)
-  tx.execute("delete from {table} where id = any({placeholders})")
-  found = tx.execute_all<Inherited>("""
-    select revisit.id, original.closed_to
-    from {table} revisit join {table} original
-      on original.address = revisit.original_address and original.captured_at = revisit.original_at
-    where revisit.id = any({ids})
-    order by original.address, original.captured_at for share of original
-    """)
-  Map.of(found, it => (it.id, it.closed_to))
 }
 
 // Call this before searching resolved captures. For the rest of the transaction, Postgres then
