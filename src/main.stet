@@ -14,9 +14,11 @@ import ./captures
 import ./collections
 import ./database
 import ./reports
+import ./uploads
 
 fn add_routes(edit router: http.Router<Bearer>) {
   accounts.add_routes(edit router)
+  uploads.add_routes(edit router)
   captures.add_routes(edit router)
   collections.add_routes(edit router)
   reports.add_routes(edit router)
