@@ -97,14 +97,6 @@ pub fn leaves_the_web(reference: Str) -> Bool {
   scheme_of(reference) is some(scheme) and scheme is not "http" | "https"
 }
 
-// Whether this has a line break, a tab or a backslash that a browser would mend, or has a colon in
-// its first segment without being a whole address.
-pub fn is_loosely_written(reference: Str) -> Bool {
-  plain = tidy(reference)
-  first_segment = plain[..plain.find_in(segment_ends) else plain.size]
-  plain != reference.trim() or (first_segment.has(':') and Address.parse(plain) is none)
-}
-
 // RFC 3986, 3.1. A relative reference has none, even if there's a colon in it.
 fn scheme_of(reference: Str) -> Text? {
   plain = tidy(reference)
@@ -119,11 +111,10 @@ fn scheme_of(reference: Str) -> Text? {
 
 const loose_bytes = ascii_set("\t\n\r\\")
 const path_ends = ascii_set("?#")
-const segment_ends = ascii_set("/?#")
 
 // What a browser does to a text before it decides anything about it: tabs and line breaks are
 // dropped, the ends are trimmed, and a backslash before the query or the fragment is a slash.
-fn tidy(text: Str) -> Text {
+pub fn tidy(text: Str) -> Text {
   if text.find_in(loose_bytes) is none { return text.trim() }
   joined = text.replace("\t", "").replace("\n", "").replace("\r", "")
   plain = joined.trim()

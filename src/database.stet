@@ -90,7 +90,8 @@ pub Migrations is db.Schema {
         """,
     ),
 
-    // Early builds saved a redirect as leading nowhere if they couldn't read its location.
+    // Early builds saved a redirect as leading nowhere if they couldn't read its location
+    // (src/older_redirects.stet).
     db.step(
       "add_capture_may_lack_location",
       """

@@ -198,14 +198,8 @@ fn Record.resolved_references(self, own: Address, path: Str) -> List<Reference> 
   references
 }
 
-// The digest that early builds gave this redirect, if they couldn't read its location.
-pub fn Record.digest_without_location(self) -> List<u8>? {
-  if not address.is_loosely_written(try @location) { return none }
-  @digest([], none)
-}
-
 // Digests are saved, so what goes into one mustn't change.
-fn Record.digest(self, references: [Reference], revisit_of: RevisitOf?) -> List<u8> {
+pub fn Record.digest(self, references: [Reference], revisit_of: RevisitOf?) -> List<u8> {
   var hash = sha256.Sha256.new()
   hash.add("{@status} {@access.name}")
   if revisit_of is some(it) {

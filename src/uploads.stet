@@ -8,6 +8,7 @@ import server/verbs { Verbs }
 import ./access { Bearer, Operator }
 import ./closings
 import ./ids
+import ./older_redirects
 import ./records { NewCapture, Upload }
 
 pub fn add_routes(edit router: http.Router<Bearer>) {
@@ -21,7 +22,7 @@ data Pending {
   id: Int,
   capture: NewCapture,
   place: Int = 0,  // Its index in the upload as that was sent, which a refusal gives.
-  older_digest: List<u8>? = none,
+  older_digest: List<u8>? = none,  // See src/older_redirects.stet.
 }
 
 Pending is Row {
@@ -41,9 +42,7 @@ fn prepare(_: Operator, take _key: http.CallKey, request: http.Request, sent: Up
   var rows = List<Pending>()
   for capture in take checked {
     place = rows.size
-
-    // With `replace`, a redirect that an early build saved without its location is corrected too.
-    older_digest = if sent.replace { none } else { sent.captures[place].digest_without_location() }
+    older_digest = older_redirects.digest_of(sent.captures[place], sent.replace)
     rows.push(Pending { id: drawn[place], capture, place, older_digest })
   }
 
@@ -162,8 +161,7 @@ fn first_unheld(operator: Operator, edit tx: Tx, rows: [Pending]) -> Int? {
     ) as sent
     join {operator.captures_to_upload()}
       on capture.address = sent.address and capture.captured_at = sent.captured_at
-    where capture.is_removed or (capture.digest <> sent.digest
-      and not (capture.may_lack_location and capture.digest is not distinct from sent.older_digest))
+    where capture.is_removed or (capture.digest <> sent.digest and not ({older_redirects.matches}))
     order by sent.place limit 1
     """)
 }
