@@ -2,14 +2,13 @@
 part proofs/archive
 
 import error
-import json
-import sql { Row }
+import sql
 import server/db { Tx }
 import ./access { Captures }
 import ./address { Address }
-import ./capture { Capture, CaptureRow, Reference, Terms }
+import ./capture { Terms }
 import ./extract { Extract, Held }
-import ./revisits
+import ./revisits { Fetched }
 import ./walk { Scope, covers }
 
 const addresses_per_statement = 1_000
@@ -17,15 +16,8 @@ const addresses_per_statement = 1_000
 // How much one request may read. Past that it's refused, since a part would give a wrong verdict.
 pub data Limits { addresses: Int, reference_bytes: Int, depth: Int = 1_000 }
 
-data Candidate is Row {
-  address: Address,
-  row: CaptureRow,
-  refers_to: json.AsText<List<Reference>>,
-  reference_bytes: Int,
-}
-
-fn Candidate.held(self) -> Held {
-  Held { capture: @row.capture(), references: @refers_to.value }
+fn held(fetched: Fetched) -> Held {
+  Held { capture: fetched.row.capture(), references: fetched.refers_to.value }
 }
 
 // Returns a choice for every address that the pages lead to, among these captures.
@@ -99,7 +91,7 @@ fn look_up(
   found.sum(it => it.reference_bytes)
 }
 
-fn add_all(edit extract: Extract, addresses: [Address], found: [Candidate]) {
+fn add_all(edit extract: Extract, addresses: [Address], found: [Fetched]) {
   proved require are_new(addresses, extract)
   claim has_grown_by(addresses, old extract, extract)
   claim was_offered(extract, addresses, found)
@@ -109,15 +101,15 @@ fn add_all(edit extract: Extract, addresses: [Address], found: [Candidate]) {
     invariant has_grown_by(addresses[..done], old extract, extract)
     invariant was_offered(extract, addresses[..done], found)
 
-    extract.add(address, groups.get(address)?.map(it => it.held()) else [])
+    extract.add(address, groups.get(address)?.map(it => held(it)) else [])
   }
 }
 
 // Each address was offered the rows that were found for it, and no others.
-spec fn was_offered(extract: Extract, addresses: [Address], found: [Candidate]) -> Bool {
+spec fn was_offered(extract: Extract, addresses: [Address], found: [Fetched]) -> Bool {
   every address in addresses {
     extract.offered.get(address) is some(offered)
-      and offered == found.filter(it => it.address == address).map(it => it.held())
+      and offered == found.filter(it => it.address == address).map(it => held(it))
   }
 }
 
@@ -162,7 +154,7 @@ fn candidates(
   addresses: [Address],
   terms: Terms,
   max_bytes: Int,
-) -> List<Candidate> {
+) -> List<Fetched> {
   claim before with_references(_, _, wanted) {
     any neighbors(_, _, _, _) returned found { are_nearest(wanted, found, terms) }
   }
@@ -176,88 +168,72 @@ fn candidates(
   chosen + best_unusable(edit tx, captures, unserved)
 }
 
-data Neighbor { address: Address, capture: Capture, reference_bytes: Int }
-data NeighborRow is Row { address: Address, row: CaptureRow, reference_bytes: Int }
-
 // An address may have been captured a million times, so this only returns the captures that could
-// be chosen: the usable one on each side of the requested time.
+// be chosen: the usable one on each side of the requested time. Their references aren't read yet.
 fn neighbors(
   edit tx: Tx,
   captures: sql.Rows<Captures>,
   addresses: [Address],
   terms: Terms,
-) -> List<Neighbor> {
+) -> List<Fetched> {
   // A revisit is usable if it can be replayed from the captures that are open to the reader.
   open = captures.where("access = any({access.levels_open_to(terms.reader)})")
   usable = revisits.replayable(open)
-  found = tx.all<NeighborRow>("""
-    select near.address, near.id, near.captured_at, near.status, near.is_replayable, near.access,
-      near.original_address, near.original_at, near.original_access,
-      octet_length(near.refers_to) as reference_bytes
-    from unnest({addresses}::text[]) as wanted (address), lateral (
+  tx.all<Fetched>("""
+    select {revisits.columns}, '[]' as refers_to, reference_bytes
+    from unnest({addresses}::text[]) as asked (wanted), lateral (
       (select * from {usable} earlier
-        where earlier.address = wanted.address and captured_at <= {terms.at}
+        where earlier.address = asked.wanted and captured_at <= {terms.at}
         order by captured_at desc limit 1)
       union all
       (select * from {usable} later
-        where later.address = wanted.address and captured_at > {terms.at}
+        where later.address = asked.wanted and captured_at > {terms.at}
         order by captured_at limit 1)
     ) as near
     """)
-  found.map(it => Neighbor {
-    address: it.address,
-    capture: it.row.capture(),
-    reference_bytes: it.reference_bytes,
-  })
 }
 
-fn nearest_of_each(found: [Neighbor], terms: Terms) -> List<Neighbor> {
+fn nearest_of_each(found: [Fetched], terms: Terms) -> List<Fetched> {
   claim are_nearest(result, found, terms)
 
   groups = found.group_by(it => it.address)
-  found.filter(it => terms.choose(groups[it.address].map(other => other.capture)) == it.capture)
+  found.filter(
+    it => terms.choose(groups[it.address].map(other => other.row.capture())) == it.row.capture()
+  )
 }
 
 // A usable capture is only left out for one of the same address that's as good.
-spec fn are_nearest(kept: [Neighbor], found: [Neighbor], terms: Terms) -> Bool {
-  (every it in kept { found.has(it) and terms.can_use(it.capture) }) and every other in found {
-    if terms.can_use(other.capture) {
-      any it in kept {
-        it.address == other.address and terms.is_as_good(it.capture, other.capture)
+spec fn are_nearest(kept: [Fetched], found: [Fetched], terms: Terms) -> Bool {
+  (every it in kept { found.has(it) and terms.can_use(it.row.capture()) })
+    and every other in found {
+      if terms.can_use(other.row.capture()) {
+        any it in kept {
+          it.address == other.address and terms.is_as_good(it.row.capture(), other.row.capture())
+        }
       }
     }
-  }
 }
 
-fn with_references(
-  edit tx: Tx,
-  captures: sql.Rows<Captures>,
-  wanted: [Neighbor],
-) -> List<Candidate> {
+fn with_references(edit tx: Tx, captures: sql.Rows<Captures>, wanted: [Fetched]) -> List<Fetched> {
   if wanted.is_empty() { return [] }
-  tx.all<Candidate>("""
-    select address, id, captured_at, status, is_replayable, access, original_address, original_at,
-      original_access, refers_to, octet_length(refers_to) as reference_bytes
-    from {revisits.resolve(captures)} chosen where id = any({wanted.map(it => it.capture.id)})
+  tx.all<Fetched>("""
+    select * from {revisits.with_originals(captures)} chosen
+    where id = any({wanted.map(it => it.row.id)})
     """)
 }
 
 // Returns the capture that decides each address's state: one that can be replayed, or else an
-// orphaned revisit, or else any.
-fn best_unusable(
-  edit tx: Tx,
-  captures: sql.Rows<Captures>,
-  addresses: [Address],
-) -> List<Candidate> {
+// orphaned revisit, or else any. Nothing follows its references, so they aren't read or counted.
+fn best_unusable(edit tx: Tx, captures: sql.Rows<Captures>, addresses: [Address]) -> List<Fetched> {
   if addresses.is_empty() { return [] }
-  (resolved, replayable) = (revisits.resolve(captures), revisits.replayable(captures))
-  tx.all<Candidate>("""
-    select address, id, captured_at, status, is_replayable, access, original_address, original_at,
-      original_access, '[]' as refers_to, 0 as reference_bytes
-    from {resolved} best where id = any(array(
+  (joined, replayable) = (revisits.with_originals(captures), revisits.replayable(captures))
+  tx.all<Fetched>("""
+    select {revisits.columns}, '[]' as refers_to, 0 as reference_bytes
+    from {joined} best where id = any(array(
       select coalesce(
         (select id from {replayable} own where own.address = wanted.address limit 1),
-        (select id from {resolved} own where own.address = wanted.address and is_orphaned limit 1),
+        (select id from {joined} own
+          where own.address = wanted.address and ({revisits.is_orphaned}) limit 1),
         any_one.id)
       from unnest({addresses}::text[]) as wanted (address), lateral (
         select id from {captures} where capture.address = wanted.address limit 1

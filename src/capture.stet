@@ -9,7 +9,7 @@ pub data Capture {
   id: Int,
   captured_at: Moment,
   status: Int,
-  is_replayable: Bool,  // False for an error, and for anything else that gives a browser no file.
+  is_replayable: Bool,  // It gives a browser a file or a redirect, itself or through its original.
   access: Level,
   revisit_of: RevisitOf? = none,
   original_access: Level? = none,  // A revisit has this if its original is held.
@@ -25,12 +25,12 @@ pub spec fn Capture.is_orphaned(self) -> Bool {
   @revisit_of is not none and @original_access is none
 }
 
-// A capture as a statement returns it.
+// A capture's columns, once it has been joined to its original (src/revisits.stet).
 pub data CaptureRow is Row {
   id: Int,
   captured_at: Moment,
   status: Int,
-  is_replayable: Bool,
+  can_be_replayed: Bool,  // Unlike the table's `is_replayable`, this counts a revisit's original.
   access: Level,
   original_address: Address?,
   original_at: Moment?,
@@ -51,7 +51,7 @@ pub fn CaptureRow.capture(self) -> Capture {
     id: @id,
     captured_at: @captured_at,
     status: @status,
-    is_replayable: @is_replayable,
+    is_replayable: @can_be_replayed,
     access: @access,
     revisit_of,
     original_access: @original_access,

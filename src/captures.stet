@@ -11,7 +11,7 @@ import ./address { Address }
 import ./capture { Capture, CaptureRow, Reference }
 import ./closings
 import ./level { Level }
-import ./revisits { Resolved }
+import ./revisits { Fetched }
 
 pub fn add_routes(edit router: http.Router<Bearer>) {
   router.query("GET /captures", list_captures)
@@ -31,7 +31,7 @@ fn list_captures(
 ) -> Page<Capture> {
   wanted = Address.parse(query.address) else fail address.invalid("address")
   revisits.keep_to_indexes(edit tx)
-  rows = revisits.resolve(member.captures()).where("address = {wanted}")
+  rows = revisits.with_originals(member.captures()).where("address = {wanted}")
   page = tx.page<CaptureRow>(rows, "captured_at", paging.page())
   Page { items: page.items.map(row => row.capture()), next: page.next }
 }
@@ -40,8 +40,8 @@ data Orphan is Json { capture: format.Flat<Capture>, address: Address }
 
 fn list_orphaned(member: Member, edit tx: Tx, paging: owned.Wanted<1_000>) -> Page<Orphan> {
   revisits.keep_to_indexes(edit tx)
-  rows = revisits.resolve(member.captures()).where("is_orphaned")
-  page = tx.page<Resolved>(rows, "address, captured_at", paging.page())
+  rows = revisits.with_originals(member.captures()).where("{revisits.is_orphaned}")
+  page = tx.page<Fetched>(rows, "address, captured_at", paging.page())
   items =
     page.items.map(it => Orphan { capture: format.Flat(it.row.capture()), address: it.address })
   Page { items, next: page.next }
@@ -50,7 +50,7 @@ fn list_orphaned(member: Member, edit tx: Tx, paging: owned.Wanted<1_000>) -> Pa
 data Detail is Json { capture: format.Flat<Capture>, address: Address, references: List<Reference> }
 
 fn show_capture(member: Member, edit tx: Tx, id: Int) -> Detail {
-  found = error.found(tx.find<Resolved>(revisits.resolve(member.captures()), id))
+  found = error.found(tx.find<Fetched>(revisits.with_originals(member.captures()), id))
   Detail {
     capture: format.Flat(found.row.capture()),
     address: found.address,

@@ -39,7 +39,7 @@ pub data NewCapture is Row {
   address: Address,
   captured_at: Moment,
   status: Int,
-  is_replayable: Bool,
+  is_replayable: Bool,  // It can be replayed by itself, which a revisit never can.
   access: Level,
   refers_to: json.AsText<List<Reference>>,
   original_address: Address?,
