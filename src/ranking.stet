@@ -13,10 +13,6 @@ pub fn rank(extract: Extract, pages: [Address]) -> Ranking {
   // An address that was never looked up would read as one that was never captured.
   proved require every page in pages { walk.covers(extract, page, :required) }
 
-  claim every page: Address {
-    result.incomplete.has(page) == (pages.has(page) and has_gap(extract, page))
-  }
-
   claim result.incomplete == pages.filter(page => has_gap(extract, page))
   claim every address: Address {
     result.absent.count(it => it.address == address)
@@ -25,10 +21,6 @@ pub fn rank(extract: Extract, pages: [Address]) -> Ranking {
 
   claim every it in result.absent { it.pages_affected == affected(extract, pages, it.address) }
   claim every it in result.absent { extract.stands(it.address, it.state) }
-  claim every i in 1..result.absent.size {
-    result.absent[i - 1].pages_affected >= result.absent[i].pages_affected
-  }
-
   claim is_ranked(result.absent)
 
   // Nobody is sent to crawl a file that's already there.
@@ -40,10 +32,6 @@ pub fn rank(extract: Extract, pages: [Address]) -> Ranking {
   addresses = numbered.addresses.keys()
   var counts = List.filled(addresses.size, 0), incomplete = List<Address>()
   for done, page in pages {
-    invariant every other: Address {
-      incomplete.has(other) == (pages[..done].has(other) and has_gap(extract, other))
-    }
-
     invariant incomplete == pages[..done].filter(other => has_gap(extract, other))
     invariant counts.size == addresses.size and every at in 0..addresses.size {
       counts[at] == affected(extract, pages[..done], addresses[at])
@@ -72,7 +60,6 @@ fn worst_first(extract: Extract, counts: Map<Address, Int>) -> List<AbsentFile> 
       and (it.state == :present) == extract.is_present(it.address)
   }
 
-  claim every i in 1..result.size { result[i - 1].pages_affected >= result[i].pages_affected }
   claim is_ranked(result)
 
   var absent = counts.map((address, count) => {
