@@ -1,13 +1,14 @@
 #!/usr/bin/env python3
 """Runs the report that needs the most memory. It uploads 1 GB, so the gate leaves it out.
 
-After `stet build`: DATA=$(mktemp -d) PORT=8090 PROGRAM=tmp/main kit/bin/with-database slow/heaviest.py
+After `stet build`:
+    DATA=$(mktemp -d) PORT=8090 PROGRAM=tmp/main kit/bin/with-database slow/heaviest_report.py
 """
 import sys
 from pathlib import Path
 
 sys.path.insert(0, str(Path(__file__).parent.parent / "test"))
-from largest import collection_path, ok, record, revisit, run, upload
+from harness import collection_path, ok, record, revisit, run, upload
 
 
 def heaviest_collection():

@@ -3,9 +3,11 @@
 
 Their references collapse to a few addresses, so the limit on resolved addresses doesn't stop them.
 """
+import json
+import time
 from itertools import count
 
-from largest import compact, record, run, saved_in_time
+from harness import ok, record, run
 
 # Each of these is as long as it may be, in one of its parts.
 ADDRESSES = {
@@ -22,9 +24,26 @@ REFERENCES = ["", "a", "../a", "/a", "?a", "//b", "http:a", "1:a"] * 1000 + [f"a
 seconds = count()
 
 
+def compact(value):
+    return json.dumps(value, separators=(",", ":"), ensure_ascii=False).encode()
+
+
+def saved_in_time(records):
+    body = compact({"captures": records})
+    began = time.monotonic()
+    assert ok("/captures", body)["added"] == len(records)
+    seconds = time.monotonic() - began
+    assert seconds < 10, (seconds, str(records[0])[:60])
+
+
 def fill(address, references):
     fitting = ((8 << 20) - 100) // (len(compact(record(address, references))) + 1)
     saved_in_time([record(address, references, next(seconds)) for _ in range(fitting)])
+
+
+def repeated_references():
+    for folder in ("%C3%A9" * 330, "x"):
+        saved_in_time([record(f"http://news.example/{folder}/{n}", "a" * 10_000) for n in range(50)])
 
 
 def long_addresses():
@@ -37,5 +56,4 @@ def long_references():
         fill(ADDRESSES["segments"], [piece * (8_000_000 // len(piece.encode()))])
 
 
-if __name__ == "__main__":
-    run(long_addresses, long_references)
+run(repeated_references, long_addresses, long_references)
