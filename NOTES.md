@@ -69,7 +69,7 @@ These are the ones that neither SPEC.md nor README.md gives.
   forgotten. A record at another moment is another capture, and inherits nothing.
 
 ### Requests and accounts
-- A parameter that's given twice gets 400. So does a value with no name, as in `?=1`, with no `field`.
-  A spare `&` is passed over.
+- A parameter that's given two values gets 400. So does a value with no name, as in `?=1`, with no
+  `field`. A spare `&` is passed over.
 - Only changing `ADMIN_TOKEN` revokes it. An account's role and clearance are fixed, so to change them,
   revoke its token and add another account.
